@@ -1,0 +1,35 @@
+import ./samples { disk_with, moves, round_braid }
+
+test "the 8-thread round braid matches one that was worked by hand" {
+  surface = round_braid(8)
+  expect surface.around() == 4
+  expect surface.steps == [[0, 4], [2, 6], [3, 7], [5, 1], [4, 0], [6, 2], [7, 3], [1, 5]]
+}
+
+test "in the 16-thread round braid, each spiral shows every thread once" {
+  surface = round_braid(16)
+  expect surface.around() == 8
+  expect surface.steps.map(step => step[0])
+    == [0, 2, 4, 6, 7, 9, 11, 13, 8, 10, 12, 14, 15, 1, 3, 5]
+}
+
+test "the threads are followed until each is home, and not just until the slots look the same" {
+  surface = trace(disk_with(8, [1, 2, 3, 4, 5, 6, 7]), [:cross(moves([(3, 0)])), :turn(3)], 3)
+  expect surface.steps == [[2], [5], [0], [3], [6], [1], [4]]
+}
+
+test "a collision in a later repeat is found" {
+  actions: List<Action> = [:turn(1), :cross(moves([(0, 2)]))]
+  expect trace(disk_with(8, [1, 2, 4]), actions, none) fails :bad_move(1, 2, :taken(2))
+}
+
+test "moves that make no cord are refused" {
+  start = disk_with(8, [0, 4])
+  out = Action.cross(moves([(0, 1)]))
+  back = Action.slide(moves([(1, 0)]))
+  both = Action.cross(moves([(0, 1), (4, 5)]))
+  expect trace(start, [:turn(1)], none) fails :no_stitches
+  expect trace(start, [out, back], none) fails :never_crosses(4)
+  expect trace(start, [out, back, both], none) fails :uneven_cross(2, 1)
+  expect trace(start, [both, :turn(1)], 3) fails :uneven_around(2)
+}

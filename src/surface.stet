@@ -1,0 +1,68 @@
+// The simplified surface of a cord: which thread forms each visible stitch.
+//
+// Stitches lie along one or more parallel spirals. Each step of the braid adds one stitch to every
+// spiral, one column further around the cord and a little further along it. With 2 spirals, A and
+// B, and 4 stitches around, the unrolled surface shows these steps:
+//
+//   A0      B0
+//       A1      B1
+//   B2      A2
+//       B3      A3
+//   A4      B4
+import ./disk { Thread }
+
+pub type Count = Size where it >= 1
+
+// A stitch on the endless cord. The steps repeat and the spirals wrap around, so any numbers do.
+pub data Place { step: Int, spiral: Int }
+
+pub type Surface {
+  pub readonly thread_count: Size,
+  pub readonly spiral_count: Count,
+  // How many steps it takes for the next stitch to land in the same column.
+  pub readonly steps_per_row: Count,
+  // The thread on each spiral at each step, until the pattern repeats.
+  pub readonly steps: List<List<Thread>>,
+}
+  where steps.size > 0
+    and (every step in steps { step.size == spiral_count })
+    and (every step in steps {
+      every thread in step { thread < thread_count }
+    })
+
+pub fn Surface.new(
+  thread_count: Size,
+  steps_per_row: Count,
+  take steps: List<List<Thread>>,
+) -> Surface {
+  Surface { thread_count, spiral_count: steps[0].size, steps_per_row, steps }
+}
+
+// The number of stitches around the cord.
+pub fn Surface.around(self) -> Int { @spiral_count * @steps_per_row }
+
+pub fn Surface.thread_at(self, place: Place) -> Thread {
+  claim result < @thread_count
+
+  @steps[place.step.floor_mod(@steps.size)][place.spiral.floor_mod(@spiral_count)]
+}
+
+// The stitch that is `column` stitches along the spiral from `origin`, and `row` straight down.
+pub fn Surface.offset(self, origin: Place, row: Int, column: Int) -> Place {
+  Place { step: origin.step + column + row * @steps_per_row, spiral: origin.spiral - row }
+}
+
+// Every stitch of one repeat of the pattern, in the order that they're made.
+pub fn Surface.places(self) -> List<Place> {
+  claim result.size > 0
+  claim every step in 0..@steps.size {
+    every spiral in 0..@spiral_count { result.has(Place { step, spiral }) }
+  }
+
+  var places = List<Place>()
+  for step in 0..@steps.size {
+    for spiral in 0..@spiral_count { places.push(Place { step, spiral }) }
+  }
+
+  places
+}

@@ -1,0 +1,25 @@
+// The surface that's drawn at the top of surface.stet, with A0 as thread 0, B0 as 1, A1 as 2 …
+fn two_spirals() -> Surface { Surface(8, 2, [[0, 1], [2, 3], [4, 5], [6, 7]]) }
+
+fn row_of(surface: Surface, origin: Place, row: Int) -> List<Thread> {
+  List.filled_by(surface.around(), column => surface.thread_at(surface.offset(origin, row, column)))
+}
+
+test "a row follows one spiral, and the next row is on the spiral below it" {
+  start = Place { step: 0, spiral: 0 }
+  expect row_of(two_spirals(), start, 0) == [0, 2, 4, 6]
+  expect row_of(two_spirals(), start, 1) == [5, 7, 1, 3]
+}
+
+test "a single spiral carries on from the end of each row" {
+  surface = Surface(4, 3, [[0], [1], [2], [3]])
+  start = Place { step: 0, spiral: 0 }
+  expect row_of(surface, start, 0) == [0, 1, 2]
+  expect row_of(surface, start, 1) == [3, 0, 1]
+  expect row_of(surface, start, -1) == [1, 2, 3]
+}
+
+test "the places are the stitches of one repeat" {
+  surface = two_spirals()
+  expect surface.places().map(place => surface.thread_at(place)) == [0, 1, 2, 3, 4, 5, 6, 7]
+}
