@@ -1,6 +1,7 @@
 // Braids that the tests of several modules use.
 import ./braid { Action }
 import ./disk { Disk, Move, Slot }
+import ./sketch { Cell, Sketch }
 import ./surface { Surface }
 
 pub fn disk_with(slot_count: Size, slots: [Slot]) -> Disk {
@@ -24,4 +25,16 @@ pub fn round_braid(thread_count: Size) -> Surface {
     :turn(4),
   ]
   braid.trace(disk_with(slot_count, slots), actions, none)
+}
+
+// Each digit is a color, and a dot is any color.
+pub fn sketch_of(rows: [Text]) -> Sketch {
+  var cells = List<Cell>()
+  for row, text in rows {
+    for column, symbol in text.bytes {
+      if symbol.to_digit(10) is some(color) { cells.push(Cell { row, column, color }) }
+    }
+  }
+
+  Sketch { height: rows.size, width: rows[0].size, cells }
 }
