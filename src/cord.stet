@@ -8,6 +8,119 @@ pub type Color = Size
 // thread can't change its color along the cord.
 pub fn color_at(surface: Surface, setup: [Color], place: Place) -> Color {
   require setup.size == surface.thread_count
+  claim stitch(surface, setup, place.step, place.spiral) == result
 
   setup[surface.thread_at(place)]
+}
+
+// `stock` is the number of threads that the braider has of each color.
+pub spec fn is_within_stock(setup: [Color], stock: [Size]) -> Bool {
+  (every color in setup { color < stock.size })
+    and every color in 0..stock.size { setup.count(used => used == color) <= stock[color] }
+}
+
+// The color of a stitch, for claims, which have to make sense for a setup of any size.
+spec fn stitch(surface: Surface, setup: [Color], step: Int, spiral: Int) -> Color? {
+  threads = try surface.steps.get(step.floor_mod(surface.steps.size))
+  setup.get(try threads.get(spiral.floor_mod(surface.spiral_count)))
+}
+
+// The second cord is the first one, moved this many steps along and this many spirals around.
+spec fn is_shifted(
+  surface: Surface,
+  first: [Color],
+  second: [Color],
+  steps: Int,
+  spirals: Int,
+) -> Bool {
+  every step in 0..surface.steps.size {
+    every spiral in 0..surface.spiral_count {
+      stitch(surface, first, step + steps, spiral + spirals)
+        == stitch(surface, second, step, spiral)
+    }
+  }
+}
+
+pub spec fn looks_the_same(surface: Surface, first: [Color], second: [Color]) -> Bool {
+  any steps in 0..surface.steps.size {
+    any spirals in 0..surface.spiral_count { is_shifted(surface, first, second, steps, spirals) }
+  }
+}
+
+fn matches_when_shifted(surface: Surface, first: [Color], second: [Color], shift: Place) -> Bool {
+  require first.size == surface.thread_count, second.size == surface.thread_count
+  claim result == is_shifted(surface, first, second, shift.step, shift.spiral)
+
+  for step in 0..surface.steps.size {
+    for spiral in 0..surface.spiral_count {
+      shifted = Place { step: step + shift.step, spiral: spiral + shift.spiral }
+      if color_at(surface, first, shifted) != color_at(surface, second, Place { step, spiral }) {
+        prove stitch(surface, first, step + shift.step, spiral + shift.spiral)
+          != stitch(surface, second, step, spiral)
+        return false
+      }
+    }
+  }
+
+  true
+}
+
+// Whether one cord can be rolled and slid until it matches the other at every stitch.
+pub fn is_same_cord(surface: Surface, first: [Color], second: [Color]) -> Bool {
+  require first.size == surface.thread_count, second.size == surface.thread_count
+  claim result == looks_the_same(surface, first, second)
+
+  for step in 0..surface.steps.size {
+    for spiral in 0..surface.spiral_count {
+      if matches_when_shifted(surface, first, second, Place { step, spiral }) { return true }
+    }
+  }
+
+  false
+}
+
+proof fn shift_can_be_undone(
+  surface: Surface,
+  first: [Color],
+  second: [Color],
+  steps: Int,
+  spirals: Int,
+) {
+  require 0 <= steps < surface.steps.size, 0 <= spirals < surface.spiral_count
+  require is_shifted(surface, first, second, steps, spirals)
+  claim looks_the_same(surface, second, first)
+
+  back_steps = (-steps).floor_mod(surface.steps.size)
+  back_spirals = (-spirals).floor_mod(surface.spiral_count)
+  prove every step in 0..surface.steps.size {
+    every spiral in 0..surface.spiral_count {
+      stitch(surface, second, step + back_steps, spiral + back_spirals)
+        == stitch(surface, first, step, spiral)
+    }
+  } by {
+    from_step = (step + back_steps).floor_mod(surface.steps.size)
+    from_spiral = (spiral + back_spirals).floor_mod(surface.spiral_count)
+    prove (from_step + steps).floor_mod(surface.steps.size) == step
+    prove (from_spiral + spirals).floor_mod(surface.spiral_count) == spiral
+    prove stitch(surface, first, from_step + steps, from_spiral + spirals)
+      == stitch(surface, second, from_step, from_spiral)
+  }
+
+  prove is_shifted(surface, second, first, back_steps, back_spirals)
+}
+
+pub proof fn sameness_is_mutual(surface: Surface, first: [Color], second: [Color]) {
+  claim if looks_the_same(surface, first, second) { looks_the_same(surface, second, first) }
+
+  prove every steps in 0..surface.steps.size {
+    every spirals in 0..surface.spiral_count {
+      if is_shifted(surface, first, second, steps, spirals) {
+        looks_the_same(surface, second, first)
+      }
+    }
+  } by {
+    if is_shifted(surface, first, second, steps, spirals) {
+      shift_can_be_undone(surface, first, second, steps, spirals)
+    }
+  }
 }

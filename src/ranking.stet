@@ -1,0 +1,59 @@
+// The list of setups that the braider is shown. Its rules hold however the setups were found.
+import ./cord { Color, is_same_cord, is_within_stock, looks_the_same }
+import ./sketch { Fit, Sketch }
+import ./surface { Surface }
+
+// `stock` is the number of threads that the braider has of each color.
+pub data Problem { surface: Surface, sketch: Sketch, stock: List<Size> }
+
+pub data Entry { setup: List<Color>, fit: Fit }
+
+pub type Ranking { pub readonly problem: Problem, pub readonly entries: List<Entry> }
+  // Each thread has one color, and no setup needs more threads of a color than the braider has.
+  claim every entry in @entries {
+    entry.setup.size == @problem.surface.thread_count
+      and is_within_stock(entry.setup, @problem.stock)
+  }
+
+  // Each score is exact, and the lowest come first.
+  claim every entry in @entries {
+    @problem.sketch.fits_best(@problem.surface, entry.setup, entry.fit)
+  }
+  claim every later in 0..@entries.size {
+    every earlier in 0..later {
+      @entries[earlier].fit.mismatches <= @entries[later].fit.mismatches
+    }
+  }
+
+  // No cord is shown twice.
+  claim every a in 0..@entries.size {
+    every b in 0..@entries.size {
+      a == b or not looks_the_same(@problem.surface, @entries[a].setup, @entries[b].setup)
+    }
+  }
+
+pub fn Ranking.new(take problem: Problem) -> Ranking { Ranking { problem, entries: [] } }
+
+// Adds the setup after any that are as good, unless its cord is already listed.
+pub fn Ranking.add(edit self, take setup: List<Color>) {
+  require setup.size == @problem.surface.thread_count
+  proved require is_within_stock(setup, @problem.stock)
+  claim identical(@problem, old @problem)
+  claim @entries.size
+    == old @entries.size
+      + if (old @entries).any(entry => looks_the_same(@problem.surface, entry.setup, old setup)) {
+        0
+      } else {
+        1
+      }
+
+  surface = @problem.surface
+  if @entries.any(entry => is_same_cord(surface, entry.setup, setup)) { return }
+  prove every entry in @entries { not looks_the_same(surface, setup, entry.setup) } by {
+    cord.sameness_is_mutual(surface, setup, entry.setup)
+  }
+
+  fit = @problem.sketch.best_fit(surface, setup)
+  rank = @entries.find_where(entry => entry.fit.mismatches > fit.mismatches) else @entries.size
+  @entries.insert(rank, Entry { setup, fit })
+}

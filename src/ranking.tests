@@ -1,0 +1,14 @@
+import ./samples { sketch_of }
+
+test "setups are sorted by mismatches, ties keep their order, and a rotation is dropped" {
+  surface = Surface(4, 4, [[0], [1], [2], [3]])
+  var ranking = Ranking(Problem { surface, sketch: sketch_of(["1100"]), stock: [4, 4] })
+  ranking.add([0, 0, 0, 0])
+  ranking.add([0, 1, 1, 0])
+  ranking.add([1, 0, 1, 0])
+  ranking.add([1, 1, 0, 0])
+  ranking.add([0, 0, 0, 1])
+  expect ranking.entries.map(entry => entry.setup)
+    == [[0, 1, 1, 0], [0, 0, 0, 1], [0, 0, 0, 0], [1, 0, 1, 0]]
+  expect ranking.entries.map(entry => entry.fit.mismatches) == [0, 1, 2, 2]
+}
