@@ -1,0 +1,86 @@
+// Finds the best setups without trying them all.
+//
+// Once the sketch's alignment is fixed, each thread's color adds its own number of mismatches, so
+// the best way to finish a half-colored disk can be worked out exactly. The search always extends
+// the most promising one, over all alignments. So finished setups appear best first, and no time
+// goes on a dead end.
+import ./assignment { least_cost }
+import ./cord { Color, is_within_stock }
+import ./ranking { Problem, Ranking }
+import ./surface { Place }
+
+// The mismatches that each thread would make in each color, at one alignment.
+type Costs = List<List<Size>>
+
+// `colors` are those of the first threads, and `best_score` is the fewest mismatches that any setup
+// which starts with them has at this alignment.
+data Partial { best_score: Int, alignment: Size, colors: List<Color> }
+
+// Ties go to the colors that are listed first. That order also finishes one setup before it starts
+// on another, which keeps the queue short when there are very many ties.
+fn is_before(a: Partial, b: Partial) -> Bool {
+  (a.best_score, a.alignment, a.colors[..]) < (b.best_score, b.alignment, b.colors[..])
+}
+
+fn costs_at(problem: Problem, origin: Place) -> Costs {
+  surface = problem.surface
+  var costs: Costs = List.filled(surface.thread_count, List.filled(problem.stock.size, Size(0)))
+  for cell in problem.sketch.cells {
+    thread = surface.thread_at(cell.place(surface, origin))
+    for color in 0..problem.stock.size {
+      if color != cell.color { costs[thread][color] += 1 }
+    }
+  }
+
+  costs
+}
+
+fn spare_threads(stock: [Size], used: [Color]) -> List<Size> {
+  var spare = copy stock
+  for color in used { spare[color] -= 1 }
+  spare
+}
+
+// Returns none if too few threads are left to finish the setup.
+fn best_score(costs: Costs, stock: [Size], colors: [Color]) -> Int? {
+  var score = try least_cost(costs[colors.size..], spare_threads(stock, colors))
+  for thread, color in colors { score += costs[thread][color] }
+  score
+}
+
+// Returns the best `wanted` setups, or all of them if fewer different cords can be made.
+pub fn best_setups(problem: Problem, wanted: Size) -> Ranking {
+  claim identical(result.problem, problem) and result.entries.size <= wanted
+
+  stock = problem.stock
+  alignments = problem.surface.places().map(origin => costs_at(problem, origin))
+  var queue = Heap<Partial>()
+  for alignment, costs in alignments {
+    invariant every partial in queue.items() { is_within_stock(partial.colors, stock) }
+
+    score = best_score(costs, stock, []) else continue
+    queue.push(Partial { best_score: score, alignment, colors: [] }, is_before)
+  }
+
+  var found = Ranking(problem)
+  while found.entries.size < wanted {
+    invariant every partial in queue.items() { is_within_stock(partial.colors, stock) }
+
+    next = queue.pop(is_before) else break
+    if next.colors.size == problem.surface.thread_count {
+      found.add(next.colors)
+      continue
+    }
+
+    for color, count in stock {
+      invariant every partial in queue.items() { is_within_stock(partial.colors, stock) }
+
+      if next.colors.count(used => used == color) >= count { continue }
+      colors = next.colors + [Color(color)]
+      score = best_score(alignments[next.alignment], stock, colors) else continue
+      queue.push(Partial { best_score: score, alignment: next.alignment, colors }, is_before)
+    }
+  }
+
+  found
+}

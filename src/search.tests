@@ -1,0 +1,121 @@
+import ./samples { round_braid, sketch_of }
+import ./sketch { Cell, Sketch }
+import ./surface { Surface }
+
+// The model draws a cord on squared paper and tries every setup. It shares no code with the search.
+// A square is `(column, height)`, and holds a stitch's color or is empty.
+data Paper { around: Int, row_height: Int, length: Int, stitches: Map<(Int, Int), Color> }
+
+fn draw(surface: Surface, setup: [Color]) -> Paper {
+  around = surface.spiral_count * surface.steps_per_row
+
+  // After this length, the spirals are back in the columns where they started.
+  length = surface.steps.size * around
+  var stitches = Map<(Int, Int), Color>()
+  for height in 0..length {
+    for spiral, thread in surface.steps[height % surface.steps.size] {
+      stitches[((height + spiral * surface.steps_per_row) % around, height)] = setup[thread]
+    }
+  }
+
+  Paper { around, row_height: surface.steps_per_row, length, stitches }
+}
+
+fn Paper.color(self, column: Int, height: Int) -> Color {
+  @stitches.get((column % @around, height % @length)) else panic("no stitch is there")
+}
+
+fn Paper.score(self, wanted: Sketch) -> Int {
+  scores = @stitches.keys().map(((column, height)) => {
+    wanted.cells.count(cell => {
+      @color(column + cell.column, height + cell.column + cell.row * @row_height) != cell.color
+    })
+  })
+
+  scores.min() else panic("a cord has stitches")
+}
+
+// The same for two cords just when one is the other, rolled and slid.
+fn Paper.look(self) -> List<Color> {
+  squares = @stitches.keys()
+  views = squares.map(((right, down)) => {
+    squares.map(((column, height)) => @color(column + right, height + down))
+  })
+
+  views.sorted()[0]
+}
+
+fn every_setup(thread_count: Size, stock: [Size]) -> List<List<Color>> {
+  if thread_count == 0 { return [[]] }
+  var setups = List<List<Color>>()
+  for start in every_setup(thread_count - 1, stock) {
+    for color, count in stock {
+      if start.count(used => used == color) < count { setups.push(start + [Color(color)]) }
+    }
+  }
+
+  setups
+}
+
+fn expect_same_as_model(problem: Problem, wanted: Size) {
+  allowed = every_setup(problem.surface.thread_count, problem.stock)
+  var scores = Map<List<Color>, Int>()
+  for setup in allowed {
+    paper = draw(problem.surface, setup)
+    scores[paper.look()] = paper.score(problem.sketch)
+  }
+
+  entries = best_setups(problem, wanted).entries
+  expect entries.map(entry => Int(entry.fit.mismatches))
+    == scores.values().sorted().first_items(wanted)
+  for entry in entries {
+    expect allowed.has(entry.setup)
+
+    // Removing each cord also shows that none is listed twice.
+    expect scores.swap_remove(draw(problem.surface, entry.setup).look()) == entry.fit.mismatches
+  }
+}
+
+type OneOrTwo = Size where 1 <= it <= 2
+type ThreeColors = Size where it < 3
+type FourThreads = Size where it < 4
+type Wanted = Size where 1 <= it <= 20
+type StepCount = Size where 1 <= it <= 4
+
+test "the ranking is the model's, on any small surface" (
+  threads: [[FourThreads; 2]; 4],
+  step_count: StepCount,
+  spiral_count: OneOrTwo,
+  steps_per_row: OneOrTwo,
+  drawing: [[ThreeColors?; 3]; 3],
+  counts: [FourThreads; 3],
+  wanted: Wanted,
+) {
+  steps = threads[..step_count].map(step => step[..spiral_count].map(thread => Size(thread)))
+  var cells = List<Cell>()
+  for row, colors in drawing {
+    for column, drawn in colors {
+      if drawn is some(color) { cells.push(Cell { row, column, color }) }
+    }
+  }
+
+  problem = Problem {
+    surface: Surface(4, steps_per_row, steps),
+    sketch: Sketch { height: 3, width: 3, cells },
+    stock: counts.map(count => Size(count)),
+  }
+
+  expect_same_as_model(problem, wanted)
+}
+
+test "the ranking is the model's, for every cord of an 8-thread round braid" {
+  stock: List<Size> = each([8, 8, 0], [5, 2, 2], [3, 3, 2])
+  drawing = sketch_of(["0110", "2.01", "1102"])
+  expect_same_as_model(Problem { surface: round_braid(8), sketch: drawing, stock }, 1000)
+}
+
+test "a scarce color and a vast number of ties don't slow the search" {
+  drawing = sketch_of(List.filled(4, "1".repeat(16)))
+  problem = Problem { surface: round_braid(32), sketch: drawing, stock: [12, 8, 12, 12] }
+  expect best_setups(problem, 3).entries.map(entry => entry.fit.mismatches) == [48, 48, 48]
+}
