@@ -1,0 +1,231 @@
+// Reads a plan: the braider's disk, moves, colors and sketch. README.md describes the format.
+import colors
+import ./braid { Action, BraidError }
+import ./disk { Disk, Move, MoveError, Slot }
+import ./ranking { Problem }
+import ./sketch { Cell, Sketch }
+import ./surface { Count, Surface }
+
+// Every slot, and every stitch around the cord, is drawn. Real disks have 32 or 64 slots.
+const max_drawn = 1000
+
+// One of the braider's colors. `symbol` stands for it in the sketch.
+pub data Yarn { symbol: Char, count: Size, shade: colors.Color, name: Text }
+
+pub data Plan { start: Disk, yarns: List<Yarn>, problem: Problem }
+
+pub data PlanError { line: Int?, message: Text }
+
+// A mistake on the line that's being read.
+data Mistake { message: Text }
+
+data Numbered<T> { line: Int, value: T }
+
+// What the lines have said so far.
+data Draft {
+  start: Disk? = none,
+  actions: List<Numbered<Action>> = [],
+  around: Numbered<Count>? = none,
+  yarns: List<Yarn> = [],
+  rows: List<Numbered<List<Char>>>? = none,  // none until the line "sketch"
+}
+
+// The braider counts slots from 1.
+pub fn slot_number(slot: Slot) -> Int { slot + 1 }
+
+fn parse_slot(word: Str) -> Slot {
+  if word.to_int() is some(number) and number >= 1 and Slot.of(number - 1) is some(slot) {
+    return slot
+  }
+
+  fail Mistake { message: "\"{word}\" isn't a slot number" }
+}
+
+fn parse_moves(words: [Str]) -> List<Move> {
+  if words.is_empty() {
+    fail Mistake { message: "expected at least one move, such as 1>15" }
+  }
+
+  words.map(word => {
+    (from, some(to)) = word.cut('>')
+      else fail Mistake { message: "\"{word}\" isn't a move, such as 1>15" }
+    Move { from: parse_slot(from), to: parse_slot(to) }
+  })
+}
+
+fn parse_drawn_count(words: [Str]) -> Count {
+  if words is [word] and word.to_int() is some(number) and 1 <= number <= max_drawn {
+    return number
+  }
+
+  fail Mistake { message: "expected one number from 1 to {max_drawn}" }
+}
+
+fn parse_turn(words: [Str]) -> Int {
+  if words is [word] and word.to_int() is some(distance) { return distance }
+  fail Mistake { message: "expected the number of slots to turn by" }
+}
+
+fn parse_yarn(words: [Str]) -> Yarn {
+  [symbol, count, shade, ..] = words else fail Mistake {
+    message: "expected a letter, a count and a color, as in: color R 8 #c8372d red",
+  }
+
+  if symbol.size != 1 or not (symbol[0].is_letter() or symbol[0].is_digit()) {
+    fail Mistake { message: "a color's symbol has to be one letter or digit, not \"{symbol}\"" }
+  }
+
+  threads = count.to_int() else fail Mistake { message: "\"{count}\" isn't a number of threads" }
+  color = colors.parse(shade)
+    else fail Mistake { message: "\"{shade}\" isn't a color, such as #c8372d or navy" }
+  if color.alpha() != 255 {
+    fail Mistake { message: "a thread's color can't be transparent" }
+  }
+
+  name = if words.size > 3 { words[3..].join(" ") } else { copy shade }
+  if name.char_list().any(c => c.is_unsafe_to_print()) {
+    fail Mistake { message: "the color's name has a character that can't be printed" }
+  }
+
+  Yarn {
+    symbol: Char(symbol[0]),
+    count: Size.of(threads) else fail Mistake { message: "\"{count}\" isn't a number of threads" },
+    shade: color,
+    name,
+  }
+}
+
+fn describe(error: MoveError) -> Text {
+  match error {
+    :no_thread(slot) => "slot {slot_number(slot)} has no thread to move"
+    :taken(slot) => "slot {slot_number(slot)} would hold two threads"
+    :no_such_slot(slot) => "the disk has no slot {slot_number(slot)}"
+  }
+}
+
+fn Draft.add_threads(edit self, words: [Str]) {
+  edit start = @start else fail Mistake { message: "\"slots\" has to come before \"threads\"" }
+  for word in words {
+    slot = parse_slot(word)
+    start.add_thread(slot) catch e { fail Mistake { message: describe(e) } }
+  }
+}
+
+fn Draft.add_yarn(edit self, take yarn: Yarn) {
+  if @yarns.any(other => other.symbol == yarn.symbol) {
+    fail Mistake { message: "{yarn.symbol} already stands for another color" }
+  }
+
+  @yarns.push(yarn)
+}
+
+fn Draft.read_line(edit self, line: Int, text: Str) {
+  words = text.words().list()
+  keyword = words.first() else return
+  if edit @rows is some(rows) {
+    rows.push(Numbered { line, value: words.join("").char_list() })
+    return
+  }
+
+  rest = words[1..]
+  match keyword {
+    "slots" if @start is none => @start = Disk.empty(parse_drawn_count(rest))
+    "around" if @around is none => @around = Numbered { line, value: parse_drawn_count(rest) }
+    "slots" | "around" => fail Mistake { message: "\"{keyword}\" is given twice" }
+    "threads" => @add_threads(rest)
+    "cross" => @actions.push(Numbered { line, value: :cross(parse_moves(rest)) })
+    "slide" => @actions.push(Numbered { line, value: :slide(parse_moves(rest)) })
+    "turn" => @actions.push(Numbered { line, value: :turn(parse_turn(rest)) })
+    "color" => @add_yarn(parse_yarn(rest))
+    "sketch" if rest.is_empty() => @rows = []
+    "sketch" => fail Mistake { message: "the sketch's rows go on the lines below \"sketch\"" }
+    else => fail Mistake {
+      message: "expected slots, threads, cross, slide, turn, around, color or sketch, not \"{keyword}\"",
+    }
+  }
+}
+
+fn Draft.explain(self, error: BraidError) -> PlanError {
+  match error {
+    :bad_move(action, repeat, reason) => PlanError {
+      line: @actions[action].line,
+      message: "in repeat {repeat}, {describe(reason)}",
+    }
+    :uneven_cross(action, count) => PlanError {
+      line: @actions[action].line,
+      message: "every \"cross\" needs as many moves as the first, which has {count}",
+    }
+    :no_stitches => PlanError {
+      line: none,
+      message: "there's no \"cross\" line, so no stitch is made",
+    }
+    :never_crosses(slot) => PlanError {
+      line: none,
+      message: "the thread in slot {slot_number(slot)} never crosses, so it isn't braided in",
+    }
+    :uneven_around(count) => PlanError {
+      line: @around?.line,
+      message: "\"around\" has to be a multiple of {count}, the number of moves in a \"cross\"",
+    }
+  }
+}
+
+fn Draft.sketch(self, surface: Surface) -> Sketch {
+  rows = @rows else fail PlanError { line: none, message: "there's no sketch" }
+  first = rows.first() else fail PlanError { line: none, message: "the sketch has no rows" }
+  width = first.value.size
+
+  // A wider sketch would wrap onto itself, and count some stitches twice.
+  if width > surface.around() {
+    fail PlanError {
+      line: first.line,
+      message: "the sketch is {width} stitches wide, but the cord has only {surface.around()} around",
+    }
+  }
+
+  var cells = List<Cell>()
+  for row, Numbered { line, value: symbols } in rows {
+    if symbols.size != width {
+      fail PlanError {
+        line,
+        message: "every row has to be as wide as the first, which has {width.with_noun("stitch", "stitches")}",
+      }
+    }
+
+    for column, symbol in symbols {
+      if symbol == '.' { continue }
+      color = @yarns.find_where(yarn => yarn.symbol == symbol)
+        else fail PlanError { line, message: "no color has the symbol \"{symbol}\"" }
+      cells.push(Cell { row, column, color })
+    }
+  }
+
+  Sketch { height: rows.size, width, cells }
+}
+
+fn Draft.finish(self) -> Plan {
+  start = @start else fail PlanError { line: none, message: "there's no \"slots\" line" }
+  actions = @actions.map(action => action.value)
+  surface = braid.trace(start, actions, @around?.value) catch e { fail @explain(e) }
+  stock = @yarns.map(yarn => yarn.count)
+  if stock.sum() < start.thread_count() {
+    fail PlanError {
+      line: none,
+      message: "the braid needs {start.thread_count().with_noun("thread", "threads")}, but the colors add up to {stock.sum()}",
+    }
+  }
+
+  Plan { start, yarns: @yarns, problem: Problem { sketch: @sketch(surface), surface, stock } }
+}
+
+pub fn parse(text: Str) -> Plan {
+  var draft = Draft {}
+  for index, line in text.lines() {
+    (content, _) = line.cut_text("//")
+    draft.read_line(index + 1, content) catch e {
+      fail PlanError { line: index + 1, message: e.message }
+    }
+  }
+
+  draft.finish()
+}

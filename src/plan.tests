@@ -1,0 +1,98 @@
+import ./samples { round_braid, sketch_of }
+
+const valid = """
+  slots 16  // a small disk
+  threads 1 4 5 8 9 12 13 16
+  cross 1>7 9>15
+  slide 16>1 15>16 8>9 7>8
+  turn 4
+  color R 6 #c8372d brick red
+  color w 4 ivory
+
+  sketch
+  R w .
+  wwR
+  """
+
+// The failure of the valid plan once a part of it has been replaced.
+fn error_with(part: Str, replacement: Str) -> Text {
+  expect valid.contains(part)
+  _ = parse(valid.replace(part, replacement)) catch e {
+    return if e.line is some(line) { "{line}: {e.message}" } else { e.message }
+  }
+
+  "no error"
+}
+
+test "a plan gives the braid, the stock and the sketch" {
+  read = parse(each(valid, "\u{feff}" + valid.replace("\n", "\r\n")))
+  expect read.problem.surface.steps == round_braid(8).steps
+  expect read.problem.stock == [6, 4]
+  expect read.problem.sketch == sketch_of(["01.", "110"])
+  expect read.yarns.map(yarn => "{yarn.symbol} {yarn.shade} {yarn.name}")
+    == ["R #c8372d brick red", "w #fffff0 ivory"]
+}
+
+test "the stitches around the cord can be given" {
+  expect parse("around 6\n" + valid).problem.surface.around() == 6
+  expect error_with("turn 4", "turn 4\naround 5")
+    == `6: "around" has to be a multiple of 2, the number of moves in a "cross"`
+}
+
+test "mistakes in the disk" {
+  expect error_with("slots 16", each("slots 0", "slots 1001", "slots", "slots 16 16"))
+    == "1: expected one number from 1 to 1000"
+  expect error_with("slots 16", "") == `2: "slots" has to come before "threads"`
+  expect error_with("turn 4", "slots 16") == `5: "slots" is given twice`
+  expect error_with("13 16", "13 13") == "2: slot 13 would hold two threads"
+  expect error_with("13 16", "13 17") == "2: the disk has no slot 17"
+  expect error_with("13 16", "13 0") == `2: "0" isn't a slot number`
+  expect error_with(valid, "") == `there's no "slots" line`
+}
+
+test "mistakes in the moves" {
+  expect error_with("1>7", "1>8") == "3: in repeat 1, slot 8 would hold two threads"
+  expect error_with("turn 4", "turn 2") == "3: in repeat 2, slot 1 has no thread to move"
+  expect error_with("turn 4", "turn 8")
+    == "the thread in slot 4 never crosses, so it isn't braided in"
+  expect error_with("1>7", "1-7") == `3: "1-7" isn't a move, such as 1>15`
+  expect error_with("slide", "cross")
+    == `4: every "cross" needs as many moves as the first, which has 2`
+  expect error_with("cross", "slide") == `there's no "cross" line, so no stitch is made`
+  expect error_with("turn 4", "turn left") == "5: expected the number of slots to turn by"
+  expect error_with("turn 4", "twist 4").starts_with("5: expected slots, threads, cross")
+}
+
+test "mistakes in the colors" {
+  expect error_with("R 6", "R 3") == "the braid needs 8 threads, but the colors add up to 7"
+  expect error_with("R 6", "R -1") == `6: "-1" isn't a number of threads`
+  expect error_with("w 4", "R 4") == "7: R already stands for another color"
+  expect error_with("w 4", ". 4") == `7: a color's symbol has to be one letter or digit, not "."`
+  expect error_with("ivory", "ecru") == `7: "ecru" isn't a color, such as #c8372d or navy`
+  expect error_with("ivory", "#fff0") == "7: a thread's color can't be transparent"
+  expect error_with("brick", "\u{1b}[2J")
+    == "6: the color's name has a character that can't be printed"
+}
+
+test "mistakes in the sketch" {
+  expect error_with("wwR", "wwB") == `11: no color has the symbol "B"`
+  expect error_with("wwR", "ww")
+    == "11: every row has to be as wide as the first, which has 3 stitches"
+  expect error_with("R w .", "RRRRR")
+    == "10: the sketch is 5 stitches wide, but the cord has only 4 around"
+  expect error_with("R w .\nwwR", "") == "the sketch has no rows"
+  expect error_with("sketch\nR w .\nwwR", "") == "there's no sketch"
+}
+
+test "any word in place of another is read or refused, and never panics" (
+  position: u8,
+  text: Text,
+  number: Int,
+) {
+  var words = valid.replace("\n", " \n ").split(' ').map(word => copy word)
+  words[Int(position) % words.size] = each(text, "{number}", "1>{number}")
+  _ = parse(words.join(" ")) catch e {
+    expect not e.message.is_empty()
+    return
+  }
+}
