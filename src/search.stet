@@ -49,7 +49,8 @@ fn best_score(costs: Costs, stock: [Size], colors: [Color]) -> Int? {
 }
 
 // Returns the best `wanted` setups, or all of them if fewer different cords can be made.
-pub fn best_setups(problem: Problem, wanted: Size) -> Ranking {
+pub fn best_setups(problem: Problem, wanted: Int) -> Ranking {
+  require wanted >= 0
   claim identical(result.problem, problem) and result.entries.size <= wanted
 
   stock = problem.stock

@@ -1,0 +1,35 @@
+// The ranking in words.
+import ./cord { Color }
+import ./plan { Plan, slot_number }
+import ./ranking { Entry }
+
+pub fn score(entry: Entry) -> Text { entry.fit.mismatches.with_noun("mismatch", "mismatches") }
+
+pub fn summary(plan: Plan) -> Text {
+  threads = plan.start.thread_count().with_noun("thread", "threads")
+  around = plan.problem.surface.around().with_noun("stitch", "stitches")
+  "{threads}, {around} around the cord, {plan.problem.sketch.cells.size} in the sketch"
+}
+
+fn slots_with(plan: Plan, setup: [Color], color: Color) -> List<Int> {
+  var numbers = List<Int>()
+  for thread, slot in plan.start.slots {
+    if setup[thread] == color { numbers.push(slot_number(slot)) }
+  }
+
+  numbers.sorted()
+}
+
+pub fn text(plan: Plan, entries: [Entry]) -> Text {
+  var output = "{summary(plan)}\n"
+  for index, entry in entries {
+    output.add("\n{index + 1}. {score(entry)}\n")
+    for color, yarn in plan.yarns {
+      slots = slots_with(plan, entry.setup, color).map(number => "{number}")
+      if slots.is_empty() { continue }
+      output.add("   {yarn.symbol} {yarn.name} ({slots.size} of {yarn.count}): {slots.join(" ")}\n")
+    }
+  }
+
+  output
+}
