@@ -54,7 +54,7 @@ pub fn best_setups(problem: Problem, wanted: Int) -> Ranking {
   claim identical(result.problem, problem) and result.entries.size <= wanted
 
   stock = problem.stock
-  alignments = problem.surface.places().map(origin => costs_at(problem, origin))
+  alignments = problem.surface.distinct_places().map(origin => costs_at(problem, origin))
   var queue = Heap<Partial>()
   for alignment, costs in alignments {
     invariant every partial in queue.items() { is_within_stock(partial.colors, stock) }

@@ -66,3 +66,38 @@ pub fn Surface.places(self) -> List<Place> {
 
   places
 }
+
+// The stitch that's `shift` away from `place`, named by its place in the first repeat.
+fn Surface.shifted(self, place: Place, shift: Place) -> Place {
+  Place {
+    step: (place.step + shift.step).floor_mod(@steps.size),
+    spiral: (place.spiral + shift.spiral).floor_mod(@spiral_count),
+  }
+}
+
+// Whether shifting the surface only changes which thread is which.
+fn Surface.is_symmetric_under(self, shift: Place) -> Bool {
+  var replacements = Map<Thread, Thread>()
+  for step, threads in @steps {
+    for spiral, thread in threads {
+      replacement = @thread_at(@shifted(Place { step, spiral }, shift))
+      if replacements.get_or_insert(thread, replacement) != replacement { return false }
+    }
+  }
+
+  true
+}
+
+// Leaves out each place from which the surface looks as it does from an earlier one, apart from the
+// threads' names. Any cord that can be seen from there can be made here with the same colors.
+pub fn Surface.distinct_places(self) -> List<Place> {
+  symmetries = @places().filter(shift => @is_symmetric_under(shift))
+  var distinct = List<Place>(), covered = Set<Place>()
+  for place in @places() {
+    if covered.has(place) { continue }
+    distinct.push(place)
+    for shift in symmetries { covered.add(@shifted(place, shift)) }
+  }
+
+  distinct
+}

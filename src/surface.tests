@@ -23,3 +23,8 @@ test "the places are the stitches of one repeat" {
   surface = two_spirals()
   expect surface.places().map(place => surface.thread_at(place)) == [0, 1, 2, 3, 4, 5, 6, 7]
 }
+
+test "a regular surface has one distinct place, and an irregular one has more" {
+  expect two_spirals().distinct_places() == [Place { step: 0, spiral: 0 }]
+  expect Surface(3, 1, [[0], [1], [0], [2]]).distinct_places().map(place => place.step) == [0, 1]
+}
