@@ -5,19 +5,21 @@ import system
 import ./plan { PlanError }
 import ./report
 import ./search
+import ./sheet
 
 type Top = Int where it >= 1
 
 // Finds the starting colors for a kumihimo cord that looks most like a sketch.
 data Options {
   plan: cli.File,  // the disk, the moves, the colors and the sketch
+  svg: cli.File,   // where to save the starting disks and their cords
   top: Top = 5,    // how many setups to show
 }
 
-Options is cli.Cli { plan as "PLAN", top as "-n --top N" }
+Options is cli.Cli { plan as "PLAN", svg as "SVG", top as "-n --top N" }
 
-// Each one holds the message for the user.
-type Failure = bad_plan(Text) | read_failed(Text) | write_failed(Text)
+// A Text is the message for the user.
+type Failure = bad_plan(Text) | read_failed(Text) | same_file | write_failed(Text)
 
 fn locate(path: Path, error: PlanError) -> Text {
   if error.line is some(line) {
@@ -30,8 +32,13 @@ fn locate(path: Path, error: PlanError) -> Text {
 fn run(options: Options) {
   path = options.plan.path()
   text = io.read_text(path) catch e { fail Failure.read_failed("{e}") }
+  svg_path = options.svg.path()
+  would_replace_plan = io.is_same_file(path, svg_path) catch e { fail Failure.write_failed("{e}") }
+  if would_replace_plan { fail Failure.same_file }
+
   wanted = plan.parse(text) catch e { fail Failure.bad_plan(locate(path, e)) }
   best = search.best_setups(wanted.problem, options.top)
+  io.save(svg_path, sheet.svg(wanted, best.entries)) catch e { fail Failure.write_failed("{e}") }
   io.with_stdout(add => add(report.text(wanted, best.entries))) catch e {
     fail Failure.write_failed("the output is incomplete: {e}")
   }
@@ -47,6 +54,7 @@ fn main() -> u8 {
     return match failure {
       :bad_plan(message) => report_error(1, message)
       :read_failed(message) => report_error(2, message)
+      :same_file => report_error(2, "the SVG file would replace the plan")
       :write_failed(message) => report_error(3, message)
     }
   }

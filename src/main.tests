@@ -1,5 +1,5 @@
 // These tests run the real main on a simulated machine.
-import server/scenarios { CommandResult, run_command, write_file }
+import server/scenarios { CommandResult, check_all_or_nothing, read_file, run_command, write_file }
 
 const spiral = """
   slots 16
@@ -33,24 +33,58 @@ test "the best setups are printed, with the slots for each color" with scenarios
 
     """
   with_tool(() => {
-    expect run_command("spiral.plan --top 2") == CommandResult { stdout: expected }
+    expect run_command("spiral.plan out.svg --top 2") == CommandResult { stdout: expected }
   })
 }
 
 test "a wrong plan exits with 1, and names the line" with scenarios {
   with_tool(() => {
     write_file("bad.plan", spiral.replace("1>7", "1>8"))
-    expect run_command("bad.plan") == CommandResult {
+    expect run_command("bad.plan out.svg") == CommandResult {
       exit_code: 1,
       stderr: "cordplan: bad.plan:3: in repeat 1, slot 8 would hold two threads\n",
     }
+
+    expect read_file("out.svg") is none
   })
 }
 
 test "a missing plan or a wrong option exits with 2" with scenarios {
   with_tool(() => {
-    expect run_command("x")
+    expect run_command("x out.svg")
       == CommandResult { exit_code: 2, stderr: "cordplan: \"x\": no such file or folder\n" }
-    expect run_command("spiral.plan --top 0").exit_code == 2
+    expect run_command("spiral.plan out.svg --top 0").exit_code == 2
+  })
+}
+
+test "the SVG has a disk for each setup, and escapes the colors' names" with scenarios {
+  with_tool(() => {
+    write_file("odd.plan", spiral.replace("snow white", "<salt> & pepper"))
+    expect run_command("odd.plan out.svg --top 3").exit_code == 0
+    svg = read_file("out.svg") else panic("nothing was saved")
+    expect svg.count(`class="disk"`) == 3
+    expect svg.count(`class="thread"`) == 3 * 8
+    expect svg.contains("&lt;salt&gt; &amp; pepper: 4 of 5")
+  })
+}
+
+test "the plan is never overwritten" with scenarios {
+  with_tool(() => {
+    expect run_command("spiral.plan ./spiral.plan")
+      == CommandResult { exit_code: 2, stderr: "cordplan: the SVG file would replace the plan\n" }
+    expect read_file("spiral.plan") == spiral
+  })
+}
+
+test "an SVG that can't be saved exits with 3" with scenarios {
+  with_tool(() => {
+    expect run_command("spiral.plan missing/out.svg").exit_code == 3
+  })
+}
+
+test "whatever fails, the SVG is the old one or the whole new one" with scenarios {
+  with_tool(() => {
+    write_file("out.svg", "old")
+    check_all_or_nothing("spiral.plan out.svg --top 1")
   })
 }

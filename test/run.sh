@@ -21,11 +21,12 @@ expect_text() {
 examples=$(dirname "$0")/../examples
 
 for name in spiral flowers; do
-  expect_exit 0 "$PROGRAM" "$examples/$name.plan"
+  expect_exit 0 "$PROGRAM" "$examples/$name.plan" "$name.svg"
   expect_text out '1. 0 mismatches'
+  expect_text "$name.svg" '1. 0 mismatches'
 done
 
-expect_exit 2 "$PROGRAM" missing
+expect_exit 2 "$PROGRAM" missing out.svg
 expect_text err 'no such file or folder'
 
 expect_exit 0 "$PROGRAM" --help
