@@ -57,12 +57,13 @@ test "a missing plan or a wrong option exits with 2" with scenarios {
   })
 }
 
-test "the SVG has a disk for each setup, and escapes the colors' names" with scenarios {
+test "the SVG has a disk and a cord for each setup, and escapes the colors' names" with scenarios {
   with_tool(() => {
     write_file("odd.plan", spiral.replace("snow white", "<salt> & pepper"))
     expect run_command("odd.plan out.svg --top 3").exit_code == 0
     svg = read_file("out.svg") else panic("nothing was saved")
     expect svg.count(`class="disk"`) == 3
+    expect svg.count(`class="cord"`) == 3
     expect svg.count(`class="thread"`) == 3 * 8
     expect svg.contains("&lt;salt&gt; &amp; pepper: 4 of 5")
   })

@@ -1,5 +1,6 @@
 // Lays out the SVG file: what was asked for, and then a card for each setup.
 import markup
+import ./cord_picture
 import ./disk_picture
 import ./figure { Figure, column, ink_on, label, number, row }
 import ./plan { Plan, Yarn }
@@ -36,6 +37,7 @@ fn threads_to_cut(plan: Plan, entry: Entry) -> Figure {
 fn card_contents(plan: Plan, rank: Int, entry: Entry) -> Figure {
   pictures = [
     disk_picture.draw(plan, entry.setup).captioned("starting disk, from above"),
+    cord_picture.round(plan, entry).captioned("cord"),
     threads_to_cut(plan, entry),
   ]
   column([label("{rank}. {report.score(entry)}", 18.0, "bold"), row(pictures, 30.0)], 10.0)
@@ -68,6 +70,7 @@ pub fn svg(plan: Plan, entries: [Entry]) -> Text {
   height = number(page.height + 2.0 * padding)
   document: Html = """
     <svg xmlns="http://www.w3.org/2000/svg" width="{width}" height="{height}" viewBox="0 0 {width} {height}" font-family="sans-serif" fill="#26221d">
+    {cord_picture.gradients}
     <rect width="{width}" height="{height}" fill="#f7f3ea"/>
     {page.at(padding, padding)}</svg>
 
