@@ -37,23 +37,27 @@ data Stitch { row: Int, column: Int, shade: colors.Color }
 // The stretch of the surface that's shown, which has the sketch in its middle.
 data Window { left: Int, around: Int, top: F64, length: F64, slope: F64 }
 
+// A row drops by this much at each stitch, as it follows the spiral.
+fn slope(plan: Plan) -> F64 { 1.0 / F64(plan.problem.surface.steps_per_row) }
+
+fn sketch_length(plan: Plan) -> F64 {
+  F64(plan.problem.sketch.height) + F64(plan.problem.sketch.width - 1) * slope(plan)
+}
+
 fn Window.new(plan: Plan) -> Window {
-  sketch = plan.problem.sketch
   around = plan.problem.surface.around()
-  slope = 1.0 / F64(plan.problem.surface.steps_per_row)
-  sketch_length = F64(sketch.height) + F64(sketch.width - 1) * slope
-  length = max(min_length, sketch_length + 2.0)
+  length = max(min_length, sketch_length(plan) + 2.0)
   Window {
-    left: -((around - sketch.width) / 2),
+    left: -((around - plan.problem.sketch.width) / 2),
     around,
-    top: (sketch_length - length) / 2.0,
+    top: (sketch_length(plan) - length) / 2.0,
     length,
-    slope,
+    slope: slope(plan),
   }
 }
 
 fn Window.center(self, row: Int, column: Int) -> Point {
-  Point { x: F64(column - @left) + 0.5, y: F64(row) + F64(column) * @slope + 0.5 - @top }
+  Point { x: F64(column - @left) + 1.0, y: F64(row) + F64(column) * @slope + 0.5 - @top }
 }
 
 // Stitches are leaning hexagons, which fill the surface at any slope.
@@ -110,7 +114,7 @@ fn Window.frame(self, name: Str, width: F64, shapes: [Html]) -> Figure {
 pub fn round(plan: Plan, entry: Entry) -> Figure {
   window = Window(plan)
   around = F64(window.around)
-  front = F64(plan.problem.sketch.width) / 2.0 - F64(window.left)
+  front = F64(plan.problem.sketch.width) / 2.0 - F64(window.left) + 0.5
 
   // A cord with very few stitches around would be too thin to see.
   radius = max(around / tau, 0.8)
@@ -136,4 +140,70 @@ pub fn round(plan: Plan, entry: Entry) -> Figure {
     <rect width="100%" height="100%" fill="url(#roundness)"/>
     """)
   window.frame("cord", 2.0 * radius, shapes)
+}
+
+fn Window.flat_stitch(self, stitch: Stitch) -> Html {
+  points = outline(@corners(stitch.row, stitch.column))
+  shade = "{stitch.shade}"
+  """
+    <polygon class="stitch" points="{points}" fill="{shade}" stroke="#808080" stroke-opacity="0.45"/>
+
+    """
+}
+
+// Draws the stitches with one border around them all. Each gets a wide border, and then the
+// stitches themselves cover every part of it that isn't on the outside.
+fn Window.bordered(self, stitches: [Stitch]) -> List<Html> {
+  var shapes = List<Html>()
+  for (ink, width) in [("#ffffff", 8), ("#26221d", 4)] {
+    for stitch in stitches {
+      points = outline(@corners(stitch.row, stitch.column))
+      shapes.push("""
+        <polygon points="{points}" stroke="{ink}" stroke-width="{width}" stroke-linejoin="round"/>
+
+        """)
+    }
+  }
+
+  shapes + stitches.map(stitch => @flat_stitch(stitch))
+}
+
+fn Window.cross_out(self, stitch: Stitch) -> Html {
+  Point { x, y } = @center(stitch.row, stitch.column)
+  """
+    <path class="mismatch" transform="translate({pixels(x)} {pixels(y)})" d="M-4 -4L4 4M-4 4L4 -4" stroke="{ink_on(stitch.shade)}" stroke-width="2" stroke-linecap="round"/>
+
+    """
+}
+
+// The whole surface laid flat, with a border around the sketch and a cross on each mismatch.
+pub fn unrolled(plan: Plan, entry: Entry) -> Figure {
+  window = Window(plan)
+  cells = plan.problem.sketch.cells
+
+  // Half a column is repeated on each side, which leaves room for the border.
+  var shapes = List<Html>()
+  for column in window.left - 1..=window.left + window.around {
+    for stitch in window.stitches(plan, entry, column) { shapes.push(window.flat_stitch(stitch)) }
+  }
+
+  shapes += window.bordered(cells.map(cell => stitch_at(plan, entry, cell.row, cell.column)))
+  for cell in cells {
+    if cell.is_mismatched(plan.problem.surface, entry.setup, entry.fit.origin) {
+      shapes.push(window.cross_out(stitch_at(plan, entry, cell.row, cell.column)))
+    }
+  }
+
+  window.frame("unrolled", F64(window.around + 1), shapes)
+}
+
+// The sketch by itself, leaning as it would on the cord.
+pub fn sketch(plan: Plan) -> Figure {
+  wanted = plan.problem.sketch
+  window = Window { ..Window(plan), left: 0, top: -0.5, length: sketch_length(plan) + 1.0 }
+  stitches = wanted.cells.map(cell => {
+    Stitch { row: cell.row, column: cell.column, shade: plan.yarns[cell.color].shade }
+  })
+
+  window.frame("sketch", F64(wanted.width + 1), window.bordered(stitches))
 }

@@ -23,13 +23,13 @@ test "the best setups are printed, with the slots for each color" with scenarios
   expected = """
     8 threads, 4 stitches around the cord, 12 in the sketch
 
-    1. 0 mismatches
-       N navy (4 of 4): 1 8 9 16
-       W snow white (4 of 5): 4 5 12 13
+    Setup 1: 0 mismatches
+      N navy (4 of 4): 1 8 9 16
+      W snow white (4 of 5): 4 5 12 13
 
-    2. 1 mismatch
-       N navy (3 of 4): 1 8 16
-       W snow white (5 of 5): 4 5 9 12 13
+    Setup 2: 1 mismatch
+      N navy (3 of 4): 1 8 16
+      W snow white (5 of 5): 4 5 9 12 13
 
     """
   with_tool(() => {
@@ -60,10 +60,11 @@ test "a missing plan or a wrong option exits with 2" with scenarios {
 test "the SVG has a disk and a cord for each setup, and escapes the colors' names" with scenarios {
   with_tool(() => {
     write_file("odd.plan", spiral.replace("snow white", "<salt> & pepper"))
-    expect run_command("odd.plan out.svg --top 3").exit_code == 0
+    expect run_command("odd.plan out.svg --top 3").stdout.contains("Setup 3: 2 mismatches")
     svg = read_file("out.svg") else panic("nothing was saved")
     expect svg.count(`class="disk"`) == 3
     expect svg.count(`class="cord"`) == 3
+    expect svg.count(`class="mismatch"`) == 0 + 1 + 2
     expect svg.count(`class="thread"`) == 3 * 8
     expect svg.contains("&lt;salt&gt; &amp; pepper: 4 of 5")
   })

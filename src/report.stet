@@ -3,7 +3,9 @@ import ./cord { Color }
 import ./plan { Plan, slot_number }
 import ./ranking { Entry }
 
-pub fn score(entry: Entry) -> Text { entry.fit.mismatches.with_noun("mismatch", "mismatches") }
+pub fn title(rank: Int, entry: Entry) -> Text {
+  "Setup {rank}: {entry.fit.mismatches.with_noun("mismatch", "mismatches")}"
+}
 
 pub fn summary(plan: Plan) -> Text {
   threads = plan.start.thread_count().with_noun("thread", "threads")
@@ -23,11 +25,11 @@ fn slots_with(plan: Plan, setup: [Color], color: Color) -> List<Int> {
 pub fn text(plan: Plan, entries: [Entry]) -> Text {
   var output = "{summary(plan)}\n"
   for index, entry in entries {
-    output.add("\n{index + 1}. {score(entry)}\n")
+    output.add("\n{title(index + 1, entry)}\n")
     for color, yarn in plan.yarns {
       slots = slots_with(plan, entry.setup, color).map(number => "{number}")
       if slots.is_empty() { continue }
-      output.add("   {yarn.symbol} {yarn.name} ({slots.size} of {yarn.count}): {slots.join(" ")}\n")
+      output.add("  {yarn.symbol} {yarn.name} ({slots.size} of {yarn.count}): {slots.join(" ")}\n")
     }
   }
 

@@ -38,9 +38,10 @@ fn card_contents(plan: Plan, rank: Int, entry: Entry) -> Figure {
   pictures = [
     disk_picture.draw(plan, entry.setup).captioned("starting disk, from above"),
     cord_picture.round(plan, entry).captioned("cord"),
+    cord_picture.unrolled(plan, entry).captioned("unrolled"),
     threads_to_cut(plan, entry),
   ]
-  column([label("{rank}. {report.score(entry)}", 18.0, "bold"), row(pictures, 30.0)], 10.0)
+  column([label(report.title(rank, entry), 18.0, "bold"), row(pictures, 30.0)], 10.0)
 }
 
 fn card(contents: Figure, inner_width: F64) -> Figure {
@@ -57,7 +58,15 @@ fn card(contents: Figure, inner_width: F64) -> Figure {
 }
 
 fn heading(plan: Plan) -> Figure {
-  column([label("Round cord color plan", 24.0, "bold"), label(report.summary(plan), 13.0)], 6.0)
+  lines = [
+    label("Round cord color plan", 24.0, "bold"),
+    label(report.summary(plan), 13.0),
+    label(
+      "On each unrolled cord, the border shows where the sketch fits best, and × marks a mismatch.",
+      13.0,
+    ),
+  ]
+  row([cord_picture.sketch(plan).captioned("sketch"), column(lines, 6.0)], 30.0)
 }
 
 pub fn svg(plan: Plan, entries: [Entry]) -> Text {

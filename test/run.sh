@@ -22,8 +22,8 @@ examples=$(dirname "$0")/../examples
 
 for name in spiral flowers; do
   expect_exit 0 "$PROGRAM" "$examples/$name.plan" "$name.svg"
-  expect_text out '1. 0 mismatches'
-  expect_text "$name.svg" '1. 0 mismatches'
+  expect_text out 'Setup 1: 0 mismatches'
+  expect_text "$name.svg" 'Setup 1: 0 mismatches'
 done
 
 expect_exit 2 "$PROGRAM" missing out.svg
