@@ -6,6 +6,10 @@
   16-thread round braid half a turn gives the same cord, but an eighth of a turn usually gives a
   different one, with a different score, so both may be listed. Mirror images, and a cord turned
   end for end, count as different.
+- **How much does the surface twist?** Every braid is given the same twist, of half a stitch to the
+  left in each row, so that the usual round-braid setups show their spirals. It isn't worked out
+  from the moves, and it hasn't been compared with a real cord. Moves that go the other way around
+  the disk get the same spiral, where a real cord would be its mirror image.
 - **Is the sketch a patch or a tile?** It's taken as one patch, matched wherever it fits best. The
   braid repeats it at its own spacing. To control more of the cord, draw more of it.
 

@@ -11,8 +11,8 @@ color P 6 #f2a7bd pink
 color Y 2 #f6c945 yellow
 
 sketch
-G G G G G
-G G P P G
+. G G G .
+ G P P G .
 G P Y P G
-G P P G G
-G G G G G
+ G P P G .
+. G G G .

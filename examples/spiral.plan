@@ -11,5 +11,6 @@ color W 6 #f4ead5 cream
 
 sketch
 N W N W
-N W N W
-N W N W
+ W N W N
+W N W N
+ N W N W

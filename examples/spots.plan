@@ -11,6 +11,8 @@ color K 2 #1d1b1a black
 
 sketch
 R K R
+ R R R
 R R R
-K R R
-R R K
+ K R R
+R R R
+ R R K

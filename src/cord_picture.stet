@@ -1,6 +1,6 @@
 // Draws a cord, both round and unrolled, with the end that was braided first at the top.
 //
-// Lengths are in stitches until they're written out. Rows and columns are counted from the
+// Lengths are in stitches until they're written out. Places are counted from the stitch under the
 // sketch's top left corner, so they may be negative.
 import colors
 import markup
@@ -9,13 +9,12 @@ import ./cord { color_at }
 import ./figure { Figure, ink_on, number }
 import ./plan { Plan }
 import ./ranking { Entry }
+import ./sketch { Cell }
+import ./surface { Place }
 
 const pixels_per_stitch = 22.0
 const min_length = 14.0
-
-// How far a stitch's side corners are from its center. They poke between the next column's
-// stitches.
-const reach = 0.66
+const corner_of_sketch = Place { step: 0, spiral: 0 }
 
 // The sheet includes these once.
 pub const gradients: Html = """
@@ -32,61 +31,93 @@ pub const gradients: Html = """
   """
 
 data Point { x: F64, y: F64 }
-data Stitch { row: Int, column: Int, shade: colors.Color }
+data Stitch { place: Place, shade: colors.Color }
 
-// The stretch of the surface that's shown, which has the sketch in its middle.
-data Window { left: Int, around: Int, top: F64, length: F64, slope: F64 }
+// The part of the unrolled surface that's shown.
+data Window { steps_per_row: F64, left: F64, top: F64, width: F64, length: F64 }
 
-// A row drops by this much at each stitch, as it follows the spiral.
-fn slope(plan: Plan) -> F64 { 1.0 / F64(plan.problem.surface.steps_per_row) }
-
-fn sketch_length(plan: Plan) -> F64 {
-  F64(plan.problem.sketch.height) + F64(plan.problem.sketch.width - 1) * slope(plan)
+// Each step goes one stitch around the cord and part of a row down it, and the twist then pulls it
+// back by half a stitch for each row.
+fn Window.point(self, step: F64, spiral: F64) -> Point {
+  down = step / @steps_per_row
+  Point { x: step + spiral * @steps_per_row - down / 2.0 - @left, y: down - @top }
 }
 
-fn Window.new(plan: Plan) -> Window {
-  around = plan.problem.surface.around()
-  length = max(min_length, sketch_length(plan) + 2.0)
+fn Window.center(self, place: Place) -> Point { @point(F64(place.step), F64(place.spiral)) }
+
+// A stitch is a hexagon, and each corner lies midway between it and two of its neighbors. Corners
+// are given in thirds of the way to the next stitch in the row, and to the one below on the left.
+fn Window.corners(self, place: Place) -> List<Point> {
+  [(2.0, 1.0), (1.0, 2.0), (-1.0, 1.0), (-2.0, -1.0), (-1.0, -2.0), (1.0, -1.0)].map(
+    ((along, down)) => {
+      @point(
+        F64(place.step) + (along + down * @steps_per_row) / 3.0,
+        F64(place.spiral) - down / 3.0,
+      )
+    }
+  )
+}
+
+// The window that shows the sketch with a little room around it.
+fn Window.of_sketch(plan: Plan) -> Window {
+  surface = plan.problem.surface
+  sketch = plan.problem.sketch
+  plane = Window {
+    steps_per_row: F64(surface.steps_per_row),
+    left: 0.0,
+    top: 0.0,
+    width: 0.0,
+    length: 0.0,
+  }
+
+  var low = Point { x: 0.0, y: 0.0 }, high = Point { x: 0.0, y: 0.0 }
+  for row in 0..sketch.height {
+    for column in [0, sketch.width - 1] {
+      for corner in plane.corners(surface.offset(corner_of_sketch, row, column)) {
+        low = Point { x: min(low.x, corner.x), y: min(low.y, corner.y) }
+        high = Point { x: max(high.x, corner.x), y: max(high.y, corner.y) }
+      }
+    }
+  }
+
+  tight = Window { ..plane, left: low.x, top: low.y, width: high.x - low.x, length: high.y - low.y }
+  tight.resized(tight.width + 0.5, tight.length + 0.5)
+}
+
+// Keeps the same point in the middle.
+fn Window.resized(self, width: F64, length: F64) -> Window {
   Window {
-    left: -((around - plan.problem.sketch.width) / 2),
-    around,
-    top: (sketch_length(plan) - length) / 2.0,
+    ..self,
+    left: @left + (@width - width) / 2.0,
+    top: @top + (@length - length) / 2.0,
+    width,
     length,
-    slope: slope(plan),
   }
 }
 
-fn Window.center(self, row: Int, column: Int) -> Point {
-  Point { x: F64(column - @left) + 1.0, y: F64(row) + F64(column) * @slope + 0.5 - @top }
+fn stitch_at(plan: Plan, entry: Entry, place: Place) -> Stitch {
+  origin = entry.fit.origin
+  on_cord = Place { step: origin.step + place.step, spiral: origin.spiral + place.spiral }
+  Stitch { place, shade: plan.yarns[color_at(plan.problem.surface, entry.setup, on_cord)].shade }
 }
 
-// Stitches are leaning hexagons, which fill the surface at any slope.
-fn Window.corners(self, row: Int, column: Int) -> List<Point> {
-  Point { x, y } = @center(row, column)
-  near = 1.0 - reach
-  [
-    Point { x: x - near, y: y - 0.5 },
-    Point { x: x + near, y: y - 0.5 },
-    Point { x: x + reach, y: y - 0.5 + @slope },
-    Point { x: x + near, y: y + 0.5 },
-    Point { x: x - near, y: y + 0.5 },
-    Point { x: x - reach, y: y + 0.5 - @slope },
-  ]
+fn round_up(value: F64) -> Int {
+  value.ceil().to_int() else panic("a window is of a modest size")
 }
 
-fn stitch_at(plan: Plan, entry: Entry, row: Int, column: Int) -> Stitch {
-  surface = plan.problem.surface
-  color = color_at(surface, entry.setup, surface.offset(entry.fit.origin, row, column))
-  Stitch { row, column, shade: plan.yarns[color].shade }
-}
-
-// The stitches of one column that reach into the window.
-fn Window.stitches(self, plan: Plan, entry: Entry, column: Int) -> List<Stitch> {
-  var row = (-0.5 - @center(0, column).y).ceil().to_int() else panic("a window is of a modest size")
+// The stitches that may reach into the window. None reaches more than half a stitch to the side of
+// its center, or more than one up or down.
+fn Window.stitches(self, plan: Plan, entry: Entry) -> List<Stitch> {
   var stitches = List<Stitch>()
-  while @center(row, column).y < @length + 0.5 {
-    stitches.push(stitch_at(plan, entry, row, column))
-    row += 1
+  for step in round_up((@top - 1.0) * @steps_per_row)..round_up(
+    (@top + @length + 1.0) * @steps_per_row
+  ) {
+    x = @center(Place { step, spiral: 0 }).x
+    for spiral in round_up((-0.5 - x) / @steps_per_row)..round_up(
+      (@width + 0.5 - x) / @steps_per_row
+    ) {
+      stitches.push(stitch_at(plan, entry, Place { step, spiral }))
+    }
   }
 
   stitches
@@ -99,12 +130,12 @@ fn outline(corners: [Point]) -> Text {
 }
 
 // An inner svg element cuts off whatever sticks out of it.
-fn Window.frame(self, name: Str, width: F64, shapes: [Html]) -> Figure {
+fn frame(name: Str, width: F64, length: F64, shapes: [Html]) -> Figure {
   Figure {
     width: width * pixels_per_stitch,
-    height: @length * pixels_per_stitch,
+    height: length * pixels_per_stitch,
     shapes: """
-      <svg class="{name}" width="{pixels(width)}" height="{pixels(@length)}">
+      <svg class="{name}" width="{pixels(width)}" height="{pixels(length)}">
       {shapes}</svg>
       """,
   }
@@ -112,38 +143,35 @@ fn Window.frame(self, name: Str, width: F64, shapes: [Html]) -> Figure {
 
 // The half of the cord that faces the viewer, with the sketch in front.
 pub fn round(plan: Plan, entry: Entry) -> Figure {
-  window = Window(plan)
-  around = F64(window.around)
-  front = F64(plan.problem.sketch.width) / 2.0 - F64(window.left) + 0.5
+  around = F64(plan.problem.surface.around())
+  least = Window.of_sketch(plan)
+  window = least.resized(around / 2.0, max(least.length, min_length))
 
   // A cord with very few stitches around would be too thin to see.
   radius = max(around / tau, 0.8)
   var shapes = List<Html>()
-  for column in window.left - 1..=window.left + window.around {
-    if (window.center(0, column).x - front).abs() >= around / 4.0 + reach { continue }
-    for stitch in window.stitches(plan, entry, column) {
-      points = outline(window.corners(stitch.row, column).map(corner => {
-        // A corner that's out of sight is drawn at the cord's edge.
-        angle = (tau * (corner.x - front) / around).clamp(-pi / 2.0, pi / 2.0)
-        Point { x: radius * (1.0 + angle.sin()), y: corner.y }
-      }))
+  for stitch in window.stitches(plan, entry) {
+    points = outline(window.corners(stitch.place).map(corner => {
+      // A corner that's out of sight is drawn at the cord's edge.
+      angle = (pi * corner.x / window.width).clamp(0.0, pi)
+      Point { x: radius * (1.0 - angle.cos()), y: corner.y }
+    }))
 
-      shade = "{stitch.shade}"
-      shapes.push("""
-        <polygon class="stitch" points="{points}" fill="{shade}"/><polygon points="{points}" fill="url(#sheen)"/>
+    shade = "{stitch.shade}"
+    shapes.push("""
+      <polygon class="stitch" points="{points}" fill="{shade}"/><polygon points="{points}" fill="url(#sheen)"/>
 
-        """)
-    }
+      """)
   }
 
   shapes.push("""
     <rect width="100%" height="100%" fill="url(#roundness)"/>
     """)
-  window.frame("cord", 2.0 * radius, shapes)
+  frame("cord", 2.0 * radius, window.length, shapes)
 }
 
 fn Window.flat_stitch(self, stitch: Stitch) -> Html {
-  points = outline(@corners(stitch.row, stitch.column))
+  points = outline(@corners(stitch.place))
   shade = "{stitch.shade}"
   """
     <polygon class="stitch" points="{points}" fill="{shade}" stroke="#808080" stroke-opacity="0.45"/>
@@ -157,7 +185,7 @@ fn Window.bordered(self, stitches: [Stitch]) -> List<Html> {
   var shapes = List<Html>()
   for (ink, width) in [("#ffffff", 8), ("#26221d", 4)] {
     for stitch in stitches {
-      points = outline(@corners(stitch.row, stitch.column))
+      points = outline(@corners(stitch.place))
       shapes.push("""
         <polygon points="{points}" stroke="{ink}" stroke-width="{width}" stroke-linejoin="round"/>
 
@@ -169,41 +197,39 @@ fn Window.bordered(self, stitches: [Stitch]) -> List<Html> {
 }
 
 fn Window.cross_out(self, stitch: Stitch) -> Html {
-  Point { x, y } = @center(stitch.row, stitch.column)
+  Point { x, y } = @center(stitch.place)
   """
     <path class="mismatch" transform="translate({pixels(x)} {pixels(y)})" d="M-4 -4L4 4M-4 4L4 -4" stroke="{ink_on(stitch.shade)}" stroke-width="2" stroke-linecap="round"/>
 
     """
 }
 
+fn place_of(plan: Plan, cell: Cell) -> Place { cell.place(plan.problem.surface, corner_of_sketch) }
+
 // The whole surface laid flat, with a border around the sketch and a cross on each mismatch.
 pub fn unrolled(plan: Plan, entry: Entry) -> Figure {
-  window = Window(plan)
+  around = F64(plan.problem.surface.around())
+  least = Window.of_sketch(plan)
+  window = least.resized(max(least.width, around), max(least.length, min_length))
   cells = plan.problem.sketch.cells
 
-  // Half a column is repeated on each side, which leaves room for the border.
-  var shapes = List<Html>()
-  for column in window.left - 1..=window.left + window.around {
-    for stitch in window.stitches(plan, entry, column) { shapes.push(window.flat_stitch(stitch)) }
-  }
-
-  shapes += window.bordered(cells.map(cell => stitch_at(plan, entry, cell.row, cell.column)))
+  var shapes = window.stitches(plan, entry).map(stitch => window.flat_stitch(stitch))
+  shapes += window.bordered(cells.map(cell => stitch_at(plan, entry, place_of(plan, cell))))
   for cell in cells {
     if cell.is_mismatched(plan.problem.surface, entry.setup, entry.fit.origin) {
-      shapes.push(window.cross_out(stitch_at(plan, entry, cell.row, cell.column)))
+      shapes.push(window.cross_out(stitch_at(plan, entry, place_of(plan, cell))))
     }
   }
 
-  window.frame("unrolled", F64(window.around + 1), shapes)
+  frame("unrolled", window.width, window.length, shapes)
 }
 
 // The sketch by itself, leaning as it would on the cord.
-pub fn sketch(plan: Plan) -> Figure {
-  wanted = plan.problem.sketch
-  window = Window { ..Window(plan), left: 0, top: -0.5, length: sketch_length(plan) + 1.0 }
-  stitches = wanted.cells.map(cell => {
-    Stitch { row: cell.row, column: cell.column, shade: plan.yarns[cell.color].shade }
+pub fn wanted(plan: Plan) -> Figure {
+  window = Window.of_sketch(plan)
+  stitches = plan.problem.sketch.cells.map(cell => {
+    Stitch { place: place_of(plan, cell), shade: plan.yarns[cell.color].shade }
   })
 
-  window.frame("sketch", F64(wanted.width + 1), window.bordered(stitches))
+  frame("sketch", window.width, window.length, window.bordered(stitches))
 }

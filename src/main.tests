@@ -10,9 +10,10 @@ const spiral = """
   color N 4 navy
   color W 5 #ffffff snow white
   sketch
-  NWNW
-  NWNW
-  NWNW
+  N W N W
+   W N W N
+  W N W N
+   N W N W
   """
 
 fn with_tool(scene: fn()) {
@@ -21,7 +22,7 @@ fn with_tool(scene: fn()) {
 
 test "the best setups are printed, with the slots for each color" with scenarios {
   expected = """
-    8 threads, 4 stitches around the cord, 12 in the sketch
+    8 threads, 4 stitches around the cord, 16 in the sketch
 
     Setup 1: 0 mismatches
       N navy (4 of 4): 1 8 9 16

@@ -28,7 +28,10 @@ fn Paper.color(self, column: Int, height: Int) -> Color {
 fn Paper.score(self, wanted: Sketch) -> Int {
   scores = @stitches.keys().map(((column, height)) => {
     wanted.cells.count(cell => {
-      @color(column + cell.column, height + cell.column + cell.row * @row_height) != cell.color
+      // The paper's columns lean with the cord's twist, by half a stitch in each row.
+      half_stitches = 2 * cell.column + cell.row % 2 + cell.row
+      right = half_stitches / 2
+      @color(column + right, height + right + cell.row * @row_height) != cell.color
     })
   })
 
@@ -117,5 +120,8 @@ test "the ranking is the model's, for every cord of an 8-thread round braid" {
 test "a scarce color and a vast number of ties don't slow the search" {
   drawing = sketch_of(List.filled(4, "1".repeat(16)))
   problem = Problem { surface: round_braid(32), sketch: drawing, stock: [12, 8, 12, 12] }
-  expect best_setups(problem, 3).entries.map(entry => entry.fit.mismatches) == [48, 48, 48]
+
+  // Of the sketch's 64 stitches, two threads make three each, and none of the rest more than two.
+  least = Size(64 - 2 * 3 - 6 * 2)
+  expect best_setups(problem, 3).entries.map(entry => entry.fit.mismatches) == [least, least, least]
 }

@@ -66,7 +66,7 @@ fn heading(plan: Plan) -> Figure {
       13.0,
     ),
   ]
-  row([cord_picture.sketch(plan).captioned("sketch"), column(lines, 6.0)], 30.0)
+  row([cord_picture.wanted(plan).captioned("sketch"), column(lines, 6.0)], 30.0)
 }
 
 pub fn svg(plan: Plan, entries: [Entry]) -> Text {

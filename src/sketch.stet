@@ -2,7 +2,7 @@
 import ./cord { Color, color_at }
 import ./surface { Place, Surface }
 
-// A row runs along the spiral, and a column runs down the cord.
+// A row runs along the spiral. Rows are staggered, with the odd ones half a stitch to the right.
 pub data Cell { row: Size, column: Size, color: Color }
 
 // `cells` leaves out the stitches where any color will do.

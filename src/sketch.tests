@@ -15,6 +15,6 @@ test "a sketch may lie across the end of the repeat" {
 
 test "a dot never counts, and a thread counts once for each of its wrong stitches" {
   surface = Surface(2, 2, [[0], [1]])
-  expect sketch_of(["1.", "1.", "10"]).best_fit(surface, [0, 0]).mismatches == 3
+  expect sketch_of(["1.", ".1", "01"]).best_fit(surface, [0, 0]).mismatches == 3
   expect sketch_of(["..", ".."]).best_fit(surface, [0, 0]).mismatches == 0
 }

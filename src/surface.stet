@@ -1,14 +1,14 @@
 // The simplified surface of a cord: which thread forms each visible stitch.
 //
-// Stitches lie along one or more parallel spirals. Each step of the braid adds one stitch to every
-// spiral, one column further around the cord and a little further along it. With 2 spirals, A and
-// B, and 4 stitches around, the unrolled surface shows these steps:
+// Stitches lie in rows along one or more parallel spirals, and each step of the braid adds one
+// stitch to every spiral. A round braid twists as it grows, so each row sits half a stitch to the
+// left of the one above, like brickwork. With 2 spirals, A and B, and 4 stitches around, the steps
+// lie like this:
 //
-//   A0      B0
-//       A1      B1
-//   B2      A2
-//       B3      A3
-//   A4      B4
+//     A0  A1  A2  A3  A4
+//   B2  B3  B4  B5  B6
+//     A5  A6  A7  A8  A9
+//   B7  B8  B9  B10 B11
 import ./disk { Thread }
 
 pub type Count = Size where it >= 1
@@ -19,7 +19,7 @@ pub data Place { step: Int, spiral: Int }
 pub type Surface {
   pub readonly thread_count: Size,
   pub readonly spiral_count: Count,
-  // How many steps it takes for the next stitch to land in the same column.
+  // How many steps it takes for a spiral to come around below the start of another.
   pub readonly steps_per_row: Count,
   // The thread on each spiral at each step, until the pattern repeats.
   pub readonly steps: List<List<Thread>>,
@@ -47,9 +47,12 @@ pub fn Surface.thread_at(self, place: Place) -> Thread {
   @steps[place.step.floor_mod(@steps.size)][place.spiral.floor_mod(@spiral_count)]
 }
 
-// The stitch that is `column` stitches along the spiral from `origin`, and `row` straight down.
+// The stitch that is `row` rows below `origin`, and `column` stitches to the right. Odd rows start
+// half a stitch to the right of even ones.
 pub fn Surface.offset(self, origin: Place, row: Int, column: Int) -> Place {
-  Place { step: origin.step + column + row * @steps_per_row, spiral: origin.spiral - row }
+  // Going straight down by two rows means going down and left twice, and right once.
+  along = column + (row + 1).floor_div(2)
+  Place { step: origin.step + along + row * @steps_per_row, spiral: origin.spiral - row }
 }
 
 // Every stitch of one repeat of the pattern, in the order that they're made.

@@ -8,15 +8,16 @@ fn row_of(surface: Surface, origin: Place, row: Int) -> List<Thread> {
 test "a row follows one spiral, and the next row is on the spiral below it" {
   start = Place { step: 0, spiral: 0 }
   expect row_of(two_spirals(), start, 0) == [0, 2, 4, 6]
-  expect row_of(two_spirals(), start, 1) == [5, 7, 1, 3]
+  expect row_of(two_spirals(), start, 1) == [7, 1, 3, 5]
+  expect row_of(two_spirals(), start, 2) == [2, 4, 6, 0]
 }
 
-test "a single spiral carries on from the end of each row" {
-  surface = Surface(4, 3, [[0], [1], [2], [3]])
+test "a single spiral comes around below itself" {
+  surface = Surface(5, 3, [[0], [1], [2], [3], [4]])
   start = Place { step: 0, spiral: 0 }
   expect row_of(surface, start, 0) == [0, 1, 2]
-  expect row_of(surface, start, 1) == [3, 0, 1]
-  expect row_of(surface, start, -1) == [1, 2, 3]
+  expect row_of(surface, start, 1) == [4, 0, 1]
+  expect row_of(surface, start, -1) == [2, 3, 4]
 }
 
 test "the places are the stitches of one repeat" {
