@@ -1,0 +1,157 @@
+#!/usr/bin/env python3
+"""Does what a braider would do with the sheet that the built program saves.
+
+It loads each disk as it's drawn, makes the plan's moves, and compares the stitches with both
+previews, the score and the printed slots. It follows README.md, and shares no code with the program.
+"""
+import math
+import os
+import re
+import subprocess
+import xml.etree.ElementTree as ElementTree
+from collections import Counter
+from pathlib import Path
+
+PIXELS_PER_STITCH = 22
+
+# The threads don't take equal turns, and the two spirals differ, so every alignment is different.
+IRREGULAR = """
+slots 9
+threads 7 1 2 4 5
+cross 1>3 5>1
+slide 3>5
+cross 2>9 7>2
+slide 4>7 9>4
+cross 1>8 2>1
+slide 8>2
+around 6
+color A 2 #aa0000
+color B 2 #00aa00
+color C 3 #0000aa
+sketch
+A B . C A
+ B A A C C
+C . B A B
+"""
+
+
+class Plan:
+    def __init__(self, text):
+        settings, sketch = re.sub("//.*", "", text).split("\nsketch\n")
+        self.lines = [line.split() for line in settings.splitlines() if line.strip()]
+        self.rows = ["".join(row.split()) for row in sketch.splitlines() if row.strip()]
+        given = {words[0]: words[1:] for words in self.lines}
+        self.slot_count = int(given["slots"][0])
+        self.threads = [int(slot) for slot in given["threads"]]
+        self.around = int(given.get("around", [len(self.threads) // 2])[0])
+        self.spirals = len(given["cross"])
+        self.steps_per_row = self.around // self.spirals
+        colors = [words for words in self.lines if words[0] == "color"]
+        self.stock = Counter({words[1]: int(words[2]) for words in colors})
+        self.symbols = {words[3]: words[1] for words in colors}
+
+    def braid(self, start):
+        """Returns the colors of each step's stitches, until the disk looks as it did."""
+        disk, steps = dict(start), []
+        while not steps or disk != start:
+            for keyword, *words in self.lines:
+                if keyword == "turn":
+                    by = int(words[0])
+                    disk = {(slot - 1 - by) % self.slot_count + 1: disk[slot] for slot in disk}
+                if keyword in ("cross", "slide"):
+                    moved = []
+                    for source, target in (map(int, word.split(">")) for word in words):
+                        assert target not in disk
+                        disk[target] = disk.pop(source)
+                        moved.append(disk[target])
+                    if keyword == "cross":
+                        steps.append(moved)
+        return steps
+
+    def differences(self, steps, stitches):
+        """Returns how many of (step, spiral, color) are wrong, wherever they fit best."""
+        return min(
+            sum(steps[(k + step) % len(steps)][(j + spiral) % self.spirals] != color
+                for step, spiral, color in stitches)
+            for k in range(len(steps)) for j in range(self.spirals))
+
+    def sketched(self):
+        return [(column + (row + 1) // 2 + row * self.steps_per_row, -row, symbol)
+                for row, symbols in enumerate(self.rows)
+                for column, symbol in enumerate(symbols) if symbol != "."]
+
+    def locate(self, marks):
+        """Turns (x, y, color) on the flat surface into (step, spiral, color)."""
+        first_x, first_y, _ = marks[0]
+        stitches = []
+        for x, y, color in marks:
+            step = (y - first_y) * self.steps_per_row
+            spiral = (x - first_x + (y - first_y) / 2 - step) / self.steps_per_row
+            assert abs(step - round(step)) < 0.15 and abs(spiral - round(spiral)) < 0.15
+            stitches.append((round(step), round(spiral), color))
+        return stitches
+
+
+def named(element, name):
+    return element.findall(f".//*[@class='{name}']")
+
+
+def marks(plan, picture):
+    """Returns one corner of each stitch, in pixels, and its color."""
+    for stitch in named(picture, "stitch"):
+        x, y = map(float, stitch.get("points").split()[0].split(","))
+        yield x, y, plan.symbols[stitch.get("fill")]
+
+
+def flat_marks(plan, picture):
+    return [(x / PIXELS_PER_STITCH, y / PIXELS_PER_STITCH, c) for x, y, c in marks(plan, picture)]
+
+
+def round_marks(plan, picture):
+    """Unwraps the stitches, apart from those that are squeezed against the cord's edges."""
+    radius = float(picture.get("width")) / 2
+    return [(math.asin(x / radius - 1) / math.tau * plan.around, y / PIXELS_PER_STITCH, color)
+            for x, y, color in marks(plan, picture) if abs(x / radius - 1) < 0.9]
+
+
+def load_disk(plan, card):
+    disk = {}
+    for thread in named(card, "thread"):
+        angle = math.atan2(float(thread.get("cx")), -float(thread.get("cy"))) % math.tau
+        slot = int(angle / math.tau * plan.slot_count) + 1
+        assert slot not in disk
+        disk[slot] = plan.symbols[thread.get("fill")]
+    return disk
+
+
+def check(path):
+    plan = Plan(path.read_text())
+    printed = subprocess.check_output([os.environ["PROGRAM"], path, "out.svg", "-n", "12"], text=True)
+    sheet = ElementTree.parse("out.svg")
+    cards, paragraphs = named(sheet, "setup"), printed.split("\n\n")[1:]
+    assert len(cards) == len(paragraphs) > 1
+    for card, paragraph in zip(cards, paragraphs):
+        title, *colors = paragraph.splitlines()
+        disk = load_disk(plan, card)
+        assert sorted(disk) == sorted(plan.threads)
+        assert not Counter(disk.values()) - plan.stock
+        assert disk == {int(slot): line.split()[0]
+                        for line in colors for slot in line.split(":")[1].split()}
+
+        steps = plan.braid(disk)
+        [cord], [unrolled] = named(card, "cord"), named(card, "unrolled")
+        for seen in round_marks(plan, cord), flat_marks(plan, unrolled):
+            assert len(seen) >= 10
+            assert plan.differences(steps, plan.locate(seen)) == 0
+
+        score = plan.differences(steps, plan.sketched())
+        assert title in card.itertext() and int(title.split()[2]) == score
+        assert len(named(card, "mismatch")) == score
+
+
+Path("irregular.plan").write_text(IRREGULAR)
+examples = sorted((Path(__file__).parent.parent / "examples").glob("*.plan"))
+assert examples
+for each in [*examples, Path("irregular.plan")]:
+    print(each.name)
+    check(each)
