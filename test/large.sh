@@ -1,0 +1,29 @@
+#!/bin/sh
+# Runs plans that are far larger than a real disk through the built program.
+set -eu
+
+# A round braid with $1 threads and 12 scarce colors, and a sketch that goes all the way around.
+write_plan() {
+  awk -v n="$1" 'BEGIN {
+    print "slots", 2 * n
+    for (t = 0; t < n; t++) print "threads", 2 * t + t % 2 + 1
+    print "cross 1>" n - 1, n + 1 ">" 2 * n - 1
+    print "slide", 2 * n ">1", 2 * n - 1 ">" 2 * n, n ">" n + 1, n - 1 ">" n
+    print "turn 4"
+    for (c = 0; c < 12; c++) printf "color %c %d #%02x80%02x\n", 65 + c, n / 12 + 1, 20 * c, 240 - 20 * c
+    print "sketch"
+    for (row = 0; row < 8; row++) {
+      for (column = 0; column < n / 2; column++) printf "%c", 65 + (row * 5 + column * column) % 7
+      print ""
+    }
+  }' > large.plan
+}
+
+write_plan 64
+timeout 60 "$PROGRAM" large.plan large.svg --top 100 > out
+[ "$(grep -c '^Setup' out)" = 100 ]
+
+# The most slots that a plan may have.
+write_plan 500
+timeout 120 "$PROGRAM" large.plan large.svg --top 2 > out
+[ "$(grep -c '^Setup' out)" = 2 ]
