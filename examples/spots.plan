@@ -12,7 +12,6 @@ color K 2 #1d1b1a black
 sketch
 R K R
  R R R
-R R R
- K R R
-R R R
- R R K
+R K R
+ R R R
+K R R
