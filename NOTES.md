@@ -22,3 +22,19 @@
 5. The best setups come first, and none that's left out is better than one that's shown.
 6. I'm never shown the same cord twice, rolled or slid along.
 7. If I load the disk as it's drawn and make my moves, I get the cord that's drawn beside it.
+
+## Other rules
+- Setups with the same score come in a fixed order. Threads that the sketch leaves free get the
+  colors that are listed first, as far as those last.
+- If fewer different cords can be made than `--top` asks for, all of them are shown.
+- A plan is refused if a move fails in any repeat, however late, or if a thread never crosses.
+- A plan is refused if its colors add up to fewer threads than the braid needs. A count may be 0.
+- `around` has to be a multiple of the number of moves in a `cross`. The default is rounded up to one.
+- `slots` comes before `threads`, and there may be several `threads` lines.
+- The sketch's rows all have the same width, and blank lines in it are skipped.
+- Colors with different symbols count as different, even if they look the same.
+- Previews have the end that was braided first at the top.
+- An existing SVG file is replaced, unless it's the plan itself. A refused plan leaves it alone.
+- There's no limit on `--top`, or on how long the pattern takes to repeat. The time grows with the
+  square of each, so thousands of setups take seconds, and moves that were contrived to repeat only
+  after millions of stitches won't finish.
