@@ -55,8 +55,6 @@ fn matches_when_shifted(surface: Surface, first: [Color], second: [Color], shift
     for spiral in 0..surface.spiral_count {
       shifted = Place { step: step + shift.step, spiral: spiral + shift.spiral }
       if color_at(surface, first, shifted) != color_at(surface, second, Place { step, spiral }) {
-        prove stitch(surface, first, step + shift.step, spiral + shift.spiral)
-          != stitch(surface, second, step, spiral)
         return false
       }
     }

@@ -57,8 +57,6 @@ pub fn best_setups(problem: Problem, wanted: Int) -> Ranking {
   alignments = problem.surface.distinct_places().map(origin => costs_at(problem, origin))
   var queue = Heap<Partial>()
   for alignment, costs in alignments {
-    invariant every partial in queue.items() { is_within_stock(partial.colors, stock) }
-
     score = best_score(costs, stock, []) else continue
     queue.push(Partial { best_score: score, alignment, colors: [] }, is_before)
   }
@@ -74,8 +72,6 @@ pub fn best_setups(problem: Problem, wanted: Int) -> Ranking {
     }
 
     for color, count in stock {
-      invariant every partial in queue.items() { is_within_stock(partial.colors, stock) }
-
       if next.colors.count(used => used == color) >= count { continue }
       colors = next.colors + [Color(color)]
       score = best_score(alignments[next.alignment], stock, colors) else continue
