@@ -24,8 +24,8 @@
 7. If I load the disk as it's drawn and make my moves, I get the cord that's drawn beside it.
 
 ## Other rules
-- Setups with the same score come in a fixed order. Threads that the sketch leaves free get the
-  colors that are listed first, as far as those last.
+- Setups with the same score come in a fixed order. In the first of them, threads that the sketch
+  leaves free get the colors that are listed first, as far as those last.
 - If fewer different cords can be made than `--top` asks for, all of them are shown.
 - A plan is refused if a move fails in any repeat, however late, or if a thread never crosses.
 - A plan is refused if its colors add up to fewer threads than the braid needs. A count may be 0.
