@@ -91,3 +91,72 @@ test "whatever fails, the SVG is the old one or the whole new one" with scenario
     check_all_or_nothing("spiral.plan out.svg --top 1")
   })
 }
+
+fn expect_best_setup(plan_text: Str, expected: Str) {
+  with_tool(() => {
+    write_file("cord.plan", plan_text)
+    expect run_command("cord.plan cord.svg --top 1") == CommandResult { stdout: expected }
+  })
+}
+
+test "the round braid gets one setup, whichever way the disk is turned" with scenarios {
+  rest_of_repeat = each(
+    "slide 32>1 31>32 16>17 15>16\nturn 8",
+    "slide 32>1 31>32 16>17 15>16\nturn -8",
+    "turn -8\ncross 1>15 17>31\nturn -9",
+  )
+  plan_text = """
+    slots 32
+    threads 32 1 8 9 16 17 24 25
+    cross 1>15 17>31
+    {rest_of_repeat}
+    color N 4 navy
+    color R 2 red
+    color W 4 white
+    sketch
+    R W N W
+     R R W N
+    W N R R
+     N W N R
+    """
+  expected = """
+    8 threads, 4 stitches around the cord, 16 in the sketch
+
+    Setup 1: 0 mismatches
+      N navy (3 of 4): 16 17 32
+      R red (2 of 2): 1 8
+      W white (3 of 4): 9 24 25
+
+    """
+  expect_best_setup(plan_text, expected)
+}
+
+test "the flowers get one setup, whichever of the next two pairs comes to the top" with scenarios {
+  plan_text = """
+    slots 32
+    threads 32 1 4 5 8 9 12 13 16 17 20 21 24 25 28 29
+    cross 1>15 17>31
+    slide 32>1 31>32 16>17 15>16
+    turn {each(4, -12)}
+    color G 10 #2f6b4f leaf green
+    color P 6 #f2a7bd pink
+    color Y 2 #f6c945 yellow
+
+    sketch
+    . G G G .
+     G P P G .
+    G P Y P G
+     G P P G .
+    . G G G .
+    """
+  expected = """
+    16 threads, 8 stitches around the cord, 19 in the sketch
+
+    Setup 1: 0 mismatches
+      G leaf green (9 of 10): 1 4 5 9 13 16 20 21 24
+      P pink (6 of 6): 8 12 17 25 28 32
+      Y yellow (1 of 2): 29
+
+    """
+  expect_best_setup(plan_text, expected)
+}
