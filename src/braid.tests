@@ -1,3 +1,4 @@
+import ./routines { Habits, Routine }
 import ./samples { disk_with, moves, round_braid }
 
 test "the 8-thread round braid matches one that was worked by hand" {
@@ -32,4 +33,21 @@ test "moves that make no cord are refused" {
   expect trace(start, [out, back], none) fails :never_crosses(4)
   expect trace(start, [out, back, both], none) fails :uneven_cross(2, 1)
   expect trace(start, [both, :turn(1)], 3) fails :uneven_around(2)
+}
+
+// The first steps of the endless cord, however long its repeat is.
+fn first_steps(surface: Surface, count: Size) -> List<List<Thread>> {
+  List.filled_by(count, step => copy surface.steps[step % surface.steps.size])
+}
+
+test "how the disk is turned and the moves are listed never changes the cord" (
+  routine: Routine,
+  habits: Habits,
+) {
+  plain = trace(routine.start(), routine.actions(Habits {}), none)
+  varied = trace(routine.start(), routine.actions(habits), none)
+
+  // Two repeating patterns that agree for this long agree forever.
+  length = plain.steps.size + varied.steps.size
+  expect first_steps(varied, length) == first_steps(plain, length)
 }
