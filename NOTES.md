@@ -22,6 +22,8 @@
 5. The best setups come first, and none that's left out is better than one that's shown.
 6. I'm never shown the same cord twice, rolled or slid along.
 7. If I load the disk as it's drawn and make my moves, I get the cord that's drawn beside it.
+8. If every cross is evenly spaced, how I turn the disk between crosses never changes the cord, so
+   long as the same threads move between the same real slots.
 
 ## Other rules
 - Setups with the same score come in a fixed order. In the first of them, threads that the sketch

@@ -66,8 +66,20 @@ whichever slot is now at the top right, whatever is printed beside it. The `cros
 `turn` lines repeat in order for the whole cord.
 
 **The surface** is made of as many spirals as a `cross` has moves, so every `cross` needs the same
-number. Its first move adds a stitch to the first spiral, its second to the next one clockwise, and
-so on. The cord twists by half a stitch in each row, so the rows are staggered like bricks.
+number. The cord twists by half a stitch in each row, so the rows are staggered like bricks. A move's
+*start* is its FROM slot on the real disk, counting all turns so far. This rule applies when the
+moves of every `cross` start evenly spaced around the disk, as a single move or two opposite ones do:
+
+- **Spirals.** The first move begins the first spiral. In each later cross, that spiral takes the
+  move that starts nearest to its last one. A tie goes clockwise. In every cross the other moves go
+  to the other spirals in order around the disk, that same way, however they're listed. Moves are
+  still made in the order written.
+
+So how you turn the disk between crosses never changes the cord, if the same threads move between
+the same real slots.
+
+If any `cross` is unevenly spaced, that doesn't hold. Each cross's first move then adds a stitch to
+the first spiral, its second to the next one clockwise, and so on.
 
 **The sketch's** rows run along a spiral, and every second row sits half a stitch to the right.
 Spaces are ignored, so indent those rows to see it. The sketch can be no wider than the cord is

@@ -1,5 +1,6 @@
 // Follows the threads through a repeating sequence of moves, to find the cord's surface.
-import ./disk { Disk, Move, MoveError, Slot, Thread }
+import ./disk { Disk, Move, MoveError, Slot }
+import ./spirals { Cycle, Stitch }
 import ./surface { Count, Surface }
 
 pub type Action =
@@ -28,10 +29,12 @@ fn count_spirals(actions: [Action]) -> Count {
   Count.of(spiral_count else 0) else fail BraidError.no_stitches
 }
 
-// Returns the threads that made stitches, if the action makes any.
-fn perform(edit disk: Disk, action: Action) -> List<Thread>? {
+// Returns the stitches, if the action makes any.
+fn perform(edit disk: Disk, action: Action) -> List<Stitch>? {
   match action {
-    :cross(moves) => return moves.map(move => disk.move(move))
+    :cross(moves) => return moves.map(move => {
+      Stitch { thread: disk.move(move), start: disk.real_slot(move.from) }
+    })
     :slide(moves) => for move in moves { _ = disk.move(move) }
     :turn(distance) => disk.turn(distance)
   }
@@ -41,18 +44,21 @@ fn perform(edit disk: Disk, action: Action) -> List<Thread>? {
 
 // Repeats the actions until every thread is back in its own slot. Each repeat rearranges the slots
 // in the same reversible way, so that always happens, and no later move can go wrong.
-fn follow_threads(start: Disk, actions: [Action]) -> List<List<Thread>> {
-  var disk = copy start, steps = List<List<Thread>>(), repeat = 1
+fn follow_threads(start: Disk, actions: [Action]) -> Cycle {
+  var disk = copy start, crosses = List<List<Stitch>>(), repeat = 1
   loop {
     for index, action in actions {
       crossed = perform(edit disk, action) catch reason {
         fail BraidError.bad_move(index, repeat, reason)
       }
 
-      if crossed is some(threads) { steps.push(threads) }
+      if crossed is some(stitches) { crosses.push(stitches) }
     }
 
-    if disk.slots == start.slots { return steps }
+    if disk.slots == start.slots {
+      return Cycle { slot_count: disk.slot_count, crosses, turned: disk.turned - start.turned }
+    }
+
     repeat += 1
   }
 }
@@ -63,9 +69,11 @@ pub fn trace(start: Disk, actions: [Action], around: Count?) -> Surface {
   claim if succeeds { result.thread_count == start.slots.size }
 
   spiral_count = count_spirals(actions)
-  steps = follow_threads(start, actions)
+  cycle = follow_threads(start, actions)
   for thread, slot in start.slots {
-    if not steps.any(step => step.has(thread)) { fail BraidError.never_crosses(slot) }
+    if not cycle.crosses.any(cross => cross.any(stitch => stitch.thread == thread)) {
+      fail BraidError.never_crosses(slot)
+    }
   }
 
   if around is some(given) and given % spiral_count != 0 {
@@ -73,5 +81,5 @@ pub fn trace(start: Disk, actions: [Action], around: Count?) -> Surface {
   }
 
   wanted = around else start.thread_count().ceil_div(2)
-  Surface(start.thread_count(), wanted.ceil_div(spiral_count), steps)
+  Surface(start.thread_count(), wanted.ceil_div(spiral_count), cycle.steps())
 }

@@ -1,3 +1,4 @@
+import ./disk { Thread }
 import ./routines { Habits, Routine }
 import ./samples { disk_with, moves, round_braid }
 
@@ -50,4 +51,22 @@ test "how the disk is turned and the moves are listed never changes the cord" (
   // Two repeating patterns that agree for this long agree forever.
   length = plain.steps.size + varied.steps.size
   expect first_steps(varied, length) == first_steps(plain, length)
+}
+
+test "the pattern repeats only once the spirals are back on their first moves too" {
+  // Each thread is home after one repeat, but has gone three quarters of the way to the other's
+  // start.
+  actions: List<Action> = [:cross(moves([(0, 3), (4, 7)])), :turn(3)]
+  expect trace(disk_with(8, [0, 4]), actions, none).steps == [[0, 1], [1, 0]]
+}
+
+test "if any cross is unevenly spaced, every move goes to the spiral that it's listed for" {
+  actions: List<Action> = [
+    :cross(moves([(0, 7), (4, 2)])),
+    :cross(moves([(2, 4), (7, 0)])),  // the uneven one
+    :cross(moves([(4, 3), (0, 7)])),
+    :slide(moves([(3, 4), (7, 0)])),
+  ]
+  surface = trace(disk_with(8, [0, 4]), actions, none)
+  expect surface.steps == [[0, 1], [1, 0], [1, 0]]
 }

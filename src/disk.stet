@@ -12,6 +12,7 @@ pub type MoveError = no_thread(Slot) | taken(Slot) | no_such_slot(Slot)
 pub type Disk {
   pub readonly slot_count: Size,
   pub readonly slots: List<Slot>,  // the slot of each thread
+  pub readonly turned: Size,       // how many slots counterclockwise, leaving out whole turns
 }
   claim every slot in @slots { slot < @slot_count }
 
@@ -20,9 +21,12 @@ pub type Disk {
     every b in 0..@slots.size { a == b or @slots[a] != @slots[b] }
   }
 
-pub fn Disk.empty(slot_count: Size) -> Disk { Disk { slot_count, slots: [] } }
+pub fn Disk.empty(slot_count: Size) -> Disk { Disk { slot_count, slots: [], turned: 0 } }
 
 pub fn Disk.thread_count(self) -> Size { @slots.size }
+
+// The number that the slot had before any turn, which is the one that's printed beside it.
+pub fn Disk.real_slot(self, slot: Slot) -> Slot { (slot + @turned) % @slot_count }
 
 fn Disk.check_free(self, slot: Slot) {
   claim succeeds == (slot < @slot_count and not @slots.has(slot))
@@ -68,6 +72,7 @@ pub fn Disk.turn(edit self, distance: Int) {
 
   if @slot_count == 0 { return }
   new_top = distance.floor_mod(@slot_count)
+  @turned = @real_slot(new_top)
   @slots = @slots.map(slot => {
     if slot >= new_top { slot - new_top } else { slot + @slot_count - new_top }
   })

@@ -27,3 +27,9 @@ test "a turn brings a later slot to the top, and a negative turn undoes it" {
   disk.turn(-2)
   expect disk.slots == [0, 2, 7]
 }
+
+test "turns leave each thread in its real slot" (distances: List<Int>) {
+  var disk = disk_with([0, 2, 7])
+  for distance in distances { disk.turn(distance) }
+  expect disk.slots.map(slot => disk.real_slot(slot)) == [0, 2, 7]
+}

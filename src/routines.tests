@@ -8,8 +8,9 @@ type OneToFour = Size where 1 <= it <= 4
 type Small = Size where it < 6
 type Passes = List<Pass> where 1 <= it.size <= 4
 
-// The rim has a sector for each move of a cross, and a lane is the same slot in every sector. A pass
-// crosses one lane's threads into lane 0, `jump` sectors further on, and slides them back to their lane.
+// The rim has a sector for each move of a cross, and a lane is the same slot in every sector. A
+// pass crosses one lane's threads into lane 0, `jump` sectors further on, and slides them back to
+// their lane.
 pub data Pass { lane: Small, jump: Small }
 
 // If it `drifts`, each repeat leaves the threads one real slot further counterclockwise.
@@ -34,7 +35,10 @@ pub fn Routine.start(self) -> Disk {
 
 // How a move between real slots is written once the disk has been turned.
 fn Routine.written(self, from: Int, to: Int, turned: Int) -> Move {
-  Move { from: (from - turned).floor_mod(@slot_count()), to: (to - turned).floor_mod(@slot_count()) }
+  Move {
+    from: (from - turned).floor_mod(@slot_count()),
+    to: (to - turned).floor_mod(@slot_count()),
+  }
 }
 
 fn Routine.in_every_sector(self, from: Int, to: Int, turned: Int) -> List<Move> {
@@ -57,7 +61,10 @@ pub fn Routine.actions(self, habits: Habits) -> List<Action> {
   }
 
   drift = if @drifts { -1 } else { 0 }
-  if @drifts { actions.push(:slide(@start().slots.map(slot => @written(slot, slot + drift, turned)))) }
+  if @drifts {
+    actions.push(:slide(@start().slots.map(slot => @written(slot, slot + drift, turned))))
+  }
+
   actions.push(:turn(drift + habits.sectors_turned * @sector_size() - turned))
   actions
 }

@@ -34,6 +34,23 @@ A B . C A
 C . B A B
 """
 
+# The moves are listed out of order, and the first spiral takes each of them in turn.
+THREE_SPIRALS = """
+slots 36
+threads 36 1 4 5 8 9 12 13 16 17 20 21 24 25 28 29 32 33
+cross 1>11 25>35 13>23
+slide 36>1 35>36 12>13 11>12 24>25 23>24
+turn -8
+color A 7 #aa0000
+color B 7 #00aa00
+color C 7 #0000aa
+sketch
+A B . C A
+ B A A C C
+C . B A B
+ A C C B .
+"""
+
 
 class Plan:
     def __init__(self, text):
@@ -50,22 +67,47 @@ class Plan:
         self.stock = Counter({words[1]: int(words[2]) for words in colors})
         self.symbols = {words[3]: words[1] for words in colors}
 
-    def braid(self, start):
-        """Returns the colors of each step's stitches, until the disk looks as it did."""
-        disk, steps = dict(start), []
-        while not steps or disk != start:
+    def work(self, start):
+        """Makes the moves on the real disk, until it looks as it did and is held as it was.
+
+        Returns the (from, to, color) of each move of each cross.
+        """
+        disk, turned, crosses = dict(start), 0, []
+        while not crosses or disk != start or turned % self.slot_count:
             for keyword, *words in self.lines:
                 if keyword == "turn":
-                    by = int(words[0])
-                    disk = {(slot - 1 - by) % self.slot_count + 1: disk[slot] for slot in disk}
+                    turned += int(words[0])
                 if keyword in ("cross", "slide"):
                     moved = []
-                    for source, target in (map(int, word.split(">")) for word in words):
+                    for word in words:
+                        source, target = ((int(slot) - 1 + turned) % self.slot_count + 1
+                                          for slot in word.split(">"))
                         assert target not in disk
                         disk[target] = disk.pop(source)
-                        moved.append(disk[target])
+                        moved.append((source, target, disk[target]))
                     if keyword == "cross":
-                        steps.append(moved)
+                        crosses.append(moved)
+        return crosses
+
+    def is_evenly_spaced(self, cross):
+        starts = sorted(source for source, _, _ in cross)
+        return all(b - a == self.slot_count / self.spirals for a, b in zip(starts, starts[1:]))
+
+    def walk(self, slot, way):
+        """Returns every slot, going from `slot` clockwise if `way` is 1, and the other way if -1."""
+        return [(slot - 1 + way * far) % self.slot_count + 1 for far in range(self.slot_count)]
+
+    def braid(self, start):
+        """Returns the colors on the spirals at each step, for a whole number of repeats."""
+        crosses = self.work(start)
+        if not all(map(self.is_evenly_spaced, crosses)):
+            return [[color for _, _, color in cross] for cross in crosses]
+        steps, last = [], crosses[0][0][0]
+        for cross in crosses * self.spirals:
+            colors = {source: color for source, _, color in cross}
+            outward = zip(self.walk(last, 1), self.walk(last, -1))
+            last = next(slot for pair in outward for slot in pair if slot in colors)
+            steps.append([colors[slot] for slot in self.walk(last, 1) if slot in colors])
         return steps
 
     def differences(self, steps, stitches):
@@ -149,9 +191,12 @@ def check(path):
         assert len(named(card, "mismatch")) == score
 
 
-Path("irregular.plan").write_text(IRREGULAR)
 examples = sorted((Path(__file__).parent.parent / "examples").glob("*.plan"))
-assert examples
-for each in [*examples, Path("irregular.plan")]:
-    print(each.name)
-    check(each)
+plans = {path.stem: path.read_text() for path in examples}
+plans["irregular"] = IRREGULAR
+plans["three-spirals"] = THREE_SPIRALS
+plans["flowers-turned-back"] = plans["flowers"].replace("turn 4", "turn -12")
+for name, text in plans.items():
+    print(name)
+    Path(f"{name}.plan").write_text(text)
+    check(Path(f"{name}.plan"))
