@@ -160,3 +160,111 @@ test "the flowers get one setup, whichever of the next two pairs comes to the to
     """
   expect_best_setup(plan_text, expected)
 }
+
+test "mirrored moves make the spiral lean the other way" with scenarios {
+  plan_text = """
+    slots 32
+    threads 32 1 8 9 16 17 24 25
+    cross 32>18 16>2
+    slide 1>32 2>1 17>16 18>17
+    turn -8
+    color N 6 navy
+    color W 6 white
+    sketch
+    N W N W
+     N W N W
+    W N W N
+     W N W N
+    """
+  expected = """
+    8 threads, 4 stitches around the cord, 16 in the sketch
+
+    Setup 1: 0 mismatches
+      N navy (4 of 6): 1 16 17 32
+      W white (4 of 6): 8 9 24 25
+
+    """
+  expect_best_setup(plan_text, expected)
+}
+
+test "mirrored moves are left-handed, whichever way the disk is turned" with scenarios {
+  plan_text = """
+    slots 32
+    threads 32 1 8 9 16 17 24 25
+    cross 32>18 16>2
+    slide 1>32 2>1 17>16 18>17
+    turn {each(8, -8)}
+    color N 4 navy
+    color R 2 red
+    color W 4 white
+    sketch
+    R R N W
+     N W N W
+    W N W N
+     W N W R
+    """
+  expected = """
+    8 threads, 4 stitches around the cord, 16 in the sketch
+
+    Setup 1: 0 mismatches
+      N navy (3 of 4): 1 16 17
+      R red (2 of 2): 25 32
+      W white (3 of 4): 8 9 24
+
+    """
+  expect_best_setup(plan_text, expected)
+}
+
+test "the 16-thread round braid can be worked left-handed" with scenarios {
+  plan_text = """
+    slots 32
+    threads 32 1 4 5 8 9 12 13 16 17 20 21 24 25 28 29
+    cross 32>18 16>2
+    slide 1>32 2>1 17>16 18>17
+    turn -4
+    color N 10 navy
+    color W 10 white
+    sketch
+    N W W N N W
+     N W W N N W
+    N N W W N N
+     N N W W N N
+    """
+  expected = """
+    16 threads, 8 stitches around the cord, 24 in the sketch
+
+    Setup 1: 0 mismatches
+      N navy (8 of 10): 1 12 13 16 17 28 29 32
+      W white (8 of 10): 4 5 8 9 20 21 24 25
+
+    """
+  expect_best_setup(plan_text, expected)
+}
+
+test "a braid with one spiral can be worked left-handed" with scenarios {
+  plan_text = """
+    slots 8
+    threads 1 2 3 4 5 6 7
+    cross 5>8
+    turn -3
+    around 3
+    color R 6 red
+    color K 1 black
+    color Y 1 gold
+    sketch
+    R R R
+     Y R K
+    R R R
+     Y R K
+    """
+  expected = """
+    7 threads, 3 stitches around the cord, 12 in the sketch
+
+    Setup 1: 0 mismatches
+      R red (5 of 6): 1 3 5 6 7
+      K black (1 of 1): 2
+      Y gold (1 of 1): 4
+
+    """
+  expect_best_setup(plan_text, expected)
+}
