@@ -1,6 +1,7 @@
 import ./disk { Thread }
-import ./routines { Habits, Routine }
+import ./routines { Habits, Routine, mirrored }
 import ./samples { disk_with, moves, round_braid }
+import ./surface { Place }
 
 test "the 8-thread round braid matches one that was worked by hand" {
   surface = round_braid(8)
@@ -69,4 +70,28 @@ test "if any cross is unevenly spaced, every move goes to the spiral that it's l
   ]
   surface = trace(disk_with(8, [0, 4]), actions, none)
   expect surface.steps == [[0, 1], [1, 0], [1, 0]]
+}
+
+// The thread that's seen this many rows below `origin`, and this many half stitches to its right.
+fn seen(surface: Surface, origin: Place, row: Int, halves: Int) -> Thread {
+  surface.thread_at(surface.offset(origin, row, halves.floor_div(2)))
+}
+
+test "mirrored moves on a mirrored setup give the mirror-image cord" (
+  routine: Routine,
+  habits: Habits,
+  step: u8,
+) {
+  if routine.has_hand_from_straight_move() { return }
+  cord = trace(routine.start(), routine.actions(habits), none)
+  (start, actions) = mirrored(routine.start(), routine.actions(habits))
+  image = trace(start, actions, none)
+
+  origin = Place { step, spiral: 0 }
+  for row in -2..4 {
+    for column in 0..cord.around() {
+      halves = 2 * column + row.floor_mod(2)
+      expect seen(image, origin, row, halves) == seen(cord, origin, row, -halves)
+    }
+  }
 }
