@@ -1,17 +1,7 @@
 # Notes
 
 ## Open questions
-- **Which rotations are equivalent?** Two setups count as one when their cords are the same once
-  one is rolled or slid along the other. Turning the starting disk doesn't always do that. On a
-  16-thread round braid half a turn gives the same cord, but an eighth of a turn usually gives a
-  different one, with a different score, so both may be listed. Mirror images, and a cord turned
-  end for end, count as different.
-- **How much does the surface twist?** Every braid is given the same twist, of half a stitch to the
-  left in each row, so that the usual round-braid setups show their spirals. It isn't worked out
-  from the moves, and it hasn't been compared with a real cord. Moves that go the other way around
-  the disk get the same spiral, where a real cord would be its mirror image.
-- **Is the sketch a patch or a tile?** It's taken as one patch, matched wherever it fits best. The
-  braid repeats it at its own spacing. To control more of the cord, draw more of it.
+None.
 
 ## Rules that must always hold
 1. A move never puts two threads in one slot, and no thread is lost.
@@ -24,8 +14,16 @@
 7. If I load the disk as it's drawn and make my moves, I get the cord that's drawn beside it.
 8. If every cross is evenly spaced, how I turn the disk between crosses never changes the cord, so
    long as the same threads move between the same real slots.
+9. If every cross is evenly spaced, mirrored moves on a mirrored setup give the mirror-image cord,
+   unless the hand came from a move straight across.
+10. The cord that's drawn is the one that was scored, for either hand.
 
 ## Other rules
+- Turning the starting disk doesn't always give the same cord, rolled or slid along, and then both
+  setups may be listed. Mirror images, and a cord turned end for end, count as different.
+- The sketch is one patch, and isn't tiled. The braid repeats it at its own spacing.
+- The sheet's picture of the sketch leans as it would on the cord, so its rows slope down to the
+  left for a left-handed braid.
 - Setups with the same score come in a fixed order. In the first of them, threads that the sketch
   leaves free get the colors that are listed first, as far as those last.
 - If fewer different cords can be made than `--top` asks for, all of them are shown.

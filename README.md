@@ -70,16 +70,26 @@ number. The cord twists by half a stitch in each row, so the rows are staggered 
 *start* is its FROM slot on the real disk, counting all turns so far. This rule applies when the
 moves of every `cross` start evenly spaced around the disk, as a single move or two opposite ones do:
 
+- **Hand.** Take the first move of the first cross. Of the next cross that's made, take the move
+  that starts nearest to it along the rim. If that lies clockwise, the cord is right-handed, and if
+  counterclockwise, left-handed. If both ways are equally near, or it's the same slot, the hand is
+  the shorter way from the first move's FROM to its TO. Straight across counts as right-handed.
 - **Spirals.** The first move begins the first spiral. In each later cross, that spiral takes the
-  move that starts nearest to its last one. A tie goes clockwise. In every cross the other moves go
-  to the other spirals in order around the disk, that same way, however they're listed. Moves are
-  still made in the order written.
+  move that starts nearest to its last one. A tie goes clockwise on a right-handed cord, and
+  counterclockwise on a left-handed one. In every cross the other moves go to the other spirals in
+  order around the disk, that same way, however they're listed. Moves are still made in the order
+  written.
+- **Surface.** A right-handed cord's spirals run down to the right, and it twists to the left. A
+  left-handed one is its mirror image, in the scores and in both previews. The sketch is never
+  mirrored, and the disk is drawn as you load it.
 
 So how you turn the disk between crosses never changes the cord, if the same threads move between
-the same real slots.
+the same real slots. And mirrored moves on a mirrored setup give the mirror-image cord, unless the
+hand came from a move straight across.
 
-If any `cross` is unevenly spaced, that doesn't hold. Each cross's first move then adds a stitch to
-the first spiral, its second to the next one clockwise, and so on.
+**If any `cross` is unevenly spaced,** that rule isn't used, and neither promise holds. The cord is
+taken to be right-handed. Each cross's first move adds a stitch to the first spiral, its second to
+the next one clockwise, and so on.
 
 **The sketch's** rows run along a spiral, and every second row sits half a stitch to the right.
 Spaces are ignored, so indent those rows to see it. The sketch can be no wider than the cord is

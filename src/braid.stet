@@ -33,7 +33,11 @@ fn count_spirals(actions: [Action]) -> Count {
 fn perform(edit disk: Disk, action: Action) -> List<Stitch>? {
   match action {
     :cross(moves) => return moves.map(move => {
-      Stitch { thread: disk.move(move), start: disk.real_slot(move.from) }
+      Stitch {
+        thread: disk.move(move),
+        start: disk.real_slot(move.from),
+        end: disk.real_slot(move.to),
+      }
     })
     :slide(moves) => for move in moves { _ = disk.move(move) }
     :turn(distance) => disk.turn(distance)
@@ -80,6 +84,7 @@ pub fn trace(start: Disk, actions: [Action], around: Count?) -> Surface {
     fail BraidError.uneven_around(spiral_count)
   }
 
+  (hand, steps) = cycle.arrange()
   wanted = around else start.thread_count().ceil_div(2)
-  Surface(start.thread_count(), wanted.ceil_div(spiral_count), cycle.steps())
+  Surface(start.thread_count(), wanted.ceil_div(spiral_count), steps, hand)
 }

@@ -1,7 +1,7 @@
 import ./disk { Thread }
 import ./routines { Habits, Routine, mirrored }
 import ./samples { disk_with, moves, round_braid }
-import ./surface { Place }
+import ./surface { Hand, Place }
 
 test "the 8-thread round braid matches one that was worked by hand" {
   surface = round_braid(8)
@@ -61,7 +61,7 @@ test "the pattern repeats only once the spirals are back on their first moves to
   expect trace(disk_with(8, [0, 4]), actions, none).steps == [[0, 1], [1, 0]]
 }
 
-test "if any cross is unevenly spaced, every move goes to the spiral that it's listed for" {
+test "if any cross is unevenly spaced, the cord is right-handed and its spirals go as listed" {
   actions: List<Action> = [
     :cross(moves([(0, 7), (4, 2)])),
     :cross(moves([(2, 4), (7, 0)])),  // the uneven one
@@ -69,6 +69,7 @@ test "if any cross is unevenly spaced, every move goes to the spiral that it's l
     :slide(moves([(3, 4), (7, 0)])),
   ]
   surface = trace(disk_with(8, [0, 4]), actions, none)
+  expect surface.hand == :right
   expect surface.steps == [[0, 1], [1, 0], [1, 0]]
 }
 
@@ -95,3 +96,23 @@ test "mirrored moves on a mirrored setup give the mirror-image cord" (
     }
   }
 }
+
+// One thread on 8 slots crosses from the top to `to`, and its next cross starts at `next`.
+fn hand_of(to: Slot, next: Slot) -> Hand {
+  actions: List<Action> = [:cross(moves([(0, to)])), :slide(moves([(to, next)])), :turn(next)]
+  trace(disk_with(8, [0]), actions, none).hand
+}
+
+test "the way to the next cross gives the hand, whichever way the move goes" {
+  to = each(2, 4, 6)
+  expect hand_of(to, 3) == :right
+  expect hand_of(to, 5) == :left
+}
+
+test "if the next cross is opposite or in the same slot, the first move gives the hand" {
+  next = each(0, 4)
+  expect hand_of(3, next) == :right
+  expect hand_of(5, next) == :left
+}
+
+test "straight across counts as right-handed" { expect hand_of(4, 0) == :right }

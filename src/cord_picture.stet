@@ -10,7 +10,7 @@ import ./figure { Figure, ink_on, number }
 import ./plan { Plan }
 import ./ranking { Entry }
 import ./sketch { Cell }
-import ./surface { Place }
+import ./surface { Hand, Place }
 
 const pixels_per_stitch = 22.0
 const min_length = 14.0
@@ -34,19 +34,20 @@ data Point { x: F64, y: F64 }
 data Stitch { place: Place, shade: colors.Color }
 
 // The part of the unrolled surface that's shown.
-data Window { steps_per_row: F64, left: F64, top: F64, width: F64, length: F64 }
+data Window { hand: Hand, steps_per_row: F64, left: F64, top: F64, width: F64, length: F64 }
 
 // Each step goes one stitch around the cord and part of a row down it, and the twist then pulls it
 // back by half a stitch for each row.
 fn Window.point(self, step: F64, spiral: F64) -> Point {
   down = step / @steps_per_row
-  Point { x: step + spiral * @steps_per_row - down / 2.0 - @left, y: down - @top }
+  around = step + spiral * @steps_per_row - down / 2.0
+  Point { x: F64(@hand.sign) * around - @left, y: down - @top }
 }
 
 fn Window.center(self, place: Place) -> Point { @point(F64(place.step), F64(place.spiral)) }
 
 // A stitch is a hexagon, and each corner lies midway between it and two of its neighbors. Corners
-// are given in thirds of the way to the next stitch in the row, and to the one below on the left.
+// are given in thirds of the way to the next stitch in the row, and to the one below and behind.
 fn Window.corners(self, place: Place) -> List<Point> {
   [(2.0, 1.0), (1.0, 2.0), (-1.0, 1.0), (-2.0, -1.0), (-1.0, -2.0), (1.0, -1.0)].map(
     ((along, down)) => {
@@ -63,6 +64,7 @@ fn Window.of_sketch(plan: Plan) -> Window {
   surface = plan.problem.surface
   sketch = plan.problem.sketch
   plane = Window {
+    hand: surface.hand,
     steps_per_row: F64(surface.steps_per_row),
     left: 0.0,
     top: 0.0,
@@ -113,10 +115,10 @@ fn Window.stitches(self, plan: Plan, entry: Entry) -> List<Stitch> {
     (@top + @length + 1.0) * @steps_per_row
   ) {
     x = @center(Place { step, spiral: 0 }).x
-    for spiral in round_up((-0.5 - x) / @steps_per_row)..round_up(
+    for rightward in round_up((-0.5 - x) / @steps_per_row)..round_up(
       (@width + 0.5 - x) / @steps_per_row
     ) {
-      stitches.push(stitch_at(plan, entry, Place { step, spiral }))
+      stitches.push(stitch_at(plan, entry, Place { step, spiral: @hand.sign * rightward }))
     }
   }
 

@@ -25,7 +25,11 @@ pub data Habits {
 
 fn Routine.sector_size(self) -> Size { @spare_lanes + 2 }
 fn Routine.slot_count(self) -> Size { @sector_count * @sector_size() }
-fn Routine.drift(self) -> Int { if @drifts { -1 } else { 0 } }
+
+fn Routine.drift(self) -> Int {
+  if @drifts { -1 } else { 0 }
+}
+
 fn Routine.lane_of(self, pass: Pass) -> Size { 1 + pass.lane % (@sector_size() - 1) }
 
 pub fn Routine.start(self) -> Disk {
@@ -77,6 +81,7 @@ pub fn mirrored(start: Disk, actions: [Action]) -> (Disk, List<Action>) {
     :slide(moves) => Action.slide(mirrored_moves(moves, last))
     :turn(distance) => Action.turn(-distance)
   })
+
   (disk_with(start.slot_count, start.slots.map(slot => Slot(last - slot))), image)
 }
 
@@ -84,10 +89,12 @@ fn mirrored_moves(moves: [Move], last: Slot) -> List<Move> {
   moves.map(move => Move { from: last - move.from, to: last - move.to })
 }
 
-// A mirror can't change the hand if the second cross favors neither way, and the first move goes straight across.
+// A mirror can't change the hand if the second cross favors neither way, and the first move goes
+// straight across.
 pub fn Routine.has_hand_from_straight_move(self) -> Bool {
   first = @passes[0]
   next_lane = if @passes.get(1) is some(next) { @lane_of(next) } else { @lane_of(first) + @drift() }
   span = first.jump * @sector_size() - @lane_of(first)
-  (2 * (next_lane - @lane_of(first))) % @sector_size() == 0 and 2 * span.floor_mod(@slot_count()) == @slot_count()
+  (2 * (next_lane - @lane_of(first))) % @sector_size() == 0
+    and 2 * span.floor_mod(@slot_count()) == @slot_count()
 }

@@ -1,10 +1,17 @@
 import ./samples { round_braid, sketch_of }
 import ./sketch { Cell, Sketch }
-import ./surface { Surface }
+import ./surface { Hand, Surface }
 
 // The model draws a cord on squared paper and tries every setup. It shares no code with the search.
-// A square is `(column, height)`, and holds a stitch's color or is empty.
-data Paper { around: Int, row_height: Int, length: Int, stitches: Map<(Int, Int), Color> }
+// A square is `(column, height)`, and holds a stitch's color or is empty. The columns of a
+// left-handed cord are counted from the right.
+data Paper {
+  hand: Hand,
+  around: Int,
+  row_height: Int,
+  length: Int,
+  stitches: Map<(Int, Int), Color>,
+}
 
 fn draw(surface: Surface, setup: [Color]) -> Paper {
   around = surface.spiral_count * surface.steps_per_row
@@ -18,7 +25,7 @@ fn draw(surface: Surface, setup: [Color]) -> Paper {
     }
   }
 
-  Paper { around, row_height: surface.steps_per_row, length, stitches }
+  Paper { hand: surface.hand, around, row_height: surface.steps_per_row, length, stitches }
 }
 
 fn Paper.color(self, column: Int, height: Int) -> Color {
@@ -29,9 +36,10 @@ fn Paper.score(self, wanted: Sketch) -> Int {
   scores = @stitches.keys().map(((column, height)) => {
     wanted.cells.count(cell => {
       // The paper's columns lean with the cord's twist, by half a stitch in each row.
-      half_stitches = 2 * cell.column + cell.row % 2 + cell.row
-      right = half_stitches / 2
-      @color(column + right, height + right + cell.row * @row_height) != cell.color
+      from_left = 2 * cell.column + cell.row % 2
+      from_edge = if @hand is :right { from_left } else { 2 * wanted.width - from_left }
+      along = (from_edge + cell.row) / 2
+      @color(column + along, height + along + cell.row * @row_height) != cell.color
     })
   })
 
@@ -90,6 +98,7 @@ test "the ranking is the model's, on any small surface" (
   step_count: StepCount,
   spiral_count: OneOrTwo,
   steps_per_row: OneOrTwo,
+  hand: Hand,
   drawing: [[ThreeColors?; 3]; 3],
   counts: [FourThreads; 3],
   wanted: Wanted,
@@ -103,7 +112,7 @@ test "the ranking is the model's, on any small surface" (
   }
 
   problem = Problem {
-    surface: Surface(4, steps_per_row, steps),
+    surface: Surface(4, steps_per_row, steps, hand),
     sketch: Sketch { height: 3, width: 3, cells },
     stock: counts.map(count => Size(count)),
   }

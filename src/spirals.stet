@@ -1,16 +1,20 @@
-// Decides which spiral each stitch belongs to, by where its move starts on the real disk.
+// Finds a cord's hand, and each stitch's spiral, by where the moves start on the real disk.
 import ./disk { Thread }
-import ./surface { Count }
+import ./surface { Count, Hand }
 
-// `start` is the slot of the real disk that the thread was taken from.
-pub data Stitch { thread: Thread, start: Int }
+// `start` and `end` are the slots of the real disk that the thread moved between.
+pub data Stitch { thread: Thread, start: Int, end: Int }
 
 // The crosses that are made until every thread is back in its own slot, as the braider holds the
 // disk. By then she has turned it by `turned` slots, so the next cycle's moves start that much
 // further clockwise.
 pub data Cycle { slot_count: Count, crosses: List<List<Stitch>>, turned: Int }
 
-fn clockwise(slot_count: Count, from: Int, to: Int) -> Int { (to - from).floor_mod(slot_count) }
+// How far it is along the rim, going clockwise for the right hand and counterclockwise for the
+// left.
+fn distance(slot_count: Count, way: Hand, from: Int, to: Int) -> Int {
+  (way.sign * (to - from)).floor_mod(slot_count)
+}
 
 fn starts_of(cross: [Stitch]) -> List<Int> { cross.map(stitch => stitch.start) }
 
@@ -21,38 +25,66 @@ fn is_evenly_spaced(slot_count: Count, starts: [Int]) -> Bool {
   }
 }
 
-// The start that's nearest to `from` along the rim. A tie goes clockwise.
-fn nearest(slot_count: Count, from: Int, starts: [Int]) -> Int {
-  starts.min_by(start => {
-    ahead = clockwise(slot_count, from, start)
-    (min(ahead, slot_count - ahead), ahead)
-  }) else panic("a cross has moves")
+fn least_distance(slot_count: Count, way: Hand, from: Int, slots: [Int]) -> Int {
+  slots.map(slot => distance(slot_count, way, from, slot)).min() else panic("a cross has moves")
+}
+
+// The way to the nearest of the slots, or none if both ways are equally near.
+fn shorter_way(slot_count: Count, from: Int, slots: [Int]) -> Hand? {
+  clockwise = least_distance(slot_count, :right, from, slots)
+  counterclockwise = least_distance(slot_count, :left, from, slots)
+  if clockwise == counterclockwise { return none }
+  if clockwise < counterclockwise { :right } else { :left }
+}
+
+// The start that's nearest to `from` along the rim. A tie goes the hand's way.
+fn nearest(slot_count: Count, hand: Hand, from: Int, starts: [Int]) -> Int {
+  way = shorter_way(slot_count, from, starts) else hand
+  starts.min_by(start => distance(slot_count, way, from, start)) else panic("a cross has moves")
+}
+
+// The way from the first move to the next cross, or failing that, the way that the move itself
+// goes.
+fn Cycle.hand(self) -> Hand {
+  first = @crosses[0][0]
+  next_starts = if @crosses.get(1) is some(next) {
+    starts_of(next)
+  } else {
+    starts_of(@crosses[0]).map(start => start + @turned)
+  }
+
+  shorter_way(@slot_count, first.start, next_starts)
+    else shorter_way(@slot_count, first.start, [first.end])
+    else :right
 }
 
 // The thread on each spiral at each step, until the pattern repeats. That can take several cycles,
 // since a cycle may leave the first spiral on another move. No two spirals ever take the same move,
 // so it comes back to the first one.
-fn Cycle.follow_spirals(self) -> List<List<Thread>> {
+fn Cycle.follow_spirals(self, hand: Hand) -> List<List<Thread>> {
   first_starts = starts_of(@crosses[0])
   var steps = List<List<Thread>>(), last_start = first_starts[0]
   loop {
     for cross in @crosses {
-      last_start = nearest(@slot_count, last_start, starts_of(cross))
-      in_order = cross.sorted_by(stitch => clockwise(@slot_count, last_start, stitch.start))
+      last_start = nearest(@slot_count, hand, last_start, starts_of(cross))
+      in_order = cross.sorted_by(stitch => distance(@slot_count, hand, last_start, stitch.start))
       steps.push(in_order.map(stitch => stitch.thread))
     }
 
     // Moving this start back is the same as moving all of the next cycle's on.
     last_start -= @turned
-    if nearest(@slot_count, last_start, first_starts) == first_starts[0] { return steps }
+    if nearest(@slot_count, hand, last_start, first_starts) == first_starts[0] { return steps }
   }
 }
 
-// If any cross is unevenly spaced, the moves go to the spirals in the order that they're listed.
-pub fn Cycle.steps(self) -> List<List<Thread>> {
-  if @crosses.all(cross => is_evenly_spaced(@slot_count, starts_of(cross))) {
-    @follow_spirals()
-  } else {
-    @crosses.map(cross => cross.map(stitch => stitch.thread))
+// Returns the cord's hand, and the thread on each spiral at each step. If any cross is unevenly
+// spaced, the cord is right-handed, and the moves go to the spirals in the order that they're
+// listed.
+pub fn Cycle.arrange(self) -> (Hand, List<List<Thread>>) {
+  if not @crosses.all(cross => is_evenly_spaced(@slot_count, starts_of(cross))) {
+    return (:right, @crosses.map(cross => cross.map(stitch => stitch.thread)))
   }
+
+  hand = @hand()
+  (hand, @follow_spirals(hand))
 }

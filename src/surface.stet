@@ -1,23 +1,33 @@
 // The simplified surface of a cord: which thread forms each visible stitch.
 //
 // Stitches lie in rows along one or more parallel spirals, and each step of the braid adds one
-// stitch to every spiral. A round braid twists as it grows, so each row sits half a stitch to the
-// left of the one above, like brickwork. With 2 spirals, A and B, and 4 stitches around, the steps
-// lie like this:
+// stitch to every spiral. A round braid twists as it grows, so on a right-handed cord each row sits
+// half a stitch to the left of the one above, like brickwork. With 2 spirals, A and B, and 4
+// stitches around, the steps lie like this:
 //
 //     A0  A1  A2  A3  A4
 //   B2  B3  B4  B5  B6
 //     A5  A6  A7  A8  A9
 //   B7  B8  B9  B10 B11
+//
+// A left-handed cord is the mirror image of that, left for right.
 import ./disk { Thread }
 
 pub type Count = Size where it >= 1
+
+// `sign` is 1 if the spirals run clockwise on the disk and to the right on the cord, and
+// otherwise -1.
+pub table Hand | sign: Int {
+  right        | 1
+  left         | -1
+}
 
 // A stitch on the endless cord. The steps repeat and the spirals wrap around, so any numbers do.
 pub data Place { step: Int, spiral: Int }
 
 pub type Surface {
   pub readonly thread_count: Size,
+  pub readonly hand: Hand,
   pub readonly spiral_count: Count,
   // How many steps it takes for a spiral to come around below the start of another.
   pub readonly steps_per_row: Count,
@@ -34,8 +44,9 @@ pub fn Surface.new(
   thread_count: Size,
   steps_per_row: Count,
   take steps: List<List<Thread>>,
+  hand: Hand = :right,
 ) -> Surface {
-  Surface { thread_count, spiral_count: steps[0].size, steps_per_row, steps }
+  Surface { thread_count, hand, spiral_count: steps[0].size, steps_per_row, steps }
 }
 
 // The number of stitches around the cord.
@@ -48,10 +59,12 @@ pub fn Surface.thread_at(self, place: Place) -> Thread {
 }
 
 // The stitch that is `row` rows below `origin`, and `column` stitches to the right. Odd rows start
-// half a stitch to the right of even ones.
+// half a stitch to the right of even ones, whatever the hand.
 pub fn Surface.offset(self, origin: Place, row: Int, column: Int) -> Place {
-  // Going straight down by two rows means going down and left twice, and right once.
-  along = column + (row + 1).floor_div(2)
+  halves_right = 2 * column + row.floor_mod(2)
+
+  // Each row is twisted half a stitch back along its spiral, and that has to be made up.
+  along = (@hand.sign * halves_right + row) / 2
   Place { step: origin.step + along + row * @steps_per_row, spiral: origin.spiral - row }
 }
 

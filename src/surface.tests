@@ -12,6 +12,14 @@ test "a row follows one spiral, and the next row is on the spiral below it" {
   expect row_of(two_spirals(), start, 2) == [2, 4, 6, 0]
 }
 
+test "on a left-handed cord, rows run backward and odd ones still start to the right" {
+  surface = Surface(8, 2, two_spirals().steps, :left)
+  start = Place { step: 0, spiral: 0 }
+  expect row_of(surface, start, 0) == [0, 6, 4, 2]
+  expect row_of(surface, start, 1) == [5, 3, 1, 7]
+  expect row_of(surface, start, 2) == [2, 0, 6, 4]
+}
+
 test "a single spiral comes around below itself" {
   surface = Surface(5, 3, [[0], [1], [2], [3], [4]])
   start = Place { step: 0, spiral: 0 }

@@ -66,6 +66,7 @@ class Plan:
         colors = [words for words in self.lines if words[0] == "color"]
         self.stock = Counter({words[1]: int(words[2]) for words in colors})
         self.symbols = {words[3]: words[1] for words in colors}
+        self.hand = self.find_hand()
 
     def work(self, start):
         """Makes the moves on the real disk, until it looks as it did and is held as it was.
@@ -97,6 +98,18 @@ class Plan:
         """Returns every slot, going from `slot` clockwise if `way` is 1, and the other way if -1."""
         return [(slot - 1 + way * far) % self.slot_count + 1 for far in range(self.slot_count)]
 
+    def find_hand(self):
+        """Returns 1 for a right-handed cord, and -1 for a left-handed one."""
+        crosses = self.work(dict.fromkeys(self.threads)) * 2
+        if not all(map(self.is_evenly_spaced, crosses)):
+            return 1
+        first_source, first_target, _ = crosses[0][0]
+        for goals in [source for source, _, _ in crosses[1]], [first_target]:
+            right, left = (min(map(self.walk(first_source, way).index, goals)) for way in (1, -1))
+            if right != left:
+                return 1 if right < left else -1
+        return 1
+
     def braid(self, start):
         """Returns the colors on the spirals at each step, for a whole number of repeats."""
         crosses = self.work(start)
@@ -105,9 +118,9 @@ class Plan:
         steps, last = [], crosses[0][0][0]
         for cross in crosses * self.spirals:
             colors = {source: color for source, _, color in cross}
-            outward = zip(self.walk(last, 1), self.walk(last, -1))
+            outward = zip(self.walk(last, self.hand), self.walk(last, -self.hand))
             last = next(slot for pair in outward for slot in pair if slot in colors)
-            steps.append([colors[slot] for slot in self.walk(last, 1) if slot in colors])
+            steps.append([colors[slot] for slot in self.walk(last, self.hand) if slot in colors])
         return steps
 
     def differences(self, steps, stitches):
@@ -118,9 +131,11 @@ class Plan:
             for k in range(len(steps)) for j in range(self.spirals))
 
     def sketched(self):
-        return [(column + (row + 1) // 2 + row * self.steps_per_row, -row, symbol)
-                for row, symbols in enumerate(self.rows)
-                for column, symbol in enumerate(symbols) if symbol != "."]
+        cells = [(column + row % 2 / 2, row, symbol)
+                 for row, symbols in enumerate(self.rows)
+                 for column, symbol in enumerate(symbols) if symbol != "."]
+        return [(round(self.hand * x + row / 2) + row * self.steps_per_row, -row, symbol)
+                for x, row, symbol in cells]
 
     def locate(self, marks):
         """Turns (x, y, color) on the flat surface into (step, spiral, color)."""
@@ -128,7 +143,7 @@ class Plan:
         stitches = []
         for x, y, color in marks:
             step = (y - first_y) * self.steps_per_row
-            spiral = (x - first_x + (y - first_y) / 2 - step) / self.steps_per_row
+            spiral = (self.hand * (x - first_x) + (y - first_y) / 2 - step) / self.steps_per_row
             assert abs(step - round(step)) < 0.15 and abs(spiral - round(spiral)) < 0.15
             stitches.append((round(step), round(spiral), color))
         return stitches
@@ -166,12 +181,40 @@ def load_disk(plan, card):
     return disk
 
 
+def shape(stitches):
+    """Returns where each stitch lies, counted from the first."""
+    first_step, first_spiral, _ = stitches[0]
+    return [(step - first_step, spiral - first_spiral) for step, spiral, _ in stitches]
+
+
+def differences_from_sketch(plan, seen):
+    """The marks have to lie as the sketch's cells do. Returns how many have another color."""
+    stitches, cells = plan.locate(seen), plan.sketched()
+    assert shape(stitches) == shape(cells)
+    return sum(stitch[2] != cell[2] for stitch, cell in zip(stitches, cells))
+
+
+def mirrored(text):
+    """Returns the plan with its threads and moves as they look in a mirror."""
+    beyond_last = Plan(text).slot_count + 1
+    lines = []
+    for line in text.splitlines():
+        if line.startswith(("threads", "cross", "slide")):
+            line = re.sub(r"\d+", lambda slot: str(beyond_last - int(slot[0])), line)
+        if line.startswith("turn"):
+            line = f"turn {-int(line.split()[1])}"
+        lines.append(line)
+    return "\n".join(lines)
+
+
 def check(path):
     plan = Plan(path.read_text())
     printed = subprocess.check_output([os.environ["PROGRAM"], path, "out.svg", "-n", "12"], text=True)
     sheet = ElementTree.parse("out.svg")
     cards, paragraphs = named(sheet, "setup"), printed.split("\n\n")[1:]
     assert len(cards) == len(paragraphs) > 1
+    [sketch] = named(sheet, "sketch")
+    assert differences_from_sketch(plan, flat_marks(plan, sketch)) == 0
     for card, paragraph in zip(cards, paragraphs):
         title, *colors = paragraph.splitlines()
         disk = load_disk(plan, card)
@@ -189,6 +232,8 @@ def check(path):
         score = plan.differences(steps, plan.sketched())
         assert title in card.itertext() and int(title.split()[2]) == score
         assert len(named(card, "mismatch")) == score
+        bordered = flat_marks(plan, unrolled)[-len(plan.sketched()):]
+        assert differences_from_sketch(plan, bordered) == score
 
 
 examples = sorted((Path(__file__).parent.parent / "examples").glob("*.plan"))
@@ -196,6 +241,7 @@ plans = {path.stem: path.read_text() for path in examples}
 plans["irregular"] = IRREGULAR
 plans["three-spirals"] = THREE_SPIRALS
 plans["flowers-turned-back"] = plans["flowers"].replace("turn 4", "turn -12")
+plans |= {f"{name}-mirrored": mirrored(text) for name, text in plans.items()}
 for name, text in plans.items():
     print(name)
     Path(f"{name}.plan").write_text(text)
