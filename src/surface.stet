@@ -104,10 +104,28 @@ fn Surface.is_symmetric_under(self, shift: Place) -> Bool {
   true
 }
 
+// Every shift that only changes which thread is which. Testing one looks at every stitch, but one
+// such shift followed by another is also one, so few of them need the test.
+fn Surface.symmetries(self) -> Set<Place> {
+  var found = Set.of([Place { step: 0, spiral: 0 }])
+  for shift in @places() {
+    if found.has(shift) or not @is_symmetric_under(shift) { continue }
+    for earlier in found.keys() {
+      var next = @shifted(earlier, shift)
+      while not found.has(next) {
+        found.add(next)
+        next = @shifted(next, shift)
+      }
+    }
+  }
+
+  found
+}
+
 // Leaves out each place from which the surface looks as it does from an earlier one, apart from the
 // threads' names. Any cord that can be seen from there can be made here with the same colors.
 pub fn Surface.distinct_places(self) -> List<Place> {
-  symmetries = @places().filter(shift => @is_symmetric_under(shift))
+  symmetries = @symmetries()
   var distinct = List<Place>(), covered = Set<Place>()
   for place in @places() {
     if covered.has(place) { continue }

@@ -37,3 +37,15 @@ test "a regular surface has one distinct place, and an irregular one has more" {
   expect two_spirals().distinct_places() == [Place { step: 0, spiral: 0 }]
   expect Surface(3, 1, [[0], [1], [0], [2]]).distinct_places().map(place => place.step) == [0, 1]
 }
+
+test "the symmetries are those that testing every shift finds" {
+  (step_count, spiral_count) = (each(1, 4, 6), each(1, 2, 4))
+  (thread_count, slope, run) = (each(2, 3, 4), each(0..3), each(1, 2))
+  steps = List.filled_by(step_count, step => {
+    List.filled_by(spiral_count, spiral => Thread((step + slope * spiral) / run % thread_count))
+  })
+
+  surface = Surface(thread_count, 1, steps)
+  expect surface.symmetries()
+    == Set.of(surface.places().filter(shift => surface.is_symmetric_under(shift)))
+}

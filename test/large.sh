@@ -27,3 +27,16 @@ timeout 60 "$PROGRAM" large.plan large.svg --top 100 > out
 write_plan 500
 timeout 120 "$PROGRAM" large.plan large.svg --top 2 > out
 [ "$(grep -c '^Setup' out)" = 2 ]
+
+# A cross of 500 moves, of which the first spiral takes each in turn, so a repeat has 250,000 stitches.
+awk 'BEGIN {
+  print "slots 1000"
+  for (slot = 1; slot < 1000; slot += 2) {
+    print "threads", slot
+    moves = moves " " slot ">" (slot + 2) % 1000 + 1
+  }
+  print "cross" moves
+  print "turn 3\ncolor A 500 red\ncolor B 500 blue\nsketch\nABBA\nBABB\nAABB"
+}' > large.plan
+timeout 60 "$PROGRAM" large.plan large.svg --top 2 > out
+[ "$(grep -c '^Setup' out)" = 2 ]
