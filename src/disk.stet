@@ -70,6 +70,11 @@ pub fn Disk.move(edit self, move: Move) -> Thread {
 pub fn Disk.turn(edit self, distance: Int) {
   claim @slots.size == old @slots.size and @slot_count == old @slot_count
 
+  // Each thread stays in its own slot of the real disk.
+  claim every thread in 0..@slots.size {
+    @real_slot(@slots[thread]) == (old self).real_slot((old @slots)[thread])
+  }
+
   if @slot_count == 0 { return }
   new_top = distance.floor_mod(@slot_count)
   @turned = @real_slot(new_top)

@@ -13,6 +13,13 @@ pub data Cycle { slot_count: Count, crosses: List<List<Stitch>>, turned: Int }
 // How far it is along the rim, going clockwise for the right hand and counterclockwise for the
 // left.
 fn distance(slot_count: Count, way: Hand, from: Int, to: Int) -> Int {
+  claim result
+    == if way == :right {
+      (to - from).floor_mod(slot_count)
+    } else {
+      (from - to).floor_mod(slot_count)
+    }
+
   (way.sign * (to - from)).floor_mod(slot_count)
 }
 
@@ -37,10 +44,28 @@ fn shorter_way(slot_count: Count, from: Int, slots: [Int]) -> Hand? {
   if clockwise < counterclockwise { :right } else { :left }
 }
 
+// How far apart two slots are, by the shorter way around.
+spec fn gap(slot_count: Count, a: Int, b: Int) -> Int {
+  min((a - b).floor_mod(slot_count), (b - a).floor_mod(slot_count))
+}
+
 // The start that's nearest to `from` along the rim. A tie goes the hand's way.
 fn nearest(slot_count: Count, hand: Hand, from: Int, starts: [Int]) -> Int {
-  way = shorter_way(slot_count, from, starts) else hand
-  starts.min_by(start => distance(slot_count, way, from, start)) else panic("a cross has moves")
+  claim starts.has(result)
+  claim every start in starts {
+    gap(slot_count, from, result) <= gap(slot_count, from, start)
+  }
+
+  claim every start in starts {
+    if gap(slot_count, from, start) == gap(slot_count, from, result) {
+      distance(slot_count, hand, from, result) <= distance(slot_count, hand, from, start)
+    }
+  }
+
+  starts.min_by(start => {
+    ahead = distance(slot_count, hand, from, start)
+    (min(ahead, distance(slot_count, hand, start, from)), ahead)
+  }) else panic("a cross has moves")
 }
 
 // The way from the first move to the next cross, or failing that, the way that the move itself

@@ -68,6 +68,19 @@ pub fn Surface.offset(self, origin: Place, row: Int, column: Int) -> Place {
   Place { step: origin.step + along + row * @steps_per_row, spiral: origin.spiral - row }
 }
 
+// What lies some way to the right on a left-handed cord lies as far to the left on a right-handed
+// one. In an odd row, columns 0 and -1 are the ones on either side of `origin`.
+pub proof fn hands_are_mirror_images(
+  right: Surface,
+  left: Surface,
+  origin: Place,
+  row: Size,
+  column: Size,
+) {
+  require right.hand == :right, left.hand == :left, left.steps_per_row == right.steps_per_row
+  claim left.offset(origin, row, column) == right.offset(origin, row, -column - row % 2)
+}
+
 // Every stitch of one repeat of the pattern, in the order that they're made.
 pub fn Surface.places(self) -> List<Place> {
   claim result.size > 0
