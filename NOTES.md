@@ -37,4 +37,5 @@ None.
 - An existing SVG file is replaced, unless it's the plan itself. A refused plan leaves it alone.
 - There's no limit on `--top`, or on how long the pattern takes to repeat. The time grows with the
   square of each, so thousands of setups take seconds, and moves that were contrived to repeat only
-  after millions of stitches won't finish.
+  after millions of stitches won't finish. The pattern repeats once the threads are home and the
+  spirals are back on their first moves.
