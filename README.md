@@ -101,7 +101,8 @@ differ where it fits best. Setups that make the same cord, rolled or slid along,
 Proved, for every input:
 - No two threads are ever in one slot. A move carries just its own thread, and neither a move nor a
   turn loses one. A move is refused only if it has no thread to take or no free slot to go to.
-- A turn leaves every thread in its own slot of the real disk.
+- A turn takes the disk round by the distance given, the way that its sign says, and leaves every
+  thread in its own slot of the real disk.
 - Given its last start and a cross's starts, the first spiral picks the nearest, and a tie goes the
   hand's way. Finding those starts and the hand is only tested.
 - Stitches lie on a left-handed surface as the mirror image of a right-handed one, for the scores.
@@ -113,7 +114,7 @@ Proved, for every input:
 Only tested:
 - That no better setup is left out. The search is compared with trying every setup, on generated
   small surfaces of either hand and on the 8-thread round braid.
-- Reading the plan, which way a turn goes, and which thread makes each stitch.
+- Reading the plan, and which thread makes each stitch.
 - That how the disk is turned never changes the cord, and that mirrored moves give its mirror image.
   Both are tried on generated, evenly spaced braids of one to four spirals.
 - The printed slots and the pictures. A separate program loads each disk as it's drawn, braids it,

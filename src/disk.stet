@@ -36,6 +36,7 @@ fn Disk.check_free(self, slot: Slot) {
 }
 
 pub fn Disk.add_thread(edit self, slot: Slot) {
+  claim succeeds == (slot < @slot_count and not (old @slots).has(slot))
   claim if succeeds { @slots == old @slots + [slot] }
 
   @check_free(slot)
@@ -49,8 +50,8 @@ pub fn Disk.move(edit self, move: Move) -> Thread {
     == ((old @slots).has(move.from) and move.to < @slot_count and not (old @slots).has(move.to))
   claim if fails { identical(self, old self) }
 
-  // That thread moves, and every other one stays where it was.
-  claim @slots.size == old @slots.size and @slot_count == old @slot_count
+  // That thread moves, and the disk and every other thread stay where they were.
+  claim @slots.size == old @slots.size and @slot_count == old @slot_count and @turned == old @turned
   claim if succeeds {
     result < @slots.size and (old @slots)[result] == move.from and @slots[result] == move.to
   }
@@ -69,6 +70,12 @@ pub fn Disk.move(edit self, move: Move) -> Thread {
 // top. A negative distance turns it the other way.
 pub fn Disk.turn(edit self, distance: Int) {
   claim @slots.size == old @slots.size and @slot_count == old @slot_count
+
+  // The disk goes round by the whole distance, and carries every thread with it.
+  claim if @slot_count > 0 { @turned == (old @turned + distance).floor_mod(@slot_count) }
+  claim every thread in 0..@slots.size {
+    @slots[thread] == ((old @slots)[thread] - distance).floor_mod(@slot_count)
+  }
 
   // Each thread stays in its own slot of the real disk.
   claim every thread in 0..@slots.size {
