@@ -48,6 +48,8 @@ test "how the disk is turned and the moves are listed never changes the cord" (
 ) {
   plain = trace(routine.start(), routine.actions(Habits {}), none)
   varied = trace(routine.start(), routine.actions(habits), none)
+  expect varied.hand == plain.hand
+  expect varied.steps_per_row == plain.steps_per_row
 
   // Two repeating patterns that agree for this long agree forever.
   length = plain.steps.size + varied.steps.size
@@ -87,6 +89,7 @@ test "mirrored moves on a mirrored setup give the mirror-image cord" (
   cord = trace(routine.start(), routine.actions(habits), none)
   (start, actions) = mirrored(routine.start(), routine.actions(habits))
   image = trace(start, actions, none)
+  expect image.hand != cord.hand
 
   origin = Place { step, spiral: 0 }
   for row in -2..4 {
