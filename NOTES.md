@@ -25,7 +25,8 @@ None.
 - The sheet's picture of the sketch leans as it would on the cord, so its rows slope down to the
   left for a left-handed braid.
 - Setups with the same score come in a fixed order. In the first of them, threads that the sketch
-  leaves free get the colors that are listed first, as far as those last.
+  leaves free get the colors that are listed first, as far as those last, and unless that would give
+  the setup a better score elsewhere on the cord.
 - If fewer different cords can be made than `--top` asks for, all of them are shown.
 - A plan is refused if a move fails in any repeat, however late, or if a thread never crosses.
 - A plan is refused if its colors add up to fewer threads than the braid needs. A count may be 0.

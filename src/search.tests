@@ -1,3 +1,4 @@
+import ./ranking { Entry }
 import ./samples { round_braid, sketch_of }
 import ./sketch { Cell, Sketch }
 import ./surface { Hand, Surface }
@@ -93,7 +94,7 @@ type FourThreads = Size where it < 4
 type Wanted = Size where 1 <= it <= 20
 type StepCount = Size where 1 <= it <= 4
 
-test "the ranking is the model's, on any small surface" (
+data SmallProblem {
   threads: [[FourThreads; 2]; 4],
   step_count: StepCount,
   spiral_count: OneOrTwo,
@@ -101,23 +102,26 @@ test "the ranking is the model's, on any small surface" (
   hand: Hand,
   drawing: [[ThreeColors?; 3]; 3],
   counts: [FourThreads; 3],
-  wanted: Wanted,
-) {
-  steps = threads[..step_count].map(step => step[..spiral_count].map(thread => Size(thread)))
+}
+
+fn SmallProblem.problem(self) -> Problem {
+  steps = @threads[..@step_count].map(step => step[..@spiral_count].map(thread => Size(thread)))
   var cells = List<Cell>()
-  for row, colors in drawing {
+  for row, colors in @drawing {
     for column, drawn in colors {
       if drawn is some(color) { cells.push(Cell { row, column, color }) }
     }
   }
 
-  problem = Problem {
-    surface: Surface(4, steps_per_row, steps, hand),
+  Problem {
+    surface: Surface(4, @steps_per_row, steps, @hand),
     sketch: Sketch { height: 3, width: 3, cells },
-    stock: counts.map(count => Size(count)),
+    stock: @counts.map(count => Size(count)),
   }
+}
 
-  expect_same_as_model(problem, wanted)
+test "the ranking is the model's, on any small surface" (small: SmallProblem, wanted: Wanted) {
+  expect_same_as_model(small.problem(), wanted)
 }
 
 test "the ranking is the model's, for every cord of an 8-thread round braid" {
@@ -133,4 +137,48 @@ test "a scarce color and a vast number of ties don't slow the search" {
   // Of the sketch's 64 stitches, two threads make three each, and none of the rest more than two.
   least = Size(64 - 2 * 3 - 6 * 2)
   expect best_setups(problem, 3).entries.map(entry => entry.fit.mismatches) == [least, least, least]
+}
+
+// In the first setup of each score, no thread that the sketch leaves free could have a color that's
+// listed earlier, and still get that score.
+fn expect_first_colors_on_free_threads(problem: Problem) {
+  Problem { surface, sketch: drawing, stock } = problem
+  entries = best_setups(problem, 1000).entries
+  for tied in entries.chunks_by(entry => entry.fit.mismatches) {
+    Entry { setup, fit } = tied[0]
+    sketched = drawing.cells.map(cell => surface.thread_at(cell.place(surface, fit.origin)))
+    for thread, color in setup {
+      if sketched.has(thread) { continue }
+      for earlier in 0..color {
+        has_run_out = setup.count(used => used == earlier) == stock[earlier]
+        var recolored = copy setup
+        recolored[thread] = earlier
+        expect has_run_out or draw(surface, recolored).score(drawing) < fit.mismatches
+      }
+    }
+  }
+}
+
+test "free threads get the first colors, on any small surface" (small: SmallProblem) {
+  // A sketch with few stitches leaves more threads free.
+  var problem = small.problem()
+  problem.sketch.cells.truncate(each(1, 2, 9))
+  expect_first_colors_on_free_threads(problem)
+}
+
+test "free threads get the first colors, on the 8-thread round braid" {
+  stock: List<Size> = each([8, 8, 0], [0, 5, 4], [2, 3, 4])
+  drawing = sketch_of(each(["2"], ["01"], ["2.", ".1"], ["."]))
+  expect_first_colors_on_free_threads(Problem { surface: round_braid(8), sketch: drawing, stock })
+}
+
+test "free threads move on to the next color when one runs out" {
+  problem = Problem { surface: round_braid(8), sketch: sketch_of(["3"]), stock: [2, 0, 3, 8] }
+  expect best_setups(problem, 1).entries[0].setup == [3, 0, 0, 2, 2, 2, 3, 3]
+}
+
+test "a free thread can't have the first color if that would give the setup a better score" {
+  problem = Problem { surface: Surface(2, 1, [[0], [1]]), sketch: sketch_of(["0"]), stock: [2, 2] }
+  expect best_setups(problem, 5).entries.map(entry => (entry.setup, entry.fit.mismatches))
+    == [([0, 0], 0), ([0, 1], 0), ([1, 1], 1)]
 }
