@@ -107,8 +107,9 @@ Proved, for every input:
   hand's way. Finding those starts and the hand is only tested.
 - Stitches lie on a left-handed surface as the mirror image of a right-handed one, for the scores.
 - Every ranked setup gives each thread one color, and uses no more of a color than you have.
-- A setup's score is the count of mismatched stitches at one alignment, and no alignment in the
-  pattern's repeat has fewer. Which stitch lies under each cell of the sketch is only tested.
+- A setup's score is the count of mismatched stitches at one alignment, and no alignment anywhere on
+  the cord has fewer. The claim finds the stitch under each cell by walking from one stitch to the
+  next, and shares no code with the count.
 - The ranking is in order of score, and no cord in it is another one rolled or slid along.
 
 Only tested:

@@ -20,9 +20,8 @@ pub spec fn is_within_stock(setup: [Color], stock: [Size]) -> Bool {
 }
 
 // The color of a stitch, for claims, which have to make sense for a setup of any size.
-spec fn stitch(surface: Surface, setup: [Color], step: Int, spiral: Int) -> Color? {
-  threads = try surface.steps.get(step.floor_mod(surface.steps.size))
-  setup.get(try threads.get(spiral.floor_mod(surface.spiral_count)))
+pub spec fn stitch(surface: Surface, setup: [Color], step: Int, spiral: Int) -> Color? {
+  setup.get(surface.thread_of(step, spiral))
 }
 
 // The second cord is the first one, moved this many steps along and this many spirals around.

@@ -12,6 +12,7 @@
 //
 // A left-handed cord is the mirror image of that, left for right.
 import ./disk { Thread }
+import ./remainders { wraps_at_any_time }
 
 pub type Count = Size where it >= 1
 
@@ -52,15 +53,74 @@ pub fn Surface.new(
 // The number of stitches around the cord.
 pub fn Surface.around(self) -> Int { @spiral_count * @steps_per_row }
 
-pub fn Surface.thread_at(self, place: Place) -> Thread {
+// The thread that makes a stitch, for claims, whose numbers have no limit.
+pub spec fn Surface.thread_of(self, step: Int, spiral: Int) -> Thread {
+  opaque
+
   claim result < @thread_count
 
+  @steps[step.floor_mod(@steps.size)][spiral.floor_mod(@spiral_count)]
+}
+
+// The surface looks the same from any stitch as from that stitch's place in the first repeat.
+pub proof fn Surface.repeats(self, step: Int, spiral: Int, steps: Int, spirals: Int) {
+  claim @thread_of(step.floor_mod(@steps.size) + steps, spiral.floor_mod(@spiral_count) + spirals)
+    == @thread_of(step + steps, spiral + spirals)
+
+  wraps_at_any_time(step, steps, @steps.size)
+  wraps_at_any_time(spiral, spirals, @spiral_count)
+}
+
+pub fn Surface.thread_at(self, place: Place) -> Thread {
+  claim result < @thread_count
+  claim result == @thread_of(place.step, place.spiral)
+
   @steps[place.step.floor_mod(@steps.size)][place.spiral.floor_mod(@spiral_count)]
+}
+
+// How far one stitch is from another.
+pub spec data Way { steps: Int, spirals: Int }
+
+// The way from the first stitch of the top row to the first of this one, taking one row at a time
+// in the picture above. It zigzags, down to the right and then down to the left.
+spec fn Surface.way_down(self, row: Int) -> Way {
+  if row <= 0 { return Way { steps: 0, spirals: 0 } }
+  above = @way_down(row - 1)
+  side: Hand = if row % 2 == 1 { :right } else { :left }
+
+  // Of the two stitches below another, the one on the hand's side was made a step later.
+  Way {
+    steps: above.steps + @steps_per_row + if side == @hand { 1 } else { 0 },
+    spirals: above.spirals - 1,
+  }
+}
+
+// The way from a sketch's top left corner to one of its stitches.
+pub spec fn Surface.way_to(self, row: Int, column: Int) -> Way {
+  opaque
+
+  down = @way_down(row)
+  Way { ..down, steps: if @hand is :right { down.steps + column } else { down.steps - column } }
+}
+
+proof fn Surface.zigzag_adds_up(self, row: Int) {
+  require row >= 0
+  claim @way_down(row).spirals == -row
+  claim @way_down(row).steps
+    == row * @steps_per_row + if @hand is :right { (row + 1) / 2 } else { row / 2 }
+
+  if row > 0 { @zigzag_adds_up(row - 1) }
 }
 
 // The stitch that is `row` rows below `origin`, and `column` stitches to the right. Odd rows start
 // half a stitch to the right of even ones, whatever the hand.
 pub fn Surface.offset(self, origin: Place, row: Int, column: Int) -> Place {
+  spec way = @way_to(row, column)
+  claim if row >= 0 {
+    result.step == origin.step + way.steps and result.spiral == origin.spiral + way.spirals
+  }
+
+  proof if row >= 0 { @zigzag_adds_up(row) }
   halves_right = 2 * column + row.floor_mod(2)
 
   // Each row is twisted half a stitch back along its spiral, and that has to be made up.
