@@ -34,18 +34,27 @@ pub type Ranking { pub readonly problem: Problem, pub readonly entries: List<Ent
 
 pub fn Ranking.new(take problem: Problem) -> Ranking { Ranking { problem, entries: [] } }
 
+// Whether this setup's cord is listed, perhaps rolled or slid along.
+pub spec fn Ranking.lists(self, setup: [Color]) -> Bool {
+  any entry in @entries { looks_the_same(@problem.surface, entry.setup, setup) }
+}
+
 // Adds the setup after any that are as good, unless its cord is already listed.
 pub fn Ranking.add(edit self, take setup: List<Color>) {
   require setup.size == @problem.surface.thread_count
   proved require is_within_stock(setup, @problem.stock)
   claim identical(@problem, old @problem)
-  claim @entries.size
-    == old @entries.size
-      + if (old @entries).any(entry => looks_the_same(@problem.surface, entry.setup, old setup)) {
-        0
-      } else {
-        1
-      }
+  claim if (old self).lists(old setup) {
+    @entries == old @entries
+  } else {
+    any rank in 0..@entries.size {
+      @entries[rank].setup == old setup
+        and @entries.without(rank) == old @entries
+        and every later in rank + 1..@entries.size {
+          @entries[rank].fit.mismatches < @entries[later].fit.mismatches
+        }
+    }
+  }
 
   surface = @problem.surface
   if @entries.any(entry => is_same_cord(surface, entry.setup, setup)) { return }
