@@ -3,8 +3,20 @@
 // This is a minimum-cost flow. Threads are added one at a time, each by the cheapest chain of
 // changes: the new thread takes a color, a thread that had it takes another, and so on until one
 // takes a color that has a thread to spare.
-import ./cord { Color }
+part proofs/assignment
+
+import ./cord { Color, is_within_stock }
 import ./disk { Thread }
+
+pub spec fn cost_of(costs: [List<Size>], thread: Int, color: Int) -> Int {
+  row = costs.get(thread) else return 0
+  row.get(color) else 0
+}
+
+// The cost of giving the first threads these colors.
+pub spec fn total_cost(costs: [List<Size>], colors: [Color]) -> Int {
+  range_list(0, colors.size).sum(thread => cost_of(costs, thread, colors[thread]))
+}
 
 // The cheapest known chain that uses up one more thread of some color. `last_changed` is the thread
 // that takes that color, or none if it's the new thread.
@@ -12,15 +24,37 @@ data Chain { cost: Int, last_changed: Thread? }
 
 // Returns the cheapest chain that ends at each color, for the first thread that isn't in `chosen`.
 fn cheapest_chains(costs: [List<Size>], chosen: [Color]) -> List<Chain> {
+  proved require chosen.size < costs.size
+  proved require every row in costs { row.size == costs[chosen.size].size }
+  claim result.size == costs[chosen.size].size
+  claim are_possible(costs, chosen, result)
+  claim every thread in 0..chosen.size {
+    gives_no_shortcut(costs, chosen, result, thread, result.size)
+  }
+
   var chains = costs[chosen.size].map(cost => Chain { cost, last_changed: none })
 
   // `chosen` is as cheap as it can be, so no cycle of changes saves anything, and this ends.
   var has_improved = true
   while has_improved {
+    invariant chains.size == costs[chosen.size].size and are_possible(costs, chosen, chains)
+    invariant has_improved or every thread in 0..chosen.size {
+      gives_no_shortcut(costs, chosen, chains, thread, chains.size)
+    }
+
     has_improved = false
     for thread, current in chosen {
+      invariant chains.size == costs[chosen.size].size and are_possible(costs, chosen, chains)
+      invariant has_improved or every earlier in 0..thread {
+        gives_no_shortcut(costs, chosen, chains, earlier, chains.size)
+      }
+
       cost_to_release = chains[current].cost - costs[thread][current]
       for color, cost in costs[thread] {
+        invariant chains.size == costs[chosen.size].size and are_possible(costs, chosen, chains)
+        invariant cost_to_release == chains[current].cost - costs[thread][current]
+        invariant has_improved or gives_no_shortcut(costs, chosen, chains, thread, color)
+
         if cost_to_release + cost < chains[color].cost {
           chains[color] = Chain { cost: cost_to_release + cost, last_changed: thread }
           has_improved = true
@@ -35,15 +69,68 @@ fn cheapest_chains(costs: [List<Size>], chosen: [Color]) -> List<Chain> {
 // `costs[thread][color]` is the cost of giving that thread that color. Returns the least total, or
 // none if there are too few threads in stock.
 pub fn least_cost(costs: [List<Size>], stock: [Size]) -> Int? {
+  proved require every row in costs { row.size == stock.size }
+  claim every choice: List<Color> {
+    if choice.size == costs.size and is_within_stock(choice, stock) {
+      result is some(least) and least <= total_cost(costs, choice)
+    }
+  }
+
+  claim if result is some(least) {
+    any choice: List<Color> {
+      choice.size == costs.size
+        and is_within_stock(choice, stock)
+        and least == total_cost(costs, choice)
+    }
+  }
+
   var chosen = List<Color>(), spare = copy stock, total = 0
+  spec var prices: List<Int> = stock.map(_ => 0)
   while chosen.size < costs.size {
+    invariant chosen.size <= costs.size and total == total_cost(costs, chosen)
+    invariant leaves(stock, chosen, spare)
+    invariant are_fair(prices, spare) and are_content(costs, chosen, prices)
+
     chains = cheapest_chains(costs, chosen)
     available = List.filled_by(spare.size, color => Color(color)).filter(color => spare[color] > 0)
+    proof if available.is_empty() { stock_runs_out(stock, chosen, spare) }
     var color = try available.min_by(each => chains[each].cost)
+    spec extra = chains[color].cost
+    prove every other in 0..spare.size { spare[other] == 0 or extra <= chains[other].cost }
+    proof raising_keeps_content(costs, chosen, prices, chains, extra)
+    spec prices = raised(prices, chains, extra)
     total += chains[color].cost
     spare[color] -= 1
-    while chains[color].last_changed is some(thread) { color = replace(edit chosen[thread], color) }
+    prove are_fair(prices, spare)
+    spec before = chosen
+    while chains[color].last_changed is some(thread) {
+      invariant chosen.size == before.size and color < stock.size
+      invariant total == total_cost(costs, chosen) + chains[color].cost
+      invariant leaves(stock, chosen + [color], spare)
+      invariant prices[color] == extra - chains[color].cost and are_content(costs, chosen, prices)
+      invariant every each in 0..chosen.size {
+        gives_no_shortcut(costs, chosen, chains, each, chains.size)
+      }
+
+      proof changing_one_color(costs, chosen, thread, color)
+      color = replace(edit chosen[thread], color)
+    }
+
+    prove every other in 0..prices.size {
+      cost_of(costs, chosen.size, color) + prices[color]
+        <= cost_of(costs, chosen.size, other) + prices[other]
+    }
+
+    proof adding_one_color(costs, chosen, color)
     chosen.push(color)
+  }
+
+  prove every choice: List<Color> {
+    if choice.size == costs.size and is_within_stock(choice, stock) {
+      total <= total_cost(costs, choice)
+    }
+  } by {
+    content_is_cheapest(costs, stock, chosen, spare, prices, choice)
   }
 
   total

@@ -23,6 +23,9 @@ fn is_before(a: Partial, b: Partial) -> Bool {
 }
 
 fn costs_at(problem: Problem, origin: Place) -> Costs {
+  claim result.size == problem.surface.thread_count
+  claim every row in result { row.size == problem.stock.size }
+
   surface = problem.surface
   var costs: Costs = List.filled(surface.thread_count, List.filled(problem.stock.size, Size(0)))
   for cell in problem.sketch.cells {
@@ -43,6 +46,8 @@ fn spare_threads(stock: [Size], used: [Color]) -> List<Size> {
 
 // Returns none if too few threads are left to finish the setup.
 fn best_score(costs: Costs, stock: [Size], colors: [Color]) -> Int? {
+  proved require every row in costs { row.size == stock.size }
+
   var score = try least_cost(costs[colors.size..], spare_threads(stock, colors))
   for thread, color in colors { score += costs[thread][color] }
   score
