@@ -11,6 +11,8 @@
 //   B7  B8  B9  B10 B11
 //
 // A left-handed cord is the mirror image of that, left for right.
+part proofs/surface
+
 import ./disk { Thread }
 import ./remainders { wraps_at_any_time }
 
@@ -164,29 +166,73 @@ fn Surface.shifted(self, place: Place, shift: Place) -> Place {
   }
 }
 
-// Whether shifting the surface only changes which thread is which.
+// Shifting the surface this far only changes which thread is which: stitches that share a thread
+// still do.
+pub spec fn Surface.is_symmetry(self, steps: Int, spirals: Int) -> Bool {
+  opaque
+
+  every a: Way {
+    every b: Way {
+      if @thread_of(a.steps, a.spirals) == @thread_of(b.steps, b.spirals) {
+        @thread_of(a.steps + steps, a.spirals + spirals)
+          == @thread_of(b.steps + steps, b.spirals + spirals)
+      }
+    }
+  }
+}
+
 fn Surface.is_symmetric_under(self, shift: Place) -> Bool {
+  claim if result { @is_symmetry(shift.step, shift.spiral) }
+
   var replacements = Map<Thread, Thread>()
   for step, threads in @steps {
+    invariant every done in 0..step {
+      every spiral in 0..@spiral_count { @is_replaced(replacements, shift, done, spiral) }
+    }
+
     for spiral, thread in threads {
+      invariant every done in 0..step {
+        every each in 0..@spiral_count { @is_replaced(replacements, shift, done, each) }
+      }
+
+      invariant every done in 0..spiral { @is_replaced(replacements, shift, step, done) }
+
+      prove thread == @thread_of(step, spiral)
       replacement = @thread_at(@shifted(Place { step, spiral }, shift))
+      prove replacement == @thread_of(step + shift.step, spiral + shift.spiral) by {
+        @repeats(step + shift.step, spiral + shift.spiral, 0, 0)
+      }
+
       if replacements.get_or_insert(thread, replacement) != replacement { return false }
     }
   }
 
+  proof @replacing_is_symmetry(replacements, shift)
   true
 }
 
 // Every shift that only changes which thread is which. Testing one looks at every stitch, but one
 // such shift followed by another is also one, so few of them need the test.
 fn Surface.symmetries(self) -> Set<Place> {
+  claim every shift in result { @is_symmetry(shift.step, shift.spiral) }
+
   var found = Set.of([Place { step: 0, spiral: 0 }])
+  prove @is_symmetry(0, 0)
   for shift in @places() {
+    invariant every each in found { @is_symmetry(each.step, each.spiral) }
+
     if found.has(shift) or not @is_symmetric_under(shift) { continue }
     for earlier in found.keys() {
+      invariant every each in found { @is_symmetry(each.step, each.spiral) }
+
+      proof @symmetries_add_up(earlier, shift)
       var next = @shifted(earlier, shift)
       while not found.has(next) {
+        invariant every each in found { @is_symmetry(each.step, each.spiral) }
+        invariant @is_symmetry(next.step, next.spiral)
+
         found.add(next)
+        proof @symmetries_add_up(next, shift)
         next = @shifted(next, shift)
       }
     }
@@ -195,16 +241,40 @@ fn Surface.symmetries(self) -> Set<Place> {
   found
 }
 
+// From one of these places, the surface looks as it does from the given stitch, apart from the
+// threads' names.
+pub spec fn Surface.is_seen_from(self, places: [Place], step: Int, spiral: Int) -> Bool {
+  any place in places { @is_symmetry(step - place.step, spiral - place.spiral) }
+}
+
 // Leaves out each place from which the surface looks as it does from an earlier one, apart from the
 // threads' names. Any cord that can be seen from there can be made here with the same colors.
 pub fn Surface.distinct_places(self) -> List<Place> {
+  claim every place: Place { @is_seen_from(result, place.step, place.spiral) }
+
   symmetries = @symmetries()
   var distinct = List<Place>(), covered = Set<Place>()
-  for place in @places() {
+  places = @places()
+  prove @is_symmetry(0, 0)
+  for done, place in places {
+    invariant every each in covered { @is_seen_from(distinct, each.step, each.spiral) }
+    invariant every each in places[..done] { @is_seen_from(distinct, each.step, each.spiral) }
+
     if covered.has(place) { continue }
     distinct.push(place)
-    for shift in symmetries { covered.add(@shifted(place, shift)) }
+    for shift in symmetries {
+      invariant every each in covered { @is_seen_from(distinct, each.step, each.spiral) }
+
+      proof @symmetries_repeat(
+        place.step + shift.step,
+        place.spiral + shift.spiral,
+        -place.step,
+        -place.spiral,
+      )
+      covered.add(@shifted(place, shift))
+    }
   }
 
+  proof @one_repeat_shows_all(distinct)
   distinct
 }
