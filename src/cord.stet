@@ -1,5 +1,7 @@
 // A cord is a braid's surface together with a setup, which gives each thread its color.
-import ./surface { Place, Surface }
+part proofs/cord
+
+import ./surface { Place, Surface, Way }
 
 // A color is named by its position in the braider's list of colors.
 pub type Color = Size
@@ -74,50 +76,4 @@ pub fn is_same_cord(surface: Surface, first: [Color], second: [Color]) -> Bool {
   }
 
   false
-}
-
-proof fn shift_can_be_undone(
-  surface: Surface,
-  first: [Color],
-  second: [Color],
-  steps: Int,
-  spirals: Int,
-) {
-  require 0 <= steps < surface.steps.size, 0 <= spirals < surface.spiral_count
-  require is_shifted(surface, first, second, steps, spirals)
-  claim looks_the_same(surface, second, first)
-
-  back_steps = (-steps).floor_mod(surface.steps.size)
-  back_spirals = (-spirals).floor_mod(surface.spiral_count)
-  prove every step in 0..surface.steps.size {
-    every spiral in 0..surface.spiral_count {
-      stitch(surface, second, step + back_steps, spiral + back_spirals)
-        == stitch(surface, first, step, spiral)
-    }
-  } by {
-    from_step = (step + back_steps).floor_mod(surface.steps.size)
-    from_spiral = (spiral + back_spirals).floor_mod(surface.spiral_count)
-    prove (from_step + steps).floor_mod(surface.steps.size) == step
-    prove (from_spiral + spirals).floor_mod(surface.spiral_count) == spiral
-    prove stitch(surface, first, from_step + steps, from_spiral + spirals)
-      == stitch(surface, second, from_step, from_spiral)
-  }
-
-  prove is_shifted(surface, second, first, back_steps, back_spirals)
-}
-
-pub proof fn sameness_is_mutual(surface: Surface, first: [Color], second: [Color]) {
-  claim if looks_the_same(surface, first, second) { looks_the_same(surface, second, first) }
-
-  prove every steps in 0..surface.steps.size {
-    every spirals in 0..surface.spiral_count {
-      if is_shifted(surface, first, second, steps, spirals) {
-        looks_the_same(surface, second, first)
-      }
-    }
-  } by {
-    if is_shifted(surface, first, second, steps, spirals) {
-      shift_can_be_undone(surface, first, second, steps, spirals)
-    }
-  }
 }

@@ -1,0 +1,252 @@
+// Lemmas about cords that are rolled or slid along.
+part of cord
+
+proof fn shift_can_be_undone(
+  surface: Surface,
+  first: [Color],
+  second: [Color],
+  steps: Int,
+  spirals: Int,
+) {
+  require 0 <= steps < surface.steps.size, 0 <= spirals < surface.spiral_count
+  require is_shifted(surface, first, second, steps, spirals)
+  claim looks_the_same(surface, second, first)
+
+  back_steps = (-steps).floor_mod(surface.steps.size)
+  back_spirals = (-spirals).floor_mod(surface.spiral_count)
+  prove every step in 0..surface.steps.size {
+    every spiral in 0..surface.spiral_count {
+      stitch(surface, second, step + back_steps, spiral + back_spirals)
+        == stitch(surface, first, step, spiral)
+    }
+  } by {
+    from_step = (step + back_steps).floor_mod(surface.steps.size)
+    from_spiral = (spiral + back_spirals).floor_mod(surface.spiral_count)
+    prove (from_step + steps).floor_mod(surface.steps.size) == step
+    prove (from_spiral + spirals).floor_mod(surface.spiral_count) == spiral
+    prove stitch(surface, first, from_step + steps, from_spiral + spirals)
+      == stitch(surface, second, from_step, from_spiral)
+  }
+
+  prove is_shifted(surface, second, first, back_steps, back_spirals)
+}
+
+pub proof fn sameness_is_mutual(surface: Surface, first: [Color], second: [Color]) {
+  claim if looks_the_same(surface, first, second) { looks_the_same(surface, second, first) }
+
+  prove every steps in 0..surface.steps.size {
+    every spirals in 0..surface.spiral_count {
+      if is_shifted(surface, first, second, steps, spirals) {
+        looks_the_same(surface, second, first)
+      }
+    }
+  } by {
+    if is_shifted(surface, first, second, steps, spirals) {
+      shift_can_be_undone(surface, first, second, steps, spirals)
+    }
+  }
+}
+
+proof fn shifted_anywhere(
+  surface: Surface,
+  first: [Color],
+  second: [Color],
+  shift: Way,
+  step: Int,
+  spiral: Int,
+) {
+  require is_shifted(surface, first, second, shift.steps, shift.spirals)
+  claim stitch(surface, first, step + shift.steps, spiral + shift.spirals)
+    == stitch(surface, second, step, spiral)
+
+  surface.repeats(step, spiral, 0, 0)
+  surface.repeats(step, spiral, shift.steps, shift.spirals)
+}
+
+proof fn any_shift_will_do(
+  surface: Surface,
+  first: [Color],
+  second: [Color],
+  steps: Int,
+  spirals: Int,
+) {
+  require is_shifted(surface, first, second, steps, spirals)
+  claim looks_the_same(surface, first, second)
+
+  along = steps.floor_mod(surface.steps.size)
+  around = spirals.floor_mod(surface.spiral_count)
+  prove every step in 0..surface.steps.size {
+    every spiral in 0..surface.spiral_count {
+      stitch(surface, first, step + along, spiral + around) == stitch(surface, second, step, spiral)
+    }
+  } by {
+    surface.repeats(steps, spirals, step, spiral)
+  }
+
+  prove is_shifted(surface, first, second, along, around)
+}
+
+pub proof fn looks_like_itself(surface: Surface, setup: [Color]) {
+  claim looks_the_same(surface, setup, setup)
+
+  any_shift_will_do(surface, setup, setup, 0, 0)
+}
+
+// The thread that lies `shift` away from this one's first stitch. One with no stitch is left alone.
+spec fn replacement(surface: Surface, shift: Way, thread: Int) -> Int {
+  opaque
+
+  claim if 0 <= thread < surface.thread_count { 0 <= result < surface.thread_count }
+
+  step = surface.steps.find_where(threads => threads.any(each => each == thread)) else return thread
+  spiral = surface.steps[step].find_where(each => each == thread) else return thread
+  surface.thread_of(step + shift.steps, spiral + shift.spirals)
+}
+
+proof fn any_stitch_gives_replacement(surface: Surface, shift: Way, way: Way) {
+  require surface.is_symmetry(shift.steps, shift.spirals)
+
+  spec thread = surface.thread_of(way.steps, way.spirals)
+  claim replacement(surface, shift, thread)
+    == surface.thread_of(way.steps + shift.steps, way.spirals + shift.spirals)
+
+  unfold surface.thread_of(way.steps, way.spirals)
+  unfold replacement(surface, shift, thread)
+  if surface.steps.find_where(threads => threads.any(each => each == thread)) is some(step) {
+    if surface.steps[step].find_where(each => each == thread) is some(spiral) {
+      unfold surface.thread_of(step, spiral)
+      surface.symmetry_keeps_pairs(shift.steps, shift.spirals, way, Way {
+        steps: step,
+        spirals: spiral,
+      })
+    }
+  }
+}
+
+spec fn replacements(surface: Surface, shift: Way) -> List<Int> {
+  range_list(0, surface.thread_count).map(thread => replacement(surface, shift, thread))
+}
+
+proof fn is_a_replacement(surface: Surface, shift: Way, thread: Int) {
+  require surface.is_symmetry(shift.steps, shift.spirals), 0 <= thread < surface.thread_count
+  claim replacements(surface, shift).has(thread)
+
+  if surface.steps.find_where(threads => threads.any(each => each == thread)) is some(step) {
+    if surface.steps[step].find_where(each => each == thread) is some(spiral) {
+      back = Way { steps: step - shift.steps, spirals: spiral - shift.spirals }
+      any_stitch_gives_replacement(surface, shift, back)
+      unfold surface.thread_of(step, spiral)
+      prove replacements(surface, shift)[surface.thread_of(back.steps, back.spirals)] == thread
+    }
+  } else {
+    unfold replacement(surface, shift, thread)
+    prove replacements(surface, shift)[thread] == thread
+  }
+}
+
+proof fn reordering_keeps_counts(setup: [Color], order: [Int], color: Int) {
+  require order.size <= setup.size, every thread in 0..order.size { order.has(thread) }
+  decreases order.size
+  claim order.count(thread => (setup.get(thread) else 0) == color)
+    == setup[..order.size].count(used => used == color)
+
+  last = order.size - 1
+  if last >= 0 {
+    prove order.has(last)
+    if order.find_where(thread => thread == last) is some(at) {
+      rest = order.without(at)
+      prove every thread in 0..last { rest.has(thread) } by { prove order.has(thread) }
+      reordering_keeps_counts(setup, rest, color)
+    }
+  }
+}
+
+// The setup whose cord is this one's, seen from `shift` further on.
+pub spec fn shifted_setup(surface: Surface, setup: [Color], shift: Way) -> List<Color> {
+  opaque
+
+  claim result.size == surface.thread_count
+
+  replacements(surface, shift).map(thread => setup.get(thread) else 0)
+}
+
+// A symmetry only reorders the threads, so the shifted cord needs as many of each color.
+pub proof fn shifted_setup_is_within_stock(
+  surface: Surface,
+  setup: [Color],
+  stock: [Size],
+  shift: Way,
+) {
+  require surface.is_symmetry(shift.steps, shift.spirals)
+  require setup.size == surface.thread_count, is_within_stock(setup, stock)
+
+  spec shifted = shifted_setup(surface, setup, shift)
+  claim is_within_stock(shifted, stock)
+
+  unfold shifted_setup(surface, setup, shift)
+  prove every thread in 0..setup.size { replacements(surface, shift).has(thread) } by {
+    is_a_replacement(surface, shift, thread)
+  }
+
+  prove every color in 0..stock.size {
+    shifted.count(used => used == color) == setup.count(used => used == color)
+  } by {
+    reordering_keeps_counts(setup, replacements(surface, shift), color)
+  }
+}
+
+pub proof fn shifted_setup_has_stitch(
+  surface: Surface,
+  setup: [Color],
+  shift: Way,
+  step: Int,
+  spiral: Int,
+) {
+  require surface.is_symmetry(shift.steps, shift.spirals), setup.size == surface.thread_count
+  claim stitch(surface, shifted_setup(surface, setup, shift), step, spiral)
+    == stitch(surface, setup, step + shift.steps, spiral + shift.spirals)
+
+  unfold shifted_setup(surface, setup, shift)
+  any_stitch_gives_replacement(surface, shift, Way { steps: step, spirals: spiral })
+}
+
+pub proof fn shifted_setup_looks_the_same(
+  surface: Surface,
+  other: [Color],
+  setup: [Color],
+  shift: Way,
+) {
+  require surface.is_symmetry(shift.steps, shift.spirals), setup.size == surface.thread_count
+
+  spec shifted = shifted_setup(surface, setup, shift)
+  claim if looks_the_same(surface, other, shifted) { looks_the_same(surface, other, setup) }
+
+  prove every steps in 0..surface.steps.size {
+    every spirals in 0..surface.spiral_count {
+      if is_shifted(surface, other, shifted, steps, spirals) {
+        looks_the_same(surface, other, setup)
+      }
+    }
+  } by {
+    along = steps - shift.steps
+    around = spirals - shift.spirals
+    prove every step in 0..surface.steps.size {
+      every spiral in 0..surface.spiral_count {
+        stitch(surface, other, step + along, spiral + around)
+          == stitch(surface, setup, step, spiral)
+      }
+    } by {
+      shifted_anywhere(
+        surface,
+        other,
+        shifted,
+        Way { steps, spirals },
+        step - shift.steps,
+        spiral - shift.spirals,
+      )
+      shifted_setup_has_stitch(surface, setup, shift, step - shift.steps, spiral - shift.spirals)
+    }
+
+    any_shift_will_do(surface, other, setup, along, around)
+  }
+}
