@@ -5,7 +5,7 @@
 // takes a color that has a thread to spare.
 part proofs/assignment
 
-import ./cord { Color, is_within_stock }
+import ./cord { Color, is_within_stock, leaves }
 import ./disk { Thread }
 
 pub spec fn cost_of(costs: [List<Size>], thread: Int, color: Int) -> Int {

@@ -21,6 +21,15 @@ pub spec fn is_within_stock(setup: [Color], stock: [Size]) -> Bool {
     and every color in 0..stock.size { setup.count(used => used == color) <= stock[color] }
 }
 
+// `spare` is what's left of the stock once these colors are used.
+pub spec fn leaves(stock: [Size], used: [Color], spare: [Size]) -> Bool {
+  spare.size == stock.size
+    and (every color in used { color < stock.size })
+    and every color in 0..stock.size {
+      spare[color] + used.count(each => each == color) == stock[color]
+    }
+}
+
 // The color of a stitch, for claims, which have to make sense for a setup of any size.
 pub spec fn stitch(surface: Surface, setup: [Color], step: Int, spiral: Int) -> Color? {
   setup.get(surface.thread_of(step, spiral))

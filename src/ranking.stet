@@ -6,14 +6,15 @@ import ./surface { Surface }
 // `stock` is the number of threads that the braider has of each color.
 pub data Problem { surface: Surface, sketch: Sketch, stock: List<Size> }
 
+// Each thread has one color, and the setup needs no more threads of a color than the braider has.
+pub spec fn Problem.allows(self, setup: [Color]) -> Bool {
+  setup.size == @surface.thread_count and is_within_stock(setup, @stock)
+}
+
 pub data Entry { setup: List<Color>, fit: Fit }
 
 pub type Ranking { pub readonly problem: Problem, pub readonly entries: List<Entry> }
-  // Each thread has one color, and no setup needs more threads of a color than the braider has.
-  claim every entry in @entries {
-    entry.setup.size == @problem.surface.thread_count
-      and is_within_stock(entry.setup, @problem.stock)
-  }
+  claim every entry in @entries { @problem.allows(entry.setup) }
 
   // Each score is exact, and the lowest come first.
   claim every entry in @entries {

@@ -4,10 +4,13 @@
 // the best way to finish a half-colored disk can be worked out exactly. The search always extends
 // the most promising one, over all alignments. So finished setups appear best first, and no time
 // goes on a dead end.
-import ./assignment { least_cost }
-import ./cord { Color, is_within_stock }
+part proofs/search
+
+import ./assignment { cost_of, least_cost, total_cost }
+import ./cord { Color, is_within_stock, leaves }
 import ./ranking { Problem, Ranking }
-import ./surface { Place }
+import ./sketch { Cell }
+import ./surface { Place, Surface }
 
 // The mismatches that each thread would make in each color, at one alignment.
 type Costs = List<List<Size>>
@@ -22,23 +25,48 @@ fn is_before(a: Partial, b: Partial) -> Bool {
   (a.best_score, a.alignment, a.colors[..]) < (b.best_score, b.alignment, b.colors[..])
 }
 
+// With the sketch at `origin`, every setup costs just as much as it has mismatches.
+spec fn are_costs_at(costs: Costs, problem: Problem, origin: Place) -> Bool {
+  costs.size == problem.surface.thread_count
+    and (every row in costs { row.size == problem.stock.size })
+    and every setup: List<Color> {
+      if problem.allows(setup) {
+        total_cost(costs, setup)
+          == problem.sketch.differences(problem.surface, setup, origin.step, origin.spiral)
+      }
+    }
+}
+
 fn costs_at(problem: Problem, origin: Place) -> Costs {
-  claim result.size == problem.surface.thread_count
-  claim every row in result { row.size == problem.stock.size }
+  claim are_costs_at(result, problem, origin)
 
   surface = problem.surface
   var costs: Costs = List.filled(surface.thread_count, List.filled(problem.stock.size, Size(0)))
-  for cell in problem.sketch.cells {
+  for done, cell in problem.sketch.cells {
+    invariant tallies(costs, problem, origin, problem.sketch.cells[..done])
+
     thread = surface.thread_at(cell.place(surface, origin))
+    spec before = costs
     for color in 0..problem.stock.size {
+      invariant costs.size == before.size and every row in costs { row.size == problem.stock.size }
+      invariant every each in 0..costs.size {
+        every other in 0..problem.stock.size {
+          costs[each][other]
+            == before[each][other] + Int(each == thread and other < color and other != cell.color)
+        }
+      }
+
       if color != cell.color { costs[thread][color] += 1 }
     }
   }
 
+  proof tallies_are_costs(costs, problem, origin)
   costs
 }
 
 fn spare_threads(stock: [Size], used: [Color]) -> List<Size> {
+  claim leaves(stock, used, result)
+
   var spare = copy stock
   for color in used { spare[color] -= 1 }
   spare
@@ -47,9 +75,33 @@ fn spare_threads(stock: [Size], used: [Color]) -> List<Size> {
 // Returns none if too few threads are left to finish the setup.
 fn best_score(costs: Costs, stock: [Size], colors: [Color]) -> Int? {
   proved require every row in costs { row.size == stock.size }
+  claim every setup: List<Color> {
+    if setup.size == costs.size and is_within_stock(setup, stock) and colors.is_prefix_of(setup) {
+      result is some(best) and best <= total_cost(costs, setup)
+    }
+  }
 
-  var score = try least_cost(costs[colors.size..], spare_threads(stock, colors))
-  for thread, color in colors { score += costs[thread][color] }
+  claim if colors.size == costs.size and result is some(best) { best == total_cost(costs, colors) }
+
+  spare = spare_threads(stock, colors)
+  rest = least_cost(costs[colors.size..], spare)
+  prove every setup: List<Color> {
+    if setup.size == costs.size and is_within_stock(setup, stock) and colors.is_prefix_of(setup) {
+      rest is some(least) and least + total_cost(costs, colors) <= total_cost(costs, setup)
+    }
+  } by {
+    prove setup == colors + setup[colors.size..]
+    prove is_within_stock(setup[colors.size..], spare)
+    assignment.costs_add_up(costs, setup, colors.size)
+  }
+
+  var score = try rest
+  for thread, color in colors {
+    invariant score == (rest else 0) + total_cost(costs, colors[..thread])
+
+    score += costs[thread][color]
+  }
+
   score
 }
 

@@ -6,15 +6,6 @@
 // to keep every thread content.
 part of assignment
 
-// `spare` is what's left of the stock once these colors are used.
-pub spec fn leaves(stock: [Size], used: [Color], spare: [Size]) -> Bool {
-  spare.size == stock.size
-    and (every color in used { color < stock.size })
-    and every color in 0..stock.size {
-      spare[color] + used.count(each => each == color) == stock[color]
-    }
-}
-
 spec fn are_fair(prices: [Int], spare: [Size]) -> Bool {
   prices.size == spare.size and every color in 0..prices.size {
     prices[color] >= 0 and (prices[color] == 0 or spare[color] == 0)
@@ -166,5 +157,18 @@ proof fn content_is_cheapest_with_prices(
     content_is_cheapest_with_prices(costs, chosen[..last], prices, choice[..last])
     adding_one_color(costs, chosen[..last], chosen[last])
     adding_one_color(costs, choice[..last], choice[last])
+  }
+}
+
+pub proof fn costs_add_up(costs: [List<Size>], colors: [Color], count: Int) {
+  require 0 <= count <= colors.size <= costs.size
+  claim total_cost(costs, colors)
+    == total_cost(costs, colors[..count]) + total_cost(costs[count..], colors[count..])
+
+  if count < colors.size {
+    last = colors.size - 1
+    costs_add_up(costs, colors[..last], count)
+    adding_one_color(costs, colors[..last], colors[last])
+    adding_one_color(costs[count..], colors[count..last], colors[last])
   }
 }
