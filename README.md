@@ -111,10 +111,11 @@ Proved, for every input:
   the cord has fewer. The claim finds the stitch under each cell by walking from one stitch to the
   next, and shares no code with the count.
 - The ranking is in order of score, and no cord in it is another one rolled or slid along.
+- No better setup is left out. A cord that your threads can make is missing only if the ranking
+  already has `--top` setups, and none of those has more mismatches.
 
 Only tested:
-- That no better setup is left out. The search is compared with trying every setup, on generated
-  small surfaces of either hand and on the 8-thread round braid.
+- That free threads get the colors that are listed first, among setups with the same score.
 - Reading the plan, and which thread makes each stitch.
 - That how the disk is turned never changes the cord, and that mirrored moves give its mirror image.
   Both are tried on generated, evenly spaced braids of one to four spirals.

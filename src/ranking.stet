@@ -45,6 +45,9 @@ pub fn Ranking.add(edit self, take setup: List<Color>) {
   require setup.size == @problem.surface.thread_count
   proved require is_within_stock(setup, @problem.stock)
   claim identical(@problem, old @problem)
+  claim @lists(old setup)
+  claim every entry in old @entries { @entries.has(entry) }
+  claim every entry in @entries { entry.setup == old setup or (old @entries).has(entry) }
   claim if (old self).lists(old setup) {
     @entries == old @entries
   } else {
@@ -63,6 +66,7 @@ pub fn Ranking.add(edit self, take setup: List<Color>) {
     cord.sameness_is_mutual(surface, setup, entry.setup)
   }
 
+  proof cord.looks_like_itself(surface, setup)
   fit = @problem.sketch.best_fit(surface, setup)
   rank = @entries.find_where(entry => entry.fit.mismatches > fit.mismatches) else @entries.size
   @entries.insert(rank, Entry { setup, fit })

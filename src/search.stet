@@ -10,7 +10,7 @@ import ./assignment { cost_of, least_cost, total_cost }
 import ./cord { Color, is_within_stock, leaves }
 import ./ranking { Problem, Ranking }
 import ./sketch { Cell }
-import ./surface { Place, Surface }
+import ./surface { Place, Surface, Way }
 
 // The mismatches that each thread would make in each color, at one alignment.
 type Costs = List<List<Size>>
@@ -105,36 +105,112 @@ fn best_score(costs: Costs, stock: [Size], colors: [Color]) -> Int? {
   score
 }
 
+// A disk with no colors yet, at each alignment.
+fn first_partials(alignments: [Costs], stock: [Size]) -> Heap<Partial> {
+  proved require every costs in alignments {
+    every row in costs { row.size == stock.size }
+  }
+
+  claim is_sound(result.items(), alignments, stock)
+  claim leads_to_every_setup(result.items(), alignments, stock)
+
+  var queue = Heap<Partial>()
+  for alignment, costs in alignments {
+    invariant is_sound(queue.items(), alignments, stock)
+    invariant leads_to_every_setup(queue.items(), alignments[..alignment], stock)
+
+    score = best_score(costs, stock, []) else continue
+    enqueue(edit queue, Partial { best_score: score, alignment, colors: [] })
+  }
+
+  queue
+}
+
+fn enqueue(edit queue: Heap<Partial>, take partial: Partial) {
+  proved require is_heap(queue.items(), is_before)
+  claim is_heap(queue.items(), is_before)
+  claim queue.items().has(old partial)
+  claim every each in old queue.items() { queue.items().has(each) }
+  claim every each in queue.items() { each == old partial or (old queue.items()).has(each) }
+
+  proof order_is_valid(queue.items() + [partial])
+  queue.push(partial, is_before)
+}
+
+// Queues each way to color one more thread.
+fn extend(edit queue: Heap<Partial>, partial: Partial, alignments: [Costs], stock: [Size]) {
+  proved require every costs in alignments {
+    every row in costs { row.size == stock.size }
+  }
+
+  proved require partial.is_sound(alignments, stock) and is_sound(queue.items(), alignments, stock)
+  claim is_sound(queue.items(), alignments, stock)
+  claim every each in old queue.items() { queue.items().has(each) }
+  claim stands_in_for(queue.items(), partial, alignments[partial.alignment], stock, stock.size)
+
+  for color, count in stock {
+    invariant is_sound(queue.items(), alignments, stock)
+    invariant every each in old queue.items() { queue.items().has(each) }
+    invariant stands_in_for(queue.items(), partial, alignments[partial.alignment], stock, color)
+
+    if partial.colors.count(used => used == color) >= count { continue }
+    colors = partial.colors + [Color(color)]
+    score = best_score(alignments[partial.alignment], stock, colors) else continue
+    enqueue(edit queue, Partial { best_score: score, alignment: partial.alignment, colors })
+  }
+}
+
 // Returns the best `wanted` setups, or all of them if fewer different cords can be made.
 pub fn best_setups(problem: Problem, wanted: Int) -> Ranking {
   require wanted >= 0
   claim identical(result.problem, problem) and result.entries.size <= wanted
 
+  // A cord that the braider could make is left out only if the list is full, and nowhere does the
+  // sketch fit that cord better than it fits one that's listed.
+  claim every setup: List<Color> {
+    every place: Place {
+      if problem.allows(setup) and not result.lists(setup) {
+        result.entries.size == wanted and every entry in result.entries {
+          entry.fit.mismatches
+            <= problem.sketch.differences(problem.surface, setup, place.step, place.spiral)
+        }
+      }
+    }
+  }
+
   stock = problem.stock
-  alignments = problem.surface.distinct_places().map(origin => costs_at(problem, origin))
-  var queue = Heap<Partial>()
-  for alignment, costs in alignments {
-    score = best_score(costs, stock, []) else continue
-    queue.push(Partial { best_score: score, alignment, colors: [] }, is_before)
-  }
-
-  var found = Ranking(problem)
+  origins = problem.surface.distinct_places()
+  alignments = origins.map(origin => costs_at(problem, origin))
+  var queue = first_partials(alignments, stock), found = Ranking(problem)
   while found.entries.size < wanted {
-    invariant every partial in queue.items() { is_within_stock(partial.colors, stock) }
+    invariant identical(found.problem, problem) and found.entries.size <= wanted
+    invariant is_sound(queue.items(), alignments, stock)
+    invariant misses_nothing(found, queue.items(), alignments)
 
+    spec waiting = queue.items()
+    proof order_is_valid(waiting)
     next = queue.pop(is_before) else break
+    prove is_first_of(next, queue.items(), waiting)
     if next.colors.size == problem.surface.thread_count {
+      spec before = found
+      spec finished = next
       found.add(next.colors)
-      continue
-    }
-
-    for color, count in stock {
-      if next.colors.count(used => used == color) >= count { continue }
-      colors = next.colors + [Color(color)]
-      score = best_score(alignments[next.alignment], stock, colors) else continue
-      queue.push(Partial { best_score: score, alignment: next.alignment, colors }, is_before)
+      proof listing_misses_nothing(
+        before,
+        found,
+        finished,
+        queue.items(),
+        waiting,
+        alignments,
+        origins[finished.alignment],
+      )
+    } else {
+      spec rest = queue.items()
+      extend(edit queue, next, alignments, stock)
+      proof extending_misses_nothing(found, next, rest, waiting, queue.items(), alignments)
     }
   }
 
+  proof alignments_are_enough(found, queue.items(), alignments, origins)
   found
 }
