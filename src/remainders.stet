@@ -4,3 +4,38 @@ pub proof fn wraps_at_any_time(start: Int, distance: Int, size: Int) {
   require size > 0
   claim (start.floor_mod(size) + distance).floor_mod(size) == (start + distance).floor_mod(size)
 }
+
+// Numbers that rise by at least `size` each time.
+proof fn rises_add_up(values: [Int], size: Int, from: Int, to: Int) {
+  require 0 <= from <= to < values.size
+  require every at in 1..values.size { values[at] - values[at - 1] >= size }
+  decreases to
+  claim values[to] - values[from] >= (to - from) * size
+
+  if from < to { rises_add_up(values, size, from, to - 1) }
+}
+
+pub proof fn equal_rises_add_up(values: [Int], size: Int, to: Int) {
+  require 0 <= to < values.size
+  require every at in 1..values.size { values[at] - values[at - 1] == size }
+  decreases to
+  claim values[to] == values[0] + to * size
+
+  if to > 0 { equal_rises_add_up(values, size, to - 1) }
+}
+
+// Rising numbers that are whole laps apart, and span fewer laps than there are numbers, skip no
+// lap.
+pub proof fn no_lap_is_skipped(values: [Int], size: Int) {
+  require size > 0, every value in values { 0 <= value < values.size * size }
+  require every at in 1..values.size {
+    values[at] > values[at - 1] and (values[at] - values[at - 1]).floor_mod(size) == 0
+  }
+
+  claim every at in 1..values.size { values[at] - values[at - 1] == size } by {
+    prove every each in 1..values.size { values[each] - values[each - 1] >= size }
+    rises_add_up(values, size, 0, at - 1)
+    rises_add_up(values, size, at, values.size - 1)
+    prove values[at] - values[at - 1] < 2 * size
+  }
+}

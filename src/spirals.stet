@@ -1,5 +1,8 @@
 // Finds a cord's hand, and each stitch's spiral, by where the moves start on the real disk.
+part proofs/spirals
+
 import ./disk { Thread }
+import ./remainders
 import ./surface { Count, Hand }
 
 // `start` and `end` are the slots of the real disk that the thread moved between.
@@ -10,23 +13,52 @@ pub data Stitch { thread: Thread, start: Int, end: Int }
 // further clockwise.
 pub data Cycle { slot_count: Count, crosses: List<List<Stitch>>, turned: Int }
 
+// The cross that's made at any step of the endless cord.
+spec fn Cycle.cross(self, step: Int) -> [Stitch] {
+  if @crosses.is_empty() { [] } else { @crosses[step.floor_mod(@crosses.size)] }
+}
+
+// Where its moves start on the real disk, give or take whole turns.
+spec fn Cycle.starts(self, step: Int) -> List<Int> {
+  if @crosses.is_empty() { return [] }
+  @cross(step).map(stitch => stitch.start + step / @crosses.size * @turned)
+}
+
 // How far it is along the rim, going clockwise for the right hand and counterclockwise for the
 // left.
+spec fn along(slot_count: Count, way: Hand, from: Int, to: Int) -> Int {
+  if way == :right { (to - from).floor_mod(slot_count) } else { (from - to).floor_mod(slot_count) }
+}
+
 fn distance(slot_count: Count, way: Hand, from: Int, to: Int) -> Int {
-  claim result
-    == if way == :right {
-      (to - from).floor_mod(slot_count)
-    } else {
-      (from - to).floor_mod(slot_count)
-    }
+  claim result == along(slot_count, way, from, to)
 
   (way.sign * (to - from)).floor_mod(slot_count)
 }
 
 fn starts_of(cross: [Stitch]) -> List<Int> { cross.map(stitch => stitch.start) }
 
+// If the rim is cut into an equal sector for each start, no two starts are in one slot, and any two
+// are a whole number of sectors apart.
+spec fn is_even(slot_count: Count, starts: [Int]) -> Bool {
+  starts.all_distinct(start => start) and every a in starts {
+    every b in starts { are_sectors_apart(slot_count, starts.size, a, b) }
+  }
+}
+
+spec fn are_sectors_apart(slot_count: Count, sector_count: Int, a: Int, b: Int) -> Bool {
+  opaque
+
+  (a * sector_count - b * sector_count).floor_mod(slot_count) == 0
+}
+
 fn is_evenly_spaced(slot_count: Count, starts: [Int]) -> Bool {
+  claim if every start in starts { 0 <= start < slot_count } {
+    result == is_even(slot_count, starts)
+  }
+
   sorted = starts.sorted()
+  proof even_means_equal_gaps(slot_count, sorted)
   every index in 1..sorted.size {
     (sorted[index] - sorted[index - 1]) * sorted.size == slot_count
   }
@@ -36,8 +68,20 @@ fn least_distance(slot_count: Count, way: Hand, from: Int, slots: [Int]) -> Int 
   slots.map(slot => distance(slot_count, way, from, slot)).min() else panic("a cross has moves")
 }
 
+// Going this way reaches one of the slots sooner than going the other way reaches any.
+spec fn is_shorter(slot_count: Count, way: Hand, from: Int, slots: [Int]) -> Bool {
+  any ahead in slots {
+    every behind in slots {
+      along(slot_count, way, from, ahead) < along(slot_count, way, behind, from)
+    }
+  }
+}
+
 // The way to the nearest of the slots, or none if both ways are equally near.
 fn shorter_way(slot_count: Count, from: Int, slots: [Int]) -> Hand? {
+  claim (result == :right) == is_shorter(slot_count, :right, from, slots)
+  claim (result == :left) == is_shorter(slot_count, :left, from, slots)
+
   clockwise = least_distance(slot_count, :right, from, slots)
   counterclockwise = least_distance(slot_count, :left, from, slots)
   if clockwise == counterclockwise { return none }
@@ -69,8 +113,19 @@ fn nearest(slot_count: Count, hand: Hand, from: Int, starts: [Int]) -> Int {
 }
 
 // The way from the first move to the next cross, or failing that, the way that the move itself
-// goes.
+// goes. There's none if that move goes straight across.
+spec fn Cycle.first_way(self) -> Hand? {
+  first = try @cross(0).first()
+  if is_shorter(@slot_count, :right, first.start, @starts(1)) { return :right }
+  if is_shorter(@slot_count, :left, first.start, @starts(1)) { return :left }
+  if is_shorter(@slot_count, :right, first.start, [first.end]) { return :right }
+  if is_shorter(@slot_count, :left, first.start, [first.end]) { return :left }
+  none
+}
+
 fn Cycle.hand(self) -> Hand {
+  claim result == (@first_way() else :right)
+
   first = @crosses[0][0]
   next_starts = if @crosses.get(1) is some(next) {
     starts_of(next)
@@ -78,6 +133,7 @@ fn Cycle.hand(self) -> Hand {
     starts_of(@crosses[0]).map(start => start + @turned)
   }
 
+  prove next_starts == @starts(1)
   shorter_way(@slot_count, first.start, next_starts)
     else shorter_way(@slot_count, first.start, [first.end])
     else :right
