@@ -103,9 +103,8 @@ Proved, for every input:
   turn loses one. A move is refused only if it has no thread to take or no free slot to go to.
 - A turn takes the disk round by the distance given, the way that its sign says, and leaves every
   thread in its own slot of the real disk.
-- Given its last start and a cross's starts, the first spiral picks the nearest, and a tie goes the
-  hand's way. Given the starts, the test of even spacing and the hand follow the rule above. Finding
-  those starts is only tested.
+- Given the crosses, the test of even spacing, the hand, and each spiral's thread at every step of
+  the cord follow the rule above. Finding the crosses is only tested.
 - Stitches lie on a left-handed surface as the mirror image of a right-handed one, for the scores.
 - Every ranked setup gives each thread one color, and uses no more of a color than you have.
 - A setup's score is the count of mismatched stitches at one alignment, and no alignment anywhere on

@@ -39,3 +39,9 @@ pub proof fn no_lap_is_skipped(values: [Int], size: Int) {
     prove values[at] - values[at - 1] < 2 * size
   }
 }
+
+pub proof fn whole_laps(laps: Int, size: Int, rest: Int) {
+  require size > 0, laps >= 0, rest >= 0
+  claim (laps * size + rest) / size == laps + rest / size
+  claim (laps * size + rest).floor_mod(size) == rest.floor_mod(size)
+}

@@ -12,15 +12,15 @@ pub data Stitch { thread: Thread, start: Int, end: Int }
 // disk. By then she has turned it by `turned` slots, so the next cycle's moves start that much
 // further clockwise.
 pub data Cycle { slot_count: Count, crosses: List<List<Stitch>>, turned: Int }
+  where crosses.size > 0 and every cross in crosses {
+    cross.size > 0 and every stitch in cross { 0 <= stitch.start < slot_count }
+  }
 
 // The cross that's made at any step of the endless cord.
-spec fn Cycle.cross(self, step: Int) -> [Stitch] {
-  if @crosses.is_empty() { [] } else { @crosses[step.floor_mod(@crosses.size)] }
-}
+spec fn Cycle.cross(self, step: Int) -> [Stitch] { @crosses[step.floor_mod(@crosses.size)] }
 
 // Where its moves start on the real disk, give or take whole turns.
 spec fn Cycle.starts(self, step: Int) -> List<Int> {
-  if @crosses.is_empty() { return [] }
   @cross(step).map(stitch => stitch.start + step / @crosses.size * @turned)
 }
 
@@ -93,17 +93,42 @@ spec fn gap(slot_count: Count, a: Int, b: Int) -> Int {
   min((a - b).floor_mod(slot_count), (b - a).floor_mod(slot_count))
 }
 
+// Ranks slots by how near they are to one that's `offset` slots behind them. Of two that are
+// equally near, the one that lies the hand's way comes first.
+spec fn remoteness(slot_count: Count, hand: Hand, offset: Int) -> Int {
+  opaque
+
+  ahead = along(slot_count, hand, 0, offset)
+  behind = along(slot_count, hand, offset, 0)
+  if ahead <= behind { 2 * ahead } else { 2 * behind + 1 }
+}
+
+spec fn is_nearest(slot_count: Count, hand: Hand, from: Int, starts: [Int], chosen: Int) -> Bool {
+  starts.has(chosen) and every start in starts {
+    remoteness(slot_count, hand, chosen - from) <= remoteness(slot_count, hand, start - from)
+  }
+}
+
 // The start that's nearest to `from` along the rim. A tie goes the hand's way.
 fn nearest(slot_count: Count, hand: Hand, from: Int, starts: [Int]) -> Int {
-  claim starts.has(result)
+  claim is_nearest(slot_count, hand, from, starts, result)
   claim every start in starts {
     gap(slot_count, from, result) <= gap(slot_count, from, start)
   }
 
   claim every start in starts {
     if gap(slot_count, from, start) == gap(slot_count, from, result) {
-      distance(slot_count, hand, from, result) <= distance(slot_count, hand, from, start)
+      along(slot_count, hand, from, result) <= along(slot_count, hand, from, start)
     }
+  }
+
+  prove every start in starts {
+    ahead = along(slot_count, hand, from, start)
+    behind = along(slot_count, hand, start, from)
+    remoteness(slot_count, hand, start - from)
+      == if ahead <= behind { 2 * ahead } else { 2 * behind + 1 }
+  } by {
+    unfold remoteness(slot_count, hand, start - from)
   }
 
   starts.min_by(start => {
@@ -139,22 +164,110 @@ fn Cycle.hand(self) -> Hand {
     else :right
 }
 
+// Where the first spiral's move starts at each step.
+spec fn Cycle.lead(self, hand: Hand, step: Int) -> Int {
+  opaque
+
+  if step <= 0 { return @starts(0).first() else 0 }
+  last = @lead(hand, step - 1)
+  starts = @starts(step)
+  starts.first_where(start => is_nearest(@slot_count, hand, last, starts, start)) else 0
+}
+
+// Each spiral has the thread whose move starts that many sectors on from the first spiral's, going
+// the hand's way.
+spec fn is_in_order(
+  slot_count: Count,
+  hand: Hand,
+  lead: Int,
+  cross: [Stitch],
+  starts: [Int],
+  threads: [Thread],
+) -> Bool {
+  threads.size == cross.size and starts.size == cross.size and every spiral, thread in threads {
+    any index in 0..cross.size {
+      cross[index].thread == thread
+        and along(slot_count, hand, lead, starts[index]) * cross.size == spiral * slot_count
+    }
+  }
+}
+
+spec fn Cycle.makes_step(self, hand: Hand, step: Int, threads: [Thread]) -> Bool {
+  opaque
+
+  is_in_order(@slot_count, hand, @lead(hand, step), @cross(step), @starts(step), threads)
+}
+
+// Repeating `steps` gives the right threads at every step, however long the cord is.
+pub spec fn Cycle.makes(self, hand: Hand, steps: [List<Thread>]) -> Bool {
+  steps.size > 0 and every step: Size { @makes_step(hand, step, steps[step % steps.size]) }
+}
+
+pub spec fn Cycle.is_even(self) -> Bool {
+  every cross in @crosses { is_even(@slot_count, cross.map(stitch => stitch.start)) }
+}
+
+fn threads_in_order(slot_count: Count, hand: Hand, lead: Int, cross: [Stitch]) -> List<Thread> {
+  spec starts = cross.map(stitch => stitch.start)
+  proved require is_even(slot_count, starts) and starts.has(lead)
+  proved require every start in starts { 0 <= start < slot_count }
+  claim is_in_order(slot_count, hand, lead, cross, starts, result)
+
+  in_order = cross.sorted_by(stitch => distance(slot_count, hand, lead, stitch.start))
+  proof sorted_by_sectors(slot_count, hand, lead, in_order)
+  in_order.map(stitch => stitch.thread)
+}
+
 // The thread on each spiral at each step, until the pattern repeats. That can take several cycles,
 // since a cycle may leave the first spiral on another move. No two spirals ever take the same move,
 // so it comes back to the first one.
 fn Cycle.follow_spirals(self, hand: Hand) -> List<List<Thread>> {
+  proved require @is_even()
+  claim @makes(hand, result)
+
   first_starts = starts_of(@crosses[0])
   var steps = List<List<Thread>>(), last_start = first_starts[0]
+  spec var cycles = 0
+  proof @first_lead(hand)
   loop {
-    for cross in @crosses {
+    invariant cycles >= 0 and steps.size == cycles * @crosses.size
+    invariant last_start + cycles * @turned == @lead(hand, steps.size - 1)
+    invariant every step, threads in steps { @makes_step(hand, step, threads) }
+
+    for index, cross in @crosses {
+      invariant steps.size == cycles * @crosses.size + index
+      invariant last_start + cycles * @turned == @lead(hand, steps.size - 1)
+      invariant every step, threads in steps { @makes_step(hand, step, threads) }
+
+      spec from = last_start
       last_start = nearest(@slot_count, hand, last_start, starts_of(cross))
-      in_order = cross.sorted_by(stitch => distance(@slot_count, hand, last_start, stitch.start))
-      steps.push(in_order.map(stitch => stitch.thread))
+      proof @next_lead(hand, cycles, index, from, last_start)
+      threads = threads_in_order(@slot_count, hand, last_start, cross)
+      proof @next_step(hand, cycles, index, last_start, threads)
+      steps.push(threads)
     }
 
     // Moving this start back is the same as moving all of the next cycle's on.
     last_start -= @turned
-    if nearest(@slot_count, hand, last_start, first_starts) == first_starts[0] { return steps }
+    spec cycles += 1
+    next_start = nearest(@slot_count, hand, last_start, first_starts)
+    if next_start == first_starts[0] {
+      proof @next_lead(hand, cycles, 0, last_start, next_start)
+      prove every step: Size { @makes_step(hand, step, steps[step % steps.size]) } by {
+        @step_repeats(hand, cycles, steps, step)
+      }
+
+      return steps
+    }
+  }
+}
+
+// The whole of README.md's rule for the hand and the spirals.
+pub spec fn Cycle.is_arranged_as(self, hand: Hand, steps: [List<Thread>]) -> Bool {
+  if @is_even() {
+    hand == (@first_way() else :right) and @makes(hand, steps)
+  } else {
+    hand == :right and steps == @crosses.map(cross => cross.map(stitch => stitch.thread))
   }
 }
 
@@ -162,6 +275,8 @@ fn Cycle.follow_spirals(self, hand: Hand) -> List<List<Thread>> {
 // spaced, the cord is right-handed, and the moves go to the spirals in the order that they're
 // listed.
 pub fn Cycle.arrange(self) -> (Hand, List<List<Thread>>) {
+  claim @is_arranged_as(result.0, result.1)
+
   if not @crosses.all(cross => is_evenly_spaced(@slot_count, starts_of(cross))) {
     return (:right, @crosses.map(cross => cross.map(stitch => stitch.thread)))
   }

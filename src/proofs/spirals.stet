@@ -32,3 +32,250 @@ proof fn even_means_equal_gaps(slot_count: Count, sorted: [Int]) {
     }
   }
 }
+
+proof fn along_keeps_sectors(slot_count: Count, hand: Hand, from: Int, count: Int, a: Int, b: Int) {
+  require 0 <= from < slot_count, 0 <= a < slot_count, 0 <= b < slot_count
+  require a != b,
+    are_sectors_apart(slot_count, count, a, b),
+    are_sectors_apart(slot_count, count, b, a)
+
+  spec to_a = along(slot_count, hand, from, a)
+  spec to_b = along(slot_count, hand, from, b)
+  claim to_a != to_b and (to_a * count - to_b * count).floor_mod(slot_count) == 0
+
+  unfold are_sectors_apart(slot_count, count, a, b)
+  unfold are_sectors_apart(slot_count, count, b, a)
+  apart = if hand == :right { a - b } else { b - a }
+  prove (apart * count).floor_mod(slot_count) == 0
+  prove to_a - to_b == apart
+    or to_a - to_b == apart + slot_count
+    or to_a - to_b == apart - slot_count
+}
+
+proof fn sorted_by_sectors(slot_count: Count, hand: Hand, lead: Int, cross: [Stitch]) {
+  require any stitch in cross { stitch.start == lead }
+  require every stitch in cross { 0 <= stitch.start < slot_count }
+  require cross.all_distinct(stitch => stitch.start)
+  require every a in cross {
+    every b in cross { are_sectors_apart(slot_count, cross.size, a.start, b.start) }
+  }
+
+  require every later in 0..cross.size {
+    every earlier in 0..later {
+      along(slot_count, hand, lead, cross[earlier].start)
+        <= along(slot_count, hand, lead, cross[later].start)
+    }
+  }
+
+  claim every spiral, stitch in cross {
+    along(slot_count, hand, lead, stitch.start) * cross.size == spiral * slot_count
+  }
+
+  scaled = cross.map(stitch => along(slot_count, hand, lead, stitch.start) * cross.size)
+  prove every at in 1..cross.size {
+    scaled[at] > scaled[at - 1] and (scaled[at] - scaled[at - 1]).floor_mod(slot_count) == 0
+  } by {
+    along_keeps_sectors(slot_count, hand, lead, cross.size, cross[at].start, cross[at - 1].start)
+  }
+
+  remainders.no_lap_is_skipped(scaled, slot_count)
+  prove scaled[0] == 0
+  prove every spiral in 0..cross.size { scaled[spiral] == spiral * slot_count } by {
+    remainders.equal_rises_add_up(scaled, slot_count, spiral)
+  }
+}
+
+// Each cycle makes the same crosses, further round the disk.
+proof fn Cycle.crosses_repeat(self, cycles: Int, step: Int) {
+  require cycles >= 0, step >= 0
+
+  spec later = cycles * @crosses.size + step
+  claim @cross(later) == @cross(step)
+  claim @starts(later) == @starts(step).map(start => start + cycles * @turned)
+  claim if step < @crosses.size {
+    @cross(step) == @crosses[step] and @starts(step) == @crosses[step].map(stitch => stitch.start)
+  }
+
+  remainders.whole_laps(cycles, @crosses.size, step)
+}
+
+proof fn Cycle.first_lead(self, hand: Hand) {
+  claim @lead(hand, -1) == @crosses[0][0].start and @lead(hand, 0) == @crosses[0][0].start
+
+  unfold @lead(hand, -1)
+  unfold @lead(hand, 0)
+}
+
+proof fn some_start_is_nearest(slot_count: Count, hand: Hand, from: Int, starts: [Int]) {
+  require starts.size > 0
+  claim any start in starts { is_nearest(slot_count, hand, from, starts, start) }
+
+  rest = starts[1..]
+  if rest.size > 0 { some_start_is_nearest(slot_count, hand, from, rest) }
+  if rest.first_where(start => is_nearest(slot_count, hand, from, rest, start)) is some(other) {
+    prove is_nearest(slot_count, hand, from, starts, starts[0])
+      or is_nearest(slot_count, hand, from, starts, other)
+  } else {
+    prove is_nearest(slot_count, hand, from, starts, starts[0])
+  }
+}
+
+proof fn Cycle.lead_is_nearest(self, hand: Hand, step: Int) {
+  require step >= 0
+  claim is_nearest(@slot_count, hand, @lead(hand, step - 1), @starts(step), @lead(hand, step))
+
+  unfold @lead(hand, step)
+  some_start_is_nearest(@slot_count, hand, @lead(hand, step - 1), @starts(step))
+  @first_lead(hand)
+}
+
+proof fn equally_remote(slot_count: Count, hand: Hand, a: Int, b: Int) {
+  claim (remoteness(slot_count, hand, a) == remoteness(slot_count, hand, b))
+    == ((a - b).floor_mod(slot_count) == 0)
+
+  unfold remoteness(slot_count, hand, a)
+  unfold remoteness(slot_count, hand, b)
+  prove (a.floor_mod(slot_count) == b.floor_mod(slot_count)) == ((a - b).floor_mod(slot_count) == 0)
+  prove ((-a).floor_mod(slot_count) == (-b).floor_mod(slot_count))
+    == ((a - b).floor_mod(slot_count) == 0)
+}
+
+proof fn Cycle.only_lead_is_nearest(self, hand: Hand, step: Int, chosen: Int) {
+  require step >= 0, is_nearest(@slot_count, hand, @lead(hand, step - 1), @starts(step), chosen)
+  claim @lead(hand, step) == chosen
+
+  @lead_is_nearest(hand, step)
+  last = @lead(hand, step - 1)
+  equally_remote(@slot_count, hand, chosen - last, @lead(hand, step) - last)
+  prove -@slot_count < chosen - @lead(hand, step) < @slot_count
+}
+
+proof fn nearest_moves_round(
+  slot_count: Count,
+  hand: Hand,
+  from: Int,
+  starts: [Int],
+  chosen: Int,
+  turn: Int,
+) {
+  require is_nearest(slot_count, hand, from, starts, chosen)
+  claim is_nearest(slot_count, hand, from + turn, starts.map(start => start + turn), chosen + turn)
+}
+
+proof fn order_moves_round(
+  slot_count: Count,
+  hand: Hand,
+  lead: Int,
+  cross: [Stitch],
+  starts: [Int],
+  threads: [Thread],
+  turn: Int,
+) {
+  require is_in_order(slot_count, hand, lead, cross, starts, threads)
+  claim is_in_order(
+    slot_count,
+    hand,
+    lead + turn,
+    cross,
+    starts.map(start => start + turn),
+    threads,
+  )
+}
+
+proof fn Cycle.next_lead(self, hand: Hand, cycles: Int, index: Int, from: Int, chosen: Int) {
+  require cycles >= 0, 0 <= index < @crosses.size
+
+  spec step = cycles * @crosses.size + index
+
+  require from + cycles * @turned == @lead(hand, step - 1)
+  require is_nearest(@slot_count, hand, from, @crosses[index].map(stitch => stitch.start), chosen)
+
+  claim chosen + cycles * @turned == @lead(hand, step)
+
+  @crosses_repeat(cycles, index)
+  nearest_moves_round(@slot_count, hand, from, @starts(index), chosen, cycles * @turned)
+  @only_lead_is_nearest(hand, step, chosen + cycles * @turned)
+}
+
+proof fn Cycle.next_step(self, hand: Hand, cycles: Int, index: Int, lead: Int, threads: [Thread]) {
+  require cycles >= 0, 0 <= index < @crosses.size
+
+  spec step = cycles * @crosses.size + index
+
+  require lead + cycles * @turned == @lead(hand, step)
+  require is_in_order(
+    @slot_count,
+    hand,
+    lead,
+    @crosses[index],
+    @crosses[index].map(stitch => stitch.start),
+    threads,
+  )
+
+  claim @makes_step(hand, step, threads)
+
+  @crosses_repeat(cycles, index)
+  order_moves_round(
+    @slot_count,
+    hand,
+    lead,
+    @cross(index),
+    @starts(index),
+    threads,
+    cycles * @turned,
+  )
+  unfold @makes_step(hand, step, threads)
+}
+
+proof fn Cycle.leads_repeat(self, hand: Hand, cycles: Int, step: Int) {
+  spec period = cycles * @crosses.size
+  spec turn = cycles * @turned
+
+  require cycles >= 0, step >= 0, @lead(hand, period) == @lead(hand, 0) + turn
+  decreases step
+
+  claim @lead(hand, period + step) == @lead(hand, step) + turn
+
+  if step > 0 {
+    @leads_repeat(hand, cycles, step - 1)
+    @crosses_repeat(cycles, step)
+    @lead_is_nearest(hand, step)
+    nearest_moves_round(
+      @slot_count,
+      hand,
+      @lead(hand, step - 1),
+      @starts(step),
+      @lead(hand, step),
+      turn,
+    )
+    @only_lead_is_nearest(hand, period + step, @lead(hand, step) + turn)
+  }
+}
+
+proof fn Cycle.step_repeats(self, hand: Hand, cycles: Int, steps: [List<Thread>], step: Int) {
+  require cycles > 0, step >= 0, steps.size == cycles * @crosses.size
+  require @lead(hand, steps.size) == @lead(hand, 0) + cycles * @turned
+  require every each, threads in steps { @makes_step(hand, each, threads) }
+  decreases step
+  claim @makes_step(hand, step, steps[step % steps.size])
+
+  if step >= steps.size {
+    earlier = step - steps.size
+    prove earlier % steps.size == step % steps.size
+    threads = steps[step % steps.size]
+    @step_repeats(hand, cycles, steps, earlier)
+    @leads_repeat(hand, cycles, earlier)
+    @crosses_repeat(cycles, earlier)
+    unfold @makes_step(hand, earlier, threads)
+    order_moves_round(
+      @slot_count,
+      hand,
+      @lead(hand, earlier),
+      @cross(earlier),
+      @starts(earlier),
+      threads,
+      cycles * @turned,
+    )
+    unfold @makes_step(hand, step, threads)
+  }
+}
