@@ -105,6 +105,9 @@ Proved, for every input:
   thread in its own slot of the real disk.
 - Given the crosses, the test of even spacing, the hand, and each spiral's thread at every step of
   the cord follow the rule above. Finding the crosses is only tested.
+- If two evenly spaced braids' crosses take the same threads from the same real slots, listed in the
+  same order, they have the same hand and the same stitches. If the slots are mirrored, they have the
+  same stitches and opposite hands, unless the hand came from a move straight across.
 - Stitches lie on a left-handed surface as the mirror image of a right-handed one, for the scores.
 - Every ranked setup gives each thread one color, and uses no more of a color than you have.
 - A setup's score is the count of mismatched stitches at one alignment, and no alignment anywhere on

@@ -45,3 +45,13 @@ pub proof fn whole_laps(laps: Int, size: Int, rest: Int) {
   claim (laps * size + rest) / size == laps + rest / size
   claim (laps * size + rest).floor_mod(size) == rest.floor_mod(size)
 }
+
+pub proof fn laps_add_up(a: Int, b: Int, size: Int) {
+  require size > 0, a.floor_mod(size) == 0, b.floor_mod(size) == 0
+  claim (a - b).floor_mod(size) == 0 and (b - a).floor_mod(size) == 0
+}
+
+pub proof fn laps_apart(a: Int, b: Int, size: Int) {
+  require size > 0
+  claim (a.floor_mod(size) == b.floor_mod(size)) == ((a - b).floor_mod(size) == 0)
+}

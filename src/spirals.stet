@@ -1,5 +1,5 @@
 // Finds a cord's hand, and each stitch's spiral, by where the moves start on the real disk.
-part proofs/spirals
+part proofs/spirals, proofs/like_cycles
 
 import ./disk { Thread }
 import ./remainders
@@ -283,4 +283,50 @@ pub fn Cycle.arrange(self) -> (Hand, List<List<Thread>>) {
 
   hand = @hand()
   (hand, @follow_spirals(hand))
+}
+
+// Whether these are the same real slot, or with `is_mirrored`, each other's mirror image.
+spec fn corresponds(slot_count: Count, a: Int, b: Int, is_mirrored: Bool) -> Bool {
+  opaque
+
+  (a - if is_mirrored { -1 - b } else { b }).floor_mod(slot_count) == 0
+}
+
+// At every step, the same threads leave corresponding real slots, and the first move's ends
+// correspond too. The cycles may be of different lengths, and turn the disk differently.
+spec fn Cycle.moves_like(self, other: Cycle, is_mirrored: Bool) -> Bool {
+  @slot_count == other.slot_count
+    and corresponds(@slot_count, @crosses[0][0].end, other.crosses[0][0].end, is_mirrored)
+    and every step: Size { @crosses_like(other, step, is_mirrored) }
+}
+
+spec fn Cycle.crosses_like(self, other: Cycle, step: Int, is_mirrored: Bool) -> Bool {
+  @cross(step).map(stitch => stitch.thread) == other.cross(step).map(stitch => stitch.thread)
+    and all_correspond(@slot_count, @starts(step), other.starts(step), is_mirrored)
+}
+
+spec fn all_correspond(slot_count: Count, a: [Int], b: [Int], is_mirrored: Bool) -> Bool {
+  a.size == b.size
+    and every index in 0..a.size { corresponds(slot_count, a[index], b[index], is_mirrored) }
+}
+
+spec fn repeat_alike(a: [List<Thread>], b: [List<Thread>]) -> Bool {
+  a.size > 0 and b.size > 0 and every step: Size { a[step % a.size] == b[step % b.size] }
+}
+
+pub proof fn turning_never_changes_the_cord(a: Cycle, b: Cycle) {
+  require a.is_even(), b.is_even(), a.moves_like(b, false)
+  claim a.arrange().0 == b.arrange().0 and repeat_alike(a.arrange().1, b.arrange().1)
+
+  first_ways_correspond(a, b, false)
+  cords_correspond(a, b, a.arrange().0, a.arrange().1, b.arrange().1, false)
+}
+
+// The same steps with the other hand are the mirror image, by `surface.hands_are_mirror_images`.
+pub proof fn mirroring_only_changes_the_hand(a: Cycle, b: Cycle) {
+  require a.is_even(), b.is_even(), a.moves_like(b, true), a.first_way() is not none
+  claim a.arrange().0 != b.arrange().0 and repeat_alike(a.arrange().1, b.arrange().1)
+
+  first_ways_correspond(a, b, true)
+  cords_correspond(a, b, a.arrange().0, a.arrange().1, b.arrange().1, true)
 }

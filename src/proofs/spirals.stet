@@ -135,9 +135,8 @@ proof fn equally_remote(slot_count: Count, hand: Hand, a: Int, b: Int) {
 
   unfold remoteness(slot_count, hand, a)
   unfold remoteness(slot_count, hand, b)
-  prove (a.floor_mod(slot_count) == b.floor_mod(slot_count)) == ((a - b).floor_mod(slot_count) == 0)
-  prove ((-a).floor_mod(slot_count) == (-b).floor_mod(slot_count))
-    == ((a - b).floor_mod(slot_count) == 0)
+  remainders.laps_apart(a, b, slot_count)
+  remainders.laps_apart(-b, -a, slot_count)
 }
 
 proof fn Cycle.only_lead_is_nearest(self, hand: Hand, step: Int, chosen: Int) {
