@@ -103,8 +103,8 @@ Proved, for every input:
   turn loses one. A move is refused only if it has no thread to take or no free slot to go to.
 - A turn takes the disk round by the distance given, the way that its sign says, and leaves every
   thread in its own slot of the real disk.
-- Given the crosses, the test of even spacing, the hand, and each spiral's thread at every step of
-  the cord follow the rule above. Finding the crosses is only tested.
+- If the moves are accepted, the cord's hand and the thread in each of its stitches follow the rule
+  above, however long you braid. That includes telling whether the crosses are evenly spaced.
 - If two evenly spaced braids' crosses take the same threads from the same real slots, listed in the
   same order, they have the same hand and the same stitches. If the slots are mirrored, they have the
   same stitches and opposite hands, unless the hand came from a move straight across.
@@ -119,7 +119,7 @@ Proved, for every input:
 
 Only tested:
 - That free threads get the colors that are listed first, among setups with the same score.
-- Reading the plan, and which thread makes each stitch.
+- Reading the plan.
 - That how the disk is turned never changes the cord, and that mirrored moves give its mirror image.
   Both are tried on generated, evenly spaced braids of one to four spirals.
 - The printed slots and the pictures. A separate program loads each disk as it's drawn, braids it,

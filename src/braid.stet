@@ -1,5 +1,8 @@
 // Follows the threads through a repeating sequence of moves, to find the cord's surface.
+part proofs/braid
+
 import ./disk { Disk, Move, MoveError, Slot }
+import ./remainders
 import ./spirals { Cycle, Stitch }
 import ./surface { Count, Surface }
 
@@ -16,6 +19,80 @@ pub type BraidError =
   | never_crosses(Slot)
   | uneven_around(spiral_count: Size)
 
+// How far a braider has got: each thread's slot as she holds the disk, all of her turns added up,
+// and the number of crosses that she has made.
+spec data Progress { slots: List<Slot>, turned: Int, step: Int }
+
+spec fn after_moves(slots: [Slot], moves: [Move]) -> List<Slot> {
+  last = moves.last() else return slots
+  after_moves(slots, moves[..moves.size - 1])
+    .map(slot => if slot == last.from { last.to } else { slot })
+}
+
+spec fn Progress.after(self, action: Action, slot_count: Count) -> Progress {
+  match action {
+    :cross(moves) => Progress { ..self, slots: after_moves(@slots, moves), step: @step + 1 }
+    :slide(moves) => Progress { ..self, slots: after_moves(@slots, moves) }
+    :turn(distance) => Progress {
+      ..self,
+      slots: @slots.map(slot => Slot((slot - distance).floor_mod(slot_count))),
+      turned: @turned + distance,
+    }
+  }
+}
+
+// The action that comes once she has done this many.
+spec fn next_action(actions: [Action], done: Int) -> Action? {
+  opaque
+
+  if actions.is_empty() { none } else { actions[done.floor_mod(actions.size)] }
+}
+
+spec fn progress(start: Disk, actions: [Action], done: Int) -> Progress {
+  opaque
+
+  claim result.step >= 0
+
+  if done <= 0 {
+    return Progress { slots: start.slots, turned: start.turned, step: 0 }
+  }
+
+  before = progress(start, actions, done - 1)
+  action = next_action(actions, done - 1) else return before
+  before.after(action, start.slot_count)
+}
+
+// Each stitch has the thread that its move picks up, and once it's moved on by `drift`, that move's
+// real slots.
+spec fn Progress.makes(
+  self,
+  moves: [Move],
+  slot_count: Count,
+  cross: [Stitch],
+  drift: Int,
+) -> Bool {
+  cross.size == moves.size and every index, stitch in cross {
+    after_moves(@slots, moves[..index]).get(stitch.thread) == moves[index].from
+      and stitch.start == (moves[index].from + @turned - drift).floor_mod(slot_count)
+      and stitch.end == (moves[index].to + @turned - drift).floor_mod(slot_count)
+  }
+}
+
+// If the next action is a cross, the cycle has its stitches.
+spec fn foresees(cycle: Cycle, start: Disk, actions: [Action], done: Int) -> Bool {
+  opaque
+
+  some(:cross(moves)) = next_action(actions, done) else return true
+  now = progress(start, actions, done)
+  now.makes(moves, start.slot_count, cycle.cross(now.step), cycle.drift(now.step))
+}
+
+// However long she goes on, the cycle gives just the crosses that she makes.
+spec fn is_cycle_of(cycle: Cycle, start: Disk, actions: [Action]) -> Bool {
+  cycle.slot_count == start.slot_count
+    and every done: Size { foresees(cycle, start, actions, done) }
+}
+
 // Every cross makes one stitch on each spiral, so they all need the same number of moves.
 fn count_spirals(actions: [Action]) -> Count {
   var spiral_count: Size? = none
@@ -29,17 +106,34 @@ fn count_spirals(actions: [Action]) -> Count {
   Count.of(spiral_count else 0) else fail BraidError.no_stitches
 }
 
+fn make_moves(edit disk: Disk, moves: [Move]) -> List<Stitch> {
+  spec before = Progress { slots: old disk.slots, turned: old disk.turned, step: 0 }
+  claim disk.slot_count == old disk.slot_count and disk.turned == old disk.turned
+  claim if succeeds {
+    disk.slots == after_moves(before.slots, moves)
+      and before.makes(moves, disk.slot_count, result, 0)
+  }
+
+  var stitches = List<Stitch>()
+  for done, move in moves {
+    invariant disk.slot_count == old disk.slot_count and disk.turned == old disk.turned
+    invariant disk.slots == after_moves(before.slots, moves[..done])
+    invariant before.makes(moves[..done], disk.slot_count, stitches, 0)
+
+    thread = disk.move(move)
+    stitches.push(Stitch { thread, start: disk.real_slot(move.from), end: disk.real_slot(move.to) })
+  }
+
+  stitches
+}
+
 // Returns the stitches, if the action makes any.
 fn perform(edit disk: Disk, action: Action) -> List<Stitch>? {
+  claim if succeeds { is_performed(old disk, action, disk, result) }
+
   match action {
-    :cross(moves) => return moves.map(move => {
-      Stitch {
-        thread: disk.move(move),
-        start: disk.real_slot(move.from),
-        end: disk.real_slot(move.to),
-      }
-    })
-    :slide(moves) => for move in moves { _ = disk.move(move) }
+    :cross(moves) => return make_moves(edit disk, moves)
+    :slide(moves) => _ = make_moves(edit disk, moves)
     :turn(distance) => disk.turn(distance)
   }
 
@@ -49,18 +143,30 @@ fn perform(edit disk: Disk, action: Action) -> List<Stitch>? {
 // Repeats the actions until every thread is back in its own slot. Each repeat rearranges the slots
 // in the same reversible way, so that always happens, and no later move can go wrong.
 fn follow_threads(start: Disk, actions: [Action]) -> Cycle {
+  claim if succeeds { is_cycle_of(result, start, actions) }
+
   var disk = copy start, crosses = List<List<Stitch>>(), repeat = 1
+  proof nothing_is_done(start, actions)
   loop {
+    invariant repeat >= 1
+      and has_followed(start, actions, (repeat - 1) * actions.size, disk, crosses)
+
     for index, action in actions {
+      invariant has_followed(start, actions, (repeat - 1) * actions.size + index, disk, crosses)
+
+      spec before = disk
       crossed = perform(edit disk, action) catch reason {
         fail BraidError.bad_move(index, repeat, reason)
       }
 
+      proof one_more_is_done(start, actions, repeat - 1, index, before, crosses, disk, crossed)
       if crossed is some(stitches) { crosses.push(stitches) }
     }
 
     if disk.slots == start.slots {
-      return Cycle { slot_count: disk.slot_count, crosses, turned: disk.turned - start.turned }
+      cycle = Cycle { slot_count: disk.slot_count, crosses, turned: disk.turned - start.turned }
+      proof all_is_foreseen(cycle, start, actions, repeat, disk)
+      return cycle
     }
 
     repeat += 1
@@ -71,6 +177,11 @@ fn follow_threads(start: Disk, actions: [Action]) -> Cycle {
 // which is the default.
 pub fn trace(start: Disk, actions: [Action], around: Count?) -> Surface {
   claim if succeeds { result.thread_count == start.slots.size }
+  claim if succeeds {
+    any cycle: Cycle {
+      is_cycle_of(cycle, start, actions) and cycle.is_arranged_as(result.hand, result.steps)
+    }
+  }
 
   spiral_count = count_spirals(actions)
   cycle = follow_threads(start, actions)

@@ -2,6 +2,7 @@
 
 // Slots are counted clockwise from the top of the disk as the braider holds it, starting at 0.
 pub type Slot = Size
+pub type SlotCount = Size where it >= 1
 
 // A thread is named by its position in the list of slots that the disk started with.
 pub type Thread = Size
@@ -10,10 +11,11 @@ pub data Move { from: Slot, to: Slot }
 pub type MoveError = no_thread(Slot) | taken(Slot) | no_such_slot(Slot)
 
 pub type Disk {
-  pub readonly slot_count: Size,
+  pub readonly slot_count: SlotCount,
   pub readonly slots: List<Slot>,  // the slot of each thread
   pub readonly turned: Size,       // how many slots counterclockwise, leaving out whole turns
 }
+  claim @turned < @slot_count
   claim every slot in @slots { slot < @slot_count }
 
   // No two threads are ever in one slot.
@@ -21,7 +23,7 @@ pub type Disk {
     every b in 0..@slots.size { a == b or @slots[a] != @slots[b] }
   }
 
-pub fn Disk.empty(slot_count: Size) -> Disk { Disk { slot_count, slots: [], turned: 0 } }
+pub fn Disk.empty(slot_count: SlotCount) -> Disk { Disk { slot_count, slots: [], turned: 0 } }
 
 pub fn Disk.thread_count(self) -> Size { @slots.size }
 
@@ -72,7 +74,7 @@ pub fn Disk.turn(edit self, distance: Int) {
   claim @slots.size == old @slots.size and @slot_count == old @slot_count
 
   // The disk goes round by the whole distance, and carries every thread with it.
-  claim if @slot_count > 0 { @turned == (old @turned + distance).floor_mod(@slot_count) }
+  claim @turned == (old @turned + distance).floor_mod(@slot_count)
   claim every thread in 0..@slots.size {
     @slots[thread] == ((old @slots)[thread] - distance).floor_mod(@slot_count)
   }
@@ -82,7 +84,6 @@ pub fn Disk.turn(edit self, distance: Int) {
     @real_slot(@slots[thread]) == (old self).real_slot((old @slots)[thread])
   }
 
-  if @slot_count == 0 { return }
   new_top = distance.floor_mod(@slot_count)
   @turned = @real_slot(new_top)
   @slots = @slots.map(slot => {

@@ -55,3 +55,11 @@ pub proof fn laps_apart(a: Int, b: Int, size: Int) {
   require size > 0
   claim (a.floor_mod(size) == b.floor_mod(size)) == ((a - b).floor_mod(size) == 0)
 }
+
+pub proof fn moving_together(a: Int, b: Int, distance: Int, size: Int) {
+  require size > 0, a.floor_mod(size) == b.floor_mod(size)
+  claim (a + distance).floor_mod(size) == (b + distance).floor_mod(size)
+
+  wraps_at_any_time(a, distance, size)
+  wraps_at_any_time(b, distance, size)
+}

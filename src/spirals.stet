@@ -17,11 +17,14 @@ pub data Cycle { slot_count: Count, crosses: List<List<Stitch>>, turned: Int }
   }
 
 // The cross that's made at any step of the endless cord.
-spec fn Cycle.cross(self, step: Int) -> [Stitch] { @crosses[step.floor_mod(@crosses.size)] }
+pub spec fn Cycle.cross(self, step: Int) -> [Stitch] { @crosses[step.floor_mod(@crosses.size)] }
+
+// How much further round the real disk it's made than it was in the first cycle.
+pub spec fn Cycle.drift(self, step: Int) -> Int { step / @crosses.size * @turned }
 
 // Where its moves start on the real disk, give or take whole turns.
 spec fn Cycle.starts(self, step: Int) -> List<Int> {
-  @cross(step).map(stitch => stitch.start + step / @crosses.size * @turned)
+  @cross(step).map(stitch => stitch.start + @drift(step))
 }
 
 // How far it is along the rim, going clockwise for the right hand and counterclockwise for the

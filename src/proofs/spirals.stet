@@ -86,11 +86,11 @@ proof fn sorted_by_sectors(slot_count: Count, hand: Hand, lead: Int, cross: [Sti
 }
 
 // Each cycle makes the same crosses, further round the disk.
-proof fn Cycle.crosses_repeat(self, cycles: Int, step: Int) {
+pub proof fn Cycle.crosses_repeat(self, cycles: Int, step: Int) {
   require cycles >= 0, step >= 0
 
   spec later = cycles * @crosses.size + step
-  claim @cross(later) == @cross(step)
+  claim @cross(later) == @cross(step) and @drift(later) == @drift(step) + cycles * @turned
   claim @starts(later) == @starts(step).map(start => start + cycles * @turned)
   claim if step < @crosses.size {
     @cross(step) == @crosses[step] and @starts(step) == @crosses[step].map(stitch => stitch.start)
