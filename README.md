@@ -105,6 +105,8 @@ Proved, for every input:
   thread in its own slot of the real disk.
 - If the moves are accepted, the cord's hand and the thread in each of its stitches follow the rule
   above, however long you braid. That includes telling whether the crosses are evenly spaced.
+- The cord has as many stitches around as `around` says, or else half the threads, rounded up to
+  give each spiral the same number.
 - If two evenly spaced braids' crosses take the same threads from the same real slots, listed in the
   same order, they have the same hand and the same stitches. If the slots are mirrored, they have the
   same stitches and opposite hands, unless the hand came from a move straight across.
@@ -120,6 +122,8 @@ Proved, for every input:
 Only tested:
 - That free threads get the colors that are listed first, among setups with the same score.
 - Reading the plan.
+- That moves are refused just when one fails in some repeat, or a thread never crosses. Every plan
+  of one cross, one slide and a turn on five slots is compared with braiding it.
 - That how the disk is turned never changes the cord, and that mirrored moves give its mirror image.
   Both are tried on generated, evenly spaced braids of one to four spirals.
 - The printed slots and the pictures. A separate program loads each disk as it's drawn, braids it,

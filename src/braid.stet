@@ -95,8 +95,18 @@ spec fn is_cycle_of(cycle: Cycle, start: Disk, actions: [Action]) -> Bool {
 
 // Every cross makes one stitch on each spiral, so they all need the same number of moves.
 fn count_spirals(actions: [Action]) -> Count {
+  claim if succeeds {
+    every action in actions {
+      if action is :cross(moves) { moves.size == result }
+    }
+  }
+
   var spiral_count: Size? = none
   for index, action in actions {
+    invariant every earlier in actions[..index] {
+      if earlier is :cross(moves) { spiral_count == moves.size }
+    }
+
     :cross(moves) = action else continue
     expected = spiral_count else moves.size
     if moves.size != expected { fail BraidError.uneven_cross(index, expected) }
@@ -143,15 +153,19 @@ fn perform(edit disk: Disk, action: Action) -> List<Stitch>? {
 // Repeats the actions until every thread is back in its own slot. Each repeat rearranges the slots
 // in the same reversible way, so that always happens, and no later move can go wrong.
 fn follow_threads(start: Disk, actions: [Action]) -> Cycle {
-  claim if succeeds { is_cycle_of(result, start, actions) }
+  claim if succeeds {
+    is_cycle_of(result, start, actions) and have_sizes_of(result.crosses, actions)
+  }
 
   var disk = copy start, crosses = List<List<Stitch>>(), repeat = 1
   proof nothing_is_done(start, actions)
   loop {
     invariant repeat >= 1
       and has_followed(start, actions, (repeat - 1) * actions.size, disk, crosses)
+    invariant have_sizes_of(crosses, actions)
 
     for index, action in actions {
+      invariant have_sizes_of(crosses, actions)
       invariant has_followed(start, actions, (repeat - 1) * actions.size + index, disk, crosses)
 
       spec before = disk
@@ -183,6 +197,16 @@ pub fn trace(start: Disk, actions: [Action], around: Count?) -> Surface {
     }
   }
 
+  // The default is rounded up, to give each spiral the same number of stitches.
+  claim if succeeds {
+    stitches = result.spiral_count * result.steps_per_row
+    if around is some(given) {
+      stitches == given
+    } else {
+      2 * (stitches - result.spiral_count) < start.slots.size <= 2 * stitches
+    }
+  }
+
   spiral_count = count_spirals(actions)
   cycle = follow_threads(start, actions)
   for thread, slot in start.slots {
@@ -196,6 +220,7 @@ pub fn trace(start: Disk, actions: [Action], around: Count?) -> Surface {
   }
 
   (hand, steps) = cycle.arrange()
+  prove steps[0].size == spiral_count
   wanted = around else start.thread_count().ceil_div(2)
   Surface(start.thread_count(), wanted.ceil_div(spiral_count), steps, hand)
 }

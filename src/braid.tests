@@ -119,3 +119,53 @@ test "if the next cross is opposite or in the same slot, the first move gives th
 }
 
 test "straight across counts as right-handed" { expect hand_of(4, 0) == :right }
+
+// Why the moves make no cord, found by just making them. On five slots, 60 repeats bring every
+// thread home, so nothing new can happen after that.
+fn refusal_by_braiding(loaded: [Slot], actions: [Action]) -> BraidError? {
+  var rim = List.filled_by(5, slot => loaded.find(slot)), crossed = Set<Thread>()
+  for repeat in 1..=60 {
+    for index, action in actions {
+      match action {
+        :turn(distance) => rim = rim[distance..] + rim[..distance]
+        :cross(made) | :slide(made) => for move in made {
+          thread = rim[move.from] else return :bad_move(index, repeat, :no_thread(move.from))
+          if rim[move.to] is not none { return :bad_move(index, repeat, :taken(move.to)) }
+          rim.swap(move.from, move.to)
+          if action is :cross(_) { crossed.add(thread) }
+        }
+      }
+    }
+  }
+
+  for thread, slot in loaded {
+    if not crossed.has(thread) { return :never_crosses(slot) }
+  }
+
+  none
+}
+
+test "every short plan on five slots is refused just when braiding it goes wrong" {
+  others = each(0..16)
+  loaded =
+    List.filled_by(5, slot => Slot(slot)).filter(slot => (((2 * others + 1) >> slot) & 1) == 1)
+  (cross_to, distance) = (each(0..5), each(0..5))
+  var slides: List<List<Move>> = [[]]
+  for from in 0..5 {
+    for to in 0..5 { slides.push([Move { from, to }]) }
+  }
+
+  for slide in slides {
+    actions: List<Action> = [
+      :cross([Move { from: 0, to: cross_to }]),
+      :slide(slide),
+      :turn(distance),
+    ]
+    if refusal_by_braiding(loaded, actions) is some(refusal) {
+      expect trace(disk_with(5, loaded), actions, none) fails refusal
+    } else {
+      shown = trace(disk_with(5, loaded), actions, none).steps.map(step => step[0])
+      expect Set.of(shown).size == loaded.size
+    }
+  }
+}

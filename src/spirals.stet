@@ -279,13 +279,17 @@ pub spec fn Cycle.is_arranged_as(self, hand: Hand, steps: [List<Thread>]) -> Boo
 // listed.
 pub fn Cycle.arrange(self) -> (Hand, List<List<Thread>>) {
   claim @is_arranged_as(result.0, result.1)
+  claim result.1[0].size == @crosses[0].size
 
   if not @crosses.all(cross => is_evenly_spaced(@slot_count, starts_of(cross))) {
     return (:right, @crosses.map(cross => cross.map(stitch => stitch.thread)))
   }
 
   hand = @hand()
-  (hand, @follow_spirals(hand))
+  steps = @follow_spirals(hand)
+  prove @makes_step(hand, 0, steps[0 % steps.size])
+  proof unfold @makes_step(hand, 0, steps[0])
+  (hand, steps)
 }
 
 // Whether these are the same real slot, or with `is_mirrored`, each other's mirror image.

@@ -14,6 +14,12 @@ spec fn is_performed(before: Disk, action: Action, after: Disk, crossed: List<St
     }
 }
 
+spec fn have_sizes_of(crosses: [List<Stitch>], actions: [Action]) -> Bool {
+  every cross in crosses {
+    any action in actions { action is :cross(moves) and moves.size == cross.size }
+  }
+}
+
 spec fn is_recorded(start: Disk, actions: [Action], done: Int, crosses: [List<Stitch>]) -> Bool {
   opaque
 
