@@ -118,6 +118,10 @@ Proved, for every input:
 - The ranking is in order of score, and no cord in it is another one rolled or slid along.
 - No better setup is left out. A cord that your threads can make is missing only if the ranking
   already has `--top` setups, and none of those has more mismatches.
+- The search is given the counts that were read from the plan, and the text and the sheet are given
+  its ranking. The list of slots for a color has just the threads of that color.
+- The only write is the SVG's, and it comes after the plan is accepted and is found to be another
+  file.
 
 Only tested:
 - That free threads get the colors that are listed first, among setups with the same score.
@@ -128,6 +132,6 @@ Only tested:
   Both are tried on generated, evenly spaced braids of one to four spirals.
 - The printed slots and the pictures. A separate program loads each disk as it's drawn, braids it,
   and compares the result with both previews and the score, for either hand.
-- That the plan is never overwritten, and that a crash never leaves half an SVG file.
+- That a crash never leaves half an SVG file.
 
 The surface is a simplified one, and the previews haven't been compared with real cords.

@@ -2,7 +2,8 @@
 import cli
 import io
 import system
-import ./plan { PlanError }
+import ./plan { Plan, PlanError }
+import ./ranking { Entry }
 import ./report
 import ./search
 import ./sheet
@@ -17,6 +18,25 @@ data Options {
 }
 
 Options is cli.Cli { plan as "PLAN", svg as "SVG", top as "-n --top N" }
+
+// Nothing is saved over the plan, or for a plan that was refused.
+claim before io.save(target) {
+  last io.read_text(source) returned text
+    and io.is_same_file(source, target) returned false
+    and plan.parse(text) returned _
+}
+
+claim never uses files except [files.read, io.save]
+
+// What's printed and drawn is the search's ranking, for that same plan.
+claim before report.text(wanted, entries) { is_ranking_for(wanted, entries) }
+claim before sheet.svg(wanted, entries) { is_ranking_for(wanted, entries) }
+
+spec fn is_ranking_for(wanted: Plan, entries: [Entry]) -> Bool {
+  any search.best_setups(_, _) returned best {
+    identical(best.problem, wanted.problem) and best.entries == entries
+  }
+}
 
 // A Text is the message for the user.
 type Failure = bad_plan(Text) | read_failed(Text) | same_file | write_failed(Text)

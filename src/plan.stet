@@ -219,6 +219,13 @@ fn Draft.finish(self) -> Plan {
 }
 
 pub fn parse(text: Str) -> Plan {
+  // The search is given the braider's own threads and counts, and there are enough of them.
+  claim if succeeds {
+    result.problem.surface.thread_count == result.start.slots.size
+      and result.problem.stock == result.yarns.map(yarn => yarn.count)
+      and result.problem.stock.sum() >= result.start.slots.size
+  }
+
   var draft = Draft {}
   for index, line in text.lines() {
     (content, _) = line.cut_text("//")

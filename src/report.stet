@@ -14,6 +14,13 @@ pub fn summary(plan: Plan) -> Text {
 }
 
 fn slots_with(plan: Plan, setup: [Color], color: Color) -> List<Int> {
+  // The braider counts slots from 1.
+  claim every thread, slot in plan.start.slots {
+    result.has(slot + 1) == (setup.get(thread) == color)
+  }
+
+  claim if setup.size == plan.start.slots.size { result.size == setup.count(used => used == color) }
+
   var numbers = List<Int>()
   for thread, slot in plan.start.slots {
     if setup[thread] == color { numbers.push(slot_number(slot)) }
