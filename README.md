@@ -131,7 +131,8 @@ Only tested:
 - That how the disk is turned never changes the cord, and that mirrored moves give its mirror image.
   Both are tried on generated, evenly spaced braids of one to four spirals.
 - The printed slots and the pictures. A separate program loads each disk as it's drawn, braids it,
-  and compares the result with both previews and the score, for either hand.
+  and compares the result with both previews and the score, for either hand. It also checks the
+  disk's numbers and symbols, the counts of threads to cut, and which stitches are crossed out.
 - That a crash never leaves half an SVG file.
 
 The surface is a simplified one, and the previews haven't been compared with real cords.

@@ -66,6 +66,7 @@ class Plan:
         colors = [words for words in self.lines if words[0] == "color"]
         self.stock = Counter({words[1]: int(words[2]) for words in colors})
         self.symbols = {words[3]: words[1] for words in colors}
+        self.names = {words[1]: " ".join(words[4:]) or words[3] for words in colors}
         self.hand = self.find_hand()
 
     def work(self, start):
@@ -171,14 +172,49 @@ def round_marks(plan, picture):
             for x, y, color in marks(plan, picture) if abs(x / radius - 1) < 0.9]
 
 
+def slot_at(plan, x, y):
+    angle = math.atan2(float(x), -float(y)) % math.tau
+    return int(angle / math.tau * plan.slot_count) + 1
+
+
 def load_disk(plan, card):
     disk = {}
     for thread in named(card, "thread"):
-        angle = math.atan2(float(thread.get("cx")), -float(thread.get("cy"))) % math.tau
-        slot = int(angle / math.tau * plan.slot_count) + 1
+        slot = slot_at(plan, thread.get("cx"), thread.get("cy"))
         assert slot not in disk
         disk[slot] = plan.symbols[thread.get("fill")]
     return disk
+
+
+def check_labels(plan, card, disk):
+    """Each slot has its number, and each thread its symbol."""
+    [picture] = named(card, "disk")
+    labels = [(slot_at(plan, label.get("x"), label.get("y")), label.text)
+              for label in picture.findall("{*}text")]
+    numbers = [(slot, str(slot)) for slot in range(1, plan.slot_count + 1)]
+    assert sorted(labels) == sorted(numbers + list(disk.items()))
+
+
+def check_threads_to_cut(plan, card, disk):
+    used = Counter(disk.values())
+    assert [text for text in card.itertext() if re.search(r": \d+ of \d+$", text)] == [
+        f"{plan.names[symbol]}: {used[symbol]} of {count}"
+        for symbol, count in plan.stock.items() if used[symbol]]
+
+
+def middle(stitch):
+    corners = [map(float, corner.split(",")) for corner in stitch.get("points").split()]
+    return [sum(values) / len(values) for values in zip(*corners)]
+
+
+def check_crosses(plan, unrolled):
+    """A cross lies on each bordered stitch that differs from the sketch, and on no other."""
+    crosses = [[float(value) for value in re.findall(r"[-\d.]+", cross.get("transform"))]
+               for cross in named(unrolled, "mismatch")]
+    cells = plan.sketched()
+    for stitch, (_, _, symbol) in zip(named(unrolled, "stitch")[-len(cells):], cells):
+        is_crossed = any(math.dist(middle(stitch), cross) < 0.5 for cross in crosses)
+        assert is_crossed == (plan.symbols[stitch.get("fill")] != symbol)
 
 
 def shape(stitches):
@@ -222,6 +258,8 @@ def check(path):
         assert not Counter(disk.values()) - plan.stock
         assert disk == {int(slot): line.split()[0]
                         for line in colors for slot in line.split(":")[1].split()}
+        check_labels(plan, card, disk)
+        check_threads_to_cut(plan, card, disk)
 
         steps = plan.braid(disk)
         [cord], [unrolled] = named(card, "cord"), named(card, "unrolled")
@@ -234,6 +272,7 @@ def check(path):
         assert len(named(card, "mismatch")) == score
         bordered = flat_marks(plan, unrolled)[-len(plan.sketched()):]
         assert differences_from_sketch(plan, bordered) == score
+        check_crosses(plan, unrolled)
 
 
 examples = sorted((Path(__file__).parent.parent / "examples").glob("*.plan"))
