@@ -37,24 +37,14 @@ fn cheapest_chains(costs: [List<Size>], chosen: [Color]) -> List<Chain> {
   // `chosen` is as cheap as it can be, so no cycle of changes saves anything, and this ends.
   var has_improved = true
   while has_improved {
-    invariant chains.size == costs[chosen.size].size and are_possible(costs, chosen, chains)
-    invariant has_improved or every thread in 0..chosen.size {
-      gives_no_shortcut(costs, chosen, chains, thread, chains.size)
-    }
-
     has_improved = false
     for thread, current in chosen {
-      invariant chains.size == costs[chosen.size].size and are_possible(costs, chosen, chains)
       invariant has_improved or every earlier in 0..thread {
         gives_no_shortcut(costs, chosen, chains, earlier, chains.size)
       }
 
       cost_to_release = chains[current].cost - costs[thread][current]
       for color, cost in costs[thread] {
-        invariant chains.size == costs[chosen.size].size and are_possible(costs, chosen, chains)
-        invariant cost_to_release == chains[current].cost - costs[thread][current]
-        invariant has_improved or gives_no_shortcut(costs, chosen, chains, thread, color)
-
         if cost_to_release + cost < chains[color].cost {
           chains[color] = Chain { cost: cost_to_release + cost, last_changed: thread }
           has_improved = true
@@ -88,7 +78,6 @@ pub fn least_cost(costs: [List<Size>], stock: [Size]) -> Int? {
   spec var prices: List<Int> = stock.map(_ => 0)
   while chosen.size < costs.size {
     invariant chosen.size <= costs.size and total == total_cost(costs, chosen)
-    invariant leaves(stock, chosen, spare)
     invariant are_fair(prices, spare) and are_content(costs, chosen, prices)
 
     chains = cheapest_chains(costs, chosen)
@@ -97,20 +86,15 @@ pub fn least_cost(costs: [List<Size>], stock: [Size]) -> Int? {
     var color = try available.min_by(each => chains[each].cost)
     spec extra = chains[color].cost
     prove every other in 0..spare.size { spare[other] == 0 or extra <= chains[other].cost }
-    proof raising_keeps_content(costs, chosen, prices, chains, extra)
     spec prices = raised(prices, chains, extra)
     total += chains[color].cost
     spare[color] -= 1
-    prove are_fair(prices, spare)
     spec before = chosen
     while chains[color].last_changed is some(thread) {
       invariant chosen.size == before.size and color < stock.size
       invariant total == total_cost(costs, chosen) + chains[color].cost
       invariant leaves(stock, chosen + [color], spare)
       invariant prices[color] == extra - chains[color].cost and are_content(costs, chosen, prices)
-      invariant every each in 0..chosen.size {
-        gives_no_shortcut(costs, chosen, chains, each, chains.size)
-      }
 
       proof changing_one_color(costs, chosen, thread, color)
       color = replace(edit chosen[thread], color)

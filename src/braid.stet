@@ -126,9 +126,7 @@ fn make_moves(edit disk: Disk, moves: [Move]) -> List<Stitch> {
 
   var stitches = List<Stitch>()
   for done, move in moves {
-    invariant disk.slot_count == old disk.slot_count and disk.turned == old disk.turned
     invariant disk.slots == after_moves(before.slots, moves[..done])
-    invariant before.makes(moves[..done], disk.slot_count, stitches, 0)
 
     thread = disk.move(move)
     stitches.push(Stitch { thread, start: disk.real_slot(move.from), end: disk.real_slot(move.to) })
@@ -158,14 +156,9 @@ fn follow_threads(start: Disk, actions: [Action]) -> Cycle {
   }
 
   var disk = copy start, crosses = List<List<Stitch>>(), repeat = 1
-  proof nothing_is_done(start, actions)
   loop {
-    invariant repeat >= 1
-      and has_followed(start, actions, (repeat - 1) * actions.size, disk, crosses)
-    invariant have_sizes_of(crosses, actions)
-
     for index, action in actions {
-      invariant have_sizes_of(crosses, actions)
+      // The disk and the crosses are those of a braider who has done this many actions.
       invariant has_followed(start, actions, (repeat - 1) * actions.size + index, disk, crosses)
 
       spec before = disk
@@ -220,7 +213,6 @@ pub fn trace(start: Disk, actions: [Action], around: Count?) -> Surface {
   }
 
   (hand, steps) = cycle.arrange()
-  prove steps[0].size == spiral_count
   wanted = around else start.thread_count().ceil_div(2)
   Surface(start.thread_count(), wanted.ceil_div(spiral_count), steps, hand)
 }

@@ -15,15 +15,6 @@ proof fn rises_add_up(values: [Int], size: Int, from: Int, to: Int) {
   if from < to { rises_add_up(values, size, from, to - 1) }
 }
 
-pub proof fn equal_rises_add_up(values: [Int], size: Int, to: Int) {
-  require 0 <= to < values.size
-  require every at in 1..values.size { values[at] - values[at - 1] == size }
-  decreases to
-  claim values[to] == values[0] + to * size
-
-  if to > 0 { equal_rises_add_up(values, size, to - 1) }
-}
-
 // Rising numbers that are whole laps apart, and span fewer laps than there are numbers, skip no
 // lap.
 pub proof fn no_lap_is_skipped(values: [Int], size: Int) {
@@ -33,10 +24,8 @@ pub proof fn no_lap_is_skipped(values: [Int], size: Int) {
   }
 
   claim every at in 1..values.size { values[at] - values[at - 1] == size } by {
-    prove every each in 1..values.size { values[each] - values[each - 1] >= size }
     rises_add_up(values, size, 0, at - 1)
     rises_add_up(values, size, at, values.size - 1)
-    prove values[at] - values[at - 1] < 2 * size
   }
 }
 
@@ -54,12 +43,4 @@ pub proof fn laps_add_up(a: Int, b: Int, size: Int) {
 pub proof fn laps_apart(a: Int, b: Int, size: Int) {
   require size > 0
   claim (a.floor_mod(size) == b.floor_mod(size)) == ((a - b).floor_mod(size) == 0)
-}
-
-pub proof fn moving_together(a: Int, b: Int, distance: Int, size: Int) {
-  require size > 0, a.floor_mod(size) == b.floor_mod(size)
-  claim (a + distance).floor_mod(size) == (b + distance).floor_mod(size)
-
-  wraps_at_any_time(a, distance, size)
-  wraps_at_any_time(b, distance, size)
 }

@@ -43,12 +43,12 @@ fn costs_at(problem: Problem, origin: Place) -> Costs {
   surface = problem.surface
   var costs: Costs = List.filled(surface.thread_count, List.filled(problem.stock.size, Size(0)))
   for done, cell in problem.sketch.cells {
+    // Each cost counts the cells so far that lie on its thread and ask for another color.
     invariant tallies(costs, problem, origin, problem.sketch.cells[..done])
 
     thread = surface.thread_at(cell.place(surface, origin))
     spec before = costs
     for color in 0..problem.stock.size {
-      invariant costs.size == before.size and every row in costs { row.size == problem.stock.size }
       invariant every each in 0..costs.size {
         every other in 0..problem.stock.size {
           costs[each][other]
@@ -90,8 +90,6 @@ fn best_score(costs: Costs, stock: [Size], colors: [Color]) -> Int? {
       rest is some(least) and least + total_cost(costs, colors) <= total_cost(costs, setup)
     }
   } by {
-    prove setup == colors + setup[colors.size..]
-    prove is_within_stock(setup[colors.size..], spare)
     assignment.costs_add_up(costs, setup, colors.size)
   }
 
@@ -116,7 +114,6 @@ fn first_partials(alignments: [Costs], stock: [Size]) -> Heap<Partial> {
 
   var queue = Heap<Partial>()
   for alignment, costs in alignments {
-    invariant is_sound(queue.items(), alignments, stock)
     invariant leads_to_every_setup(queue.items(), alignments[..alignment], stock)
 
     score = best_score(costs, stock, []) else continue

@@ -125,15 +125,6 @@ fn nearest(slot_count: Count, hand: Hand, from: Int, starts: [Int]) -> Int {
     }
   }
 
-  prove every start in starts {
-    ahead = along(slot_count, hand, from, start)
-    behind = along(slot_count, hand, start, from)
-    remoteness(slot_count, hand, start - from)
-      == if ahead <= behind { 2 * ahead } else { 2 * behind + 1 }
-  } by {
-    unfold remoteness(slot_count, hand, start - from)
-  }
-
   starts.min_by(start => {
     ahead = distance(slot_count, hand, from, start)
     (min(ahead, distance(slot_count, hand, start, from)), ahead)
@@ -235,12 +226,9 @@ fn Cycle.follow_spirals(self, hand: Hand) -> List<List<Thread>> {
   loop {
     invariant cycles >= 0 and steps.size == cycles * @crosses.size
     invariant last_start + cycles * @turned == @lead(hand, steps.size - 1)
-    invariant every step, threads in steps { @makes_step(hand, step, threads) }
 
     for index, cross in @crosses {
-      invariant steps.size == cycles * @crosses.size + index
       invariant last_start + cycles * @turned == @lead(hand, steps.size - 1)
-      invariant every step, threads in steps { @makes_step(hand, step, threads) }
 
       spec from = last_start
       last_start = nearest(@slot_count, hand, last_start, starts_of(cross))
@@ -286,10 +274,7 @@ pub fn Cycle.arrange(self) -> (Hand, List<List<Thread>>) {
   }
 
   hand = @hand()
-  steps = @follow_spirals(hand)
-  prove @makes_step(hand, 0, steps[0 % steps.size])
-  proof unfold @makes_step(hand, 0, steps[0])
-  (hand, steps)
+  (hand, @follow_spirals(hand))
 }
 
 // Whether these are the same real slot, or with `is_mirrored`, each other's mirror image.

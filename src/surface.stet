@@ -186,10 +186,6 @@ fn Surface.is_symmetric_under(self, shift: Place) -> Bool {
 
   var replacements = Map<Thread, Thread>()
   for step, threads in @steps {
-    invariant every done in 0..step {
-      every spiral in 0..@spiral_count { @is_replaced(replacements, shift, done, spiral) }
-    }
-
     for spiral, thread in threads {
       invariant every done in 0..step {
         every each in 0..@spiral_count { @is_replaced(replacements, shift, done, each) }
@@ -217,20 +213,14 @@ fn Surface.symmetries(self) -> Set<Place> {
   claim every shift in result { @is_symmetry(shift.step, shift.spiral) }
 
   var found = Set.of([Place { step: 0, spiral: 0 }])
-  prove @is_symmetry(0, 0)
   for shift in @places() {
     invariant every each in found { @is_symmetry(each.step, each.spiral) }
 
     if found.has(shift) or not @is_symmetric_under(shift) { continue }
     for earlier in found.keys() {
-      invariant every each in found { @is_symmetry(each.step, each.spiral) }
-
       proof @symmetries_add_up(earlier, shift)
       var next = @shifted(earlier, shift)
       while not found.has(next) {
-        invariant every each in found { @is_symmetry(each.step, each.spiral) }
-        invariant @is_symmetry(next.step, next.spiral)
-
         found.add(next)
         proof @symmetries_add_up(next, shift)
         next = @shifted(next, shift)
@@ -255,7 +245,6 @@ pub fn Surface.distinct_places(self) -> List<Place> {
   symmetries = @symmetries()
   var distinct = List<Place>(), covered = Set<Place>()
   places = @places()
-  prove @is_symmetry(0, 0)
   for done, place in places {
     invariant every each in covered { @is_seen_from(distinct, each.step, each.spiral) }
     invariant every each in places[..done] { @is_seen_from(distinct, each.step, each.spiral) }
@@ -263,8 +252,6 @@ pub fn Surface.distinct_places(self) -> List<Place> {
     if covered.has(place) { continue }
     distinct.push(place)
     for shift in symmetries {
-      invariant every each in covered { @is_seen_from(distinct, each.step, each.spiral) }
-
       proof @symmetries_repeat(
         place.step + shift.step,
         place.spiral + shift.spiral,

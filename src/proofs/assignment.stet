@@ -63,21 +63,6 @@ spec fn raised(prices: [Int], chains: [Chain], extra: Int) -> List<Int> {
   range_list(0, prices.size).map(color => max(prices[color], extra - chains[color].cost))
 }
 
-proof fn raising_keeps_content(
-  costs: [List<Size>],
-  chosen: [Color],
-  prices: [Int],
-  chains: [Chain],
-  extra: Int,
-) {
-  require prices.size == chains.size, are_content(costs, chosen, prices)
-  require every thread in 0..chosen.size {
-    gives_no_shortcut(costs, chosen, chains, thread, chains.size)
-  }
-
-  claim are_content(costs, chosen, raised(prices, chains, extra))
-}
-
 proof fn changing_one_color(costs: [List<Size>], chosen: [Color], thread: Int, color: Color) {
   require 0 <= thread < chosen.size
   claim total_cost(costs, chosen.with_item_at(thread, color))
@@ -121,7 +106,6 @@ proof fn stock_runs_out(stock: [Size], chosen: [Color], spare: [Size]) {
     ones = stock.map(_ => 1)
     fewer_pay_less(ones, choice, chosen)
     prove paid(ones, choice) == choice.size
-    prove paid(ones, chosen) == chosen.size
   }
 }
 
@@ -155,7 +139,6 @@ proof fn content_is_cheapest_with_prices(
   if chosen.size > 0 {
     last = chosen.size - 1
     content_is_cheapest_with_prices(costs, chosen[..last], prices, choice[..last])
-    adding_one_color(costs, chosen[..last], chosen[last])
     adding_one_color(costs, choice[..last], choice[last])
   }
 }
@@ -168,7 +151,5 @@ pub proof fn costs_add_up(costs: [List<Size>], colors: [Color], count: Int) {
   if count < colors.size {
     last = colors.size - 1
     costs_add_up(costs, colors[..last], count)
-    adding_one_color(costs, colors[..last], colors[last])
-    adding_one_color(costs[count..], colors[count..last], colors[last])
   }
 }

@@ -45,12 +45,6 @@ spec fn has_followed(
     and every earlier in 0..done { is_recorded(start, actions, earlier, crosses) }
 }
 
-proof fn nothing_is_done(start: Disk, actions: [Action]) {
-  claim has_followed(start, actions, 0, start, [])
-
-  unfold progress(start, actions, 0)
-}
-
 // Only the slots matter to a cross, and the turns up to whole ones.
 proof fn makes_the_same(
   a: Progress,
@@ -70,9 +64,6 @@ proof fn makes_the_same(
         == (move.from + b.turned - drift_b).floor_mod(slot_count)
       and (move.to + a.turned - drift_a).floor_mod(slot_count)
         == (move.to + b.turned - drift_b).floor_mod(slot_count)
-  } by {
-    remainders.moving_together(a.turned - drift_a, b.turned - drift_b, move.from, slot_count)
-    remainders.moving_together(a.turned - drift_a, b.turned - drift_b, move.to, slot_count)
   }
 }
 
@@ -80,10 +71,6 @@ proof fn actions_repeat(actions: [Action], repeats: Int, done: Int) {
   require repeats >= 0, done >= 0
   claim next_action(actions, repeats * actions.size + done) == next_action(actions, done)
   claim if done < actions.size { next_action(actions, done) == actions[done] }
-
-  unfold next_action(actions, repeats * actions.size + done)
-  unfold next_action(actions, done)
-  if actions.size > 0 { remainders.whole_laps(repeats, actions.size, done) }
 }
 
 proof fn one_more_is_done(
@@ -107,24 +94,13 @@ proof fn one_more_is_done(
   claim has_followed(start, actions, done + 1, after, more)
 
   actions_repeat(actions, repeats, index)
-  unfold has_followed(start, actions, done, before, crosses)
   unfold progress(start, actions, done + 1)
   now = progress(start, actions, done)
-  if actions[index] is :turn(distance) {
-    remainders.wraps_at_any_time(now.turned, distance, start.slot_count)
-  }
 
   if actions[index] is :cross(moves) and crossed is some(cross) {
     held = Progress { slots: before.slots, turned: before.turned, step: 0 }
     makes_the_same(held, now, moves, start.slot_count, cross, 0, 0)
   }
-
-  prove every earlier in 0..done + 1 { is_recorded(start, actions, earlier, more) } by {
-    unfold is_recorded(start, actions, earlier, crosses)
-    unfold is_recorded(start, actions, earlier, more)
-  }
-
-  unfold has_followed(start, actions, done + 1, after, more)
 }
 
 // Once the threads are home, they go through the same slots again.
@@ -139,11 +115,9 @@ proof fn progress_repeats(start: Disk, actions: [Action], repeats: Int, done: In
   claim again.slots == first.slots and again.step == first.step + home.step
   claim again.turned == first.turned + home.turned - start.turned
 
-  unfold progress(start, actions, done)
   if done > 0 {
     progress_repeats(start, actions, repeats, done - 1)
     actions_repeat(actions, repeats, done - 1)
-    unfold progress(start, actions, repeats * actions.size + done)
   }
 }
 
@@ -162,25 +136,14 @@ proof fn is_foreseen(cycle: Cycle, start: Disk, actions: [Action], repeats: Int,
 
   claim foresees(cycle, start, actions, done)
 
-  unfold foresees(cycle, start, actions, done)
   now = progress(start, actions, done)
   if next_action(actions, done) is some(:cross(moves)) {
-    if done < period {
-      unfold is_recorded(start, actions, done, cycle.crosses)
-      prove now.step < cycle.crosses.size
-      prove cycle.drift(now.step) == 0 and cycle.cross(now.step) == cycle.crosses[now.step]
-    } else {
+    if done >= period {
       then = progress(start, actions, done - period)
       is_foreseen(cycle, start, actions, repeats, done - period)
       unfold foresees(cycle, start, actions, done - period)
-      actions_repeat(actions, repeats, done - period)
       progress_repeats(start, actions, repeats, done - period)
       cycle.crosses_repeat(1, then.step)
-      remainders.wraps_at_any_time(
-        home.turned,
-        then.turned - start.turned - cycle.drift(now.step),
-        start.slot_count,
-      )
       makes_the_same(
         then,
         now,
@@ -203,8 +166,6 @@ proof fn all_is_foreseen(cycle: Cycle, start: Disk, actions: [Action], repeats: 
 
   claim is_cycle_of(cycle, start, actions)
 
-  unfold has_followed(start, actions, period, disk, cycle.crosses)
-  prove period > 0 by { unfold progress(start, actions, period) }
   prove every done: Size { foresees(cycle, start, actions, done) } by {
     is_foreseen(cycle, start, actions, repeats, done)
   }

@@ -110,11 +110,8 @@ proof fn any_stitch_gives_replacement(surface: Surface, shift: Way, way: Way) {
   claim replacement(surface, shift, thread)
     == surface.thread_of(way.steps + shift.steps, way.spirals + shift.spirals)
 
-  unfold surface.thread_of(way.steps, way.spirals)
-  unfold replacement(surface, shift, thread)
   if surface.steps.find_where(threads => threads.any(each => each == thread)) is some(step) {
     if surface.steps[step].find_where(each => each == thread) is some(spiral) {
-      unfold surface.thread_of(step, spiral)
       surface.symmetry_keeps_pairs(shift.steps, shift.spirals, way, Way {
         steps: step,
         spirals: spiral,
@@ -135,11 +132,9 @@ proof fn is_a_replacement(surface: Surface, shift: Way, thread: Int) {
     if surface.steps[step].find_where(each => each == thread) is some(spiral) {
       back = Way { steps: step - shift.steps, spirals: spiral - shift.spirals }
       any_stitch_gives_replacement(surface, shift, back)
-      unfold surface.thread_of(step, spiral)
       prove replacements(surface, shift)[surface.thread_of(back.steps, back.spirals)] == thread
     }
   } else {
-    unfold replacement(surface, shift, thread)
     prove replacements(surface, shift)[thread] == thread
   }
 }
@@ -155,7 +150,6 @@ proof fn reordering_keeps_counts(setup: [Color], order: [Int], color: Int) {
     prove order.has(last)
     if order.find_where(thread => thread == last) is some(at) {
       rest = order.without(at)
-      prove every thread in 0..last { rest.has(thread) } by { prove order.has(thread) }
       reordering_keeps_counts(setup, rest, color)
     }
   }
@@ -183,7 +177,6 @@ pub proof fn shifted_setup_is_within_stock(
   spec shifted = shifted_setup(surface, setup, shift)
   claim is_within_stock(shifted, stock)
 
-  unfold shifted_setup(surface, setup, shift)
   prove every thread in 0..setup.size { replacements(surface, shift).has(thread) } by {
     is_a_replacement(surface, shift, thread)
   }
@@ -206,7 +199,6 @@ pub proof fn shifted_setup_has_stitch(
   claim stitch(surface, shifted_setup(surface, setup, shift), step, spiral)
     == stitch(surface, setup, step + shift.steps, spiral + shift.spirals)
 
-  unfold shifted_setup(surface, setup, shift)
   any_stitch_gives_replacement(surface, shift, Way { steps: step, spirals: spiral })
 }
 

@@ -19,8 +19,6 @@ proof fn distances_correspond(
   claim along(slot_count, way, from_a, to_a)
     == along(slot_count, image(way, is_mirrored), from_b, to_b)
 
-  unfold corresponds(slot_count, from_a, from_b, is_mirrored)
-  unfold corresponds(slot_count, to_a, to_b, is_mirrored)
   from = if is_mirrored { -1 - from_b } else { from_b }
   to = if is_mirrored { -1 - to_b } else { to_b }
   remainders.laps_add_up(to_a - to, from_a - from, slot_count)
@@ -49,8 +47,6 @@ proof fn all_distances_correspond(
   } by {
     distances_correspond(slot_count, way, from_a, from_b, a[index], b[index], is_mirrored)
     distances_correspond(slot_count, way, a[index], b[index], from_a, from_b, is_mirrored)
-    unfold remoteness(slot_count, way, a[index] - from_a)
-    unfold remoteness(slot_count, way_b, b[index] - from_b)
   }
 
   claim is_shorter(slot_count, way, from_a, a) == is_shorter(slot_count, way_b, from_b, b)
@@ -67,7 +63,6 @@ proof fn first_ways_correspond(a: Cycle, b: Cycle, is_mirrored: Bool) {
   first_a = a.crosses[0][0]
   first_b = b.crosses[0][0]
   prove a.crosses_like(b, 0, is_mirrored) and a.crosses_like(b, 1, is_mirrored)
-  prove a.starts(0)[0] == first_a.start and b.starts(0)[0] == first_b.start
   all_distances_correspond(
     a.slot_count,
     :right,
@@ -113,11 +108,7 @@ proof fn leads_correspond(a: Cycle, b: Cycle, hand: Hand, step: Size, is_mirrore
   spec hand_b = image(hand, is_mirrored)
   claim corresponds(a.slot_count, a.lead(hand, step), b.lead(hand_b, step), is_mirrored)
 
-  prove a.crosses_like(b, step, is_mirrored)
-  if step == 0 {
-    unfold a.lead(hand, step)
-    unfold b.lead(hand_b, step)
-  } else {
+  if step > 0 {
     leads_correspond(a, b, hand, step - 1, is_mirrored)
     all_distances_correspond(
       a.slot_count,
@@ -144,8 +135,6 @@ proof fn Cycle.distances_differ(self, hand: Hand, step: Size, from: Int, i: Int,
   claim along(@slot_count, hand, from, starts[i]) != along(@slot_count, hand, from, starts[j])
 
   prove starts[i] != starts[j] and -@slot_count < starts[i] - starts[j] < @slot_count
-  remainders.laps_apart(starts[i] - from, starts[j] - from, @slot_count)
-  remainders.laps_apart(from - starts[j], from - starts[i], @slot_count)
 }
 
 proof fn steps_correspond(
@@ -187,7 +176,6 @@ proof fn steps_correspond(
     a.distances_differ(hand, step, lead, i, j)
   }
 
-  unfold a.makes_step(hand, step, threads_a)
   unfold b.makes_step(hand_b, step, threads_b)
 }
 

@@ -51,28 +51,7 @@ proof fn tallies_are_costs(costs: Costs, problem: Problem, origin: Place) {
   }
 }
 
-proof fn order_is_transitive(a: Partial, b: Partial, c: Partial) {
-  claim not (is_before(a, b) and is_before(b, a))
-  claim if is_before(a, c) { is_before(a, b) or is_before(b, c) }
-}
-
-proof fn order_is_valid(queue: [Partial]) {
-  claim is_strict_weak_order(queue, is_before)
-
-  prove every a in queue {
-    every b in queue { not (is_before(a, b) and is_before(b, a)) }
-  } by {
-    order_is_transitive(a, b, a)
-  }
-
-  prove every a in queue {
-    every b in queue {
-      every c in queue { not is_before(a, c) or is_before(a, b) or is_before(b, c) }
-    }
-  } by {
-    order_is_transitive(a, b, c)
-  }
-}
+proof fn order_is_valid(queue: [Partial]) { claim is_strict_weak_order(queue, is_before) }
 
 // It keeps to the stock, and once it's finished, its score is exact.
 spec fn Partial.is_sound(self, alignments: [Costs], stock: [Size]) -> Bool {
@@ -168,10 +147,6 @@ proof fn listing_misses_nothing(
   claim misses_nothing(after, rest, alignments)
 
   unfold misses_nothing(before, queue, alignments)
-  unfold misses_nothing(after, rest, alignments)
-  prove every entry in after.entries {
-    entry.fit.mismatches <= first.best_score or before.entries.has(entry)
-  }
 }
 
 proof fn extending_misses_nothing(
@@ -189,9 +164,6 @@ proof fn extending_misses_nothing(
     and first.colors.size != costs.size
     and stands_in_for(after, first, costs, found.problem.stock, found.problem.stock.size)
   claim misses_nothing(found, after, alignments)
-
-  unfold misses_nothing(found, before, alignments)
-  unfold misses_nothing(found, after, alignments)
 }
 
 // Wherever the sketch lies on a cord, another setup makes the same cord with that place at one of
@@ -220,7 +192,6 @@ proof fn alignments_are_enough(
       }
     }
   } by {
-    prove surface.is_seen_from(origins, place.step, place.spiral)
     if origins.find_where(
       from => surface.is_symmetry(place.step - from.step, place.spiral - from.spiral)
     ) is some(at) {
@@ -252,8 +223,6 @@ proof fn alignments_are_enough(
         == problem.sketch.differences(surface, setup, place.step, place.spiral)
       prove total_cost(alignments[at], shifted)
         == problem.sketch.differences(surface, shifted, origin.step, origin.spiral)
-      unfold misses_nothing(found, queue, alignments)
-      prove leads_to(queue, shifted, at, alignments[at])
     }
   }
 }

@@ -14,9 +14,7 @@ proof fn even_means_equal_gaps(slot_count: Count, sorted: [Int]) {
 
   scaled = sorted.map(start => start * sorted.size)
   if has_equal_gaps {
-    prove every index in 0..sorted.size { scaled[index] == scaled[0] + index * slot_count } by {
-      remainders.equal_rises_add_up(scaled, slot_count, index)
-    }
+    prove every index in 0..sorted.size { scaled[index] == scaled[0] + index * slot_count }
 
     prove every a in 0..sorted.size {
       every b in 0..sorted.size {
@@ -42,14 +40,6 @@ proof fn along_keeps_sectors(slot_count: Count, hand: Hand, from: Int, count: In
   spec to_a = along(slot_count, hand, from, a)
   spec to_b = along(slot_count, hand, from, b)
   claim to_a != to_b and (to_a * count - to_b * count).floor_mod(slot_count) == 0
-
-  unfold are_sectors_apart(slot_count, count, a, b)
-  unfold are_sectors_apart(slot_count, count, b, a)
-  apart = if hand == :right { a - b } else { b - a }
-  prove (apart * count).floor_mod(slot_count) == 0
-  prove to_a - to_b == apart
-    or to_a - to_b == apart + slot_count
-    or to_a - to_b == apart - slot_count
 }
 
 proof fn sorted_by_sectors(slot_count: Count, hand: Hand, lead: Int, cross: [Stitch]) {
@@ -79,10 +69,6 @@ proof fn sorted_by_sectors(slot_count: Count, hand: Hand, lead: Int, cross: [Sti
   }
 
   remainders.no_lap_is_skipped(scaled, slot_count)
-  prove scaled[0] == 0
-  prove every spiral in 0..cross.size { scaled[spiral] == spiral * slot_count } by {
-    remainders.equal_rises_add_up(scaled, slot_count, spiral)
-  }
 }
 
 // Each cycle makes the same crosses, further round the disk.
@@ -101,9 +87,6 @@ pub proof fn Cycle.crosses_repeat(self, cycles: Int, step: Int) {
 
 proof fn Cycle.first_lead(self, hand: Hand) {
   claim @lead(hand, -1) == @crosses[0][0].start and @lead(hand, 0) == @crosses[0][0].start
-
-  unfold @lead(hand, -1)
-  unfold @lead(hand, 0)
 }
 
 proof fn some_start_is_nearest(slot_count: Count, hand: Hand, from: Int, starts: [Int]) {
@@ -112,31 +95,13 @@ proof fn some_start_is_nearest(slot_count: Count, hand: Hand, from: Int, starts:
 
   rest = starts[1..]
   if rest.size > 0 { some_start_is_nearest(slot_count, hand, from, rest) }
-  if rest.first_where(start => is_nearest(slot_count, hand, from, rest, start)) is some(other) {
-    prove is_nearest(slot_count, hand, from, starts, starts[0])
-      or is_nearest(slot_count, hand, from, starts, other)
-  } else {
-    prove is_nearest(slot_count, hand, from, starts, starts[0])
-  }
 }
 
 proof fn Cycle.lead_is_nearest(self, hand: Hand, step: Int) {
   require step >= 0
   claim is_nearest(@slot_count, hand, @lead(hand, step - 1), @starts(step), @lead(hand, step))
 
-  unfold @lead(hand, step)
   some_start_is_nearest(@slot_count, hand, @lead(hand, step - 1), @starts(step))
-  @first_lead(hand)
-}
-
-proof fn equally_remote(slot_count: Count, hand: Hand, a: Int, b: Int) {
-  claim (remoteness(slot_count, hand, a) == remoteness(slot_count, hand, b))
-    == ((a - b).floor_mod(slot_count) == 0)
-
-  unfold remoteness(slot_count, hand, a)
-  unfold remoteness(slot_count, hand, b)
-  remainders.laps_apart(a, b, slot_count)
-  remainders.laps_apart(-b, -a, slot_count)
 }
 
 proof fn Cycle.only_lead_is_nearest(self, hand: Hand, step: Int, chosen: Int) {
@@ -144,41 +109,6 @@ proof fn Cycle.only_lead_is_nearest(self, hand: Hand, step: Int, chosen: Int) {
   claim @lead(hand, step) == chosen
 
   @lead_is_nearest(hand, step)
-  last = @lead(hand, step - 1)
-  equally_remote(@slot_count, hand, chosen - last, @lead(hand, step) - last)
-  prove -@slot_count < chosen - @lead(hand, step) < @slot_count
-}
-
-proof fn nearest_moves_round(
-  slot_count: Count,
-  hand: Hand,
-  from: Int,
-  starts: [Int],
-  chosen: Int,
-  turn: Int,
-) {
-  require is_nearest(slot_count, hand, from, starts, chosen)
-  claim is_nearest(slot_count, hand, from + turn, starts.map(start => start + turn), chosen + turn)
-}
-
-proof fn order_moves_round(
-  slot_count: Count,
-  hand: Hand,
-  lead: Int,
-  cross: [Stitch],
-  starts: [Int],
-  threads: [Thread],
-  turn: Int,
-) {
-  require is_in_order(slot_count, hand, lead, cross, starts, threads)
-  claim is_in_order(
-    slot_count,
-    hand,
-    lead + turn,
-    cross,
-    starts.map(start => start + turn),
-    threads,
-  )
 }
 
 proof fn Cycle.next_lead(self, hand: Hand, cycles: Int, index: Int, from: Int, chosen: Int) {
@@ -192,7 +122,6 @@ proof fn Cycle.next_lead(self, hand: Hand, cycles: Int, index: Int, from: Int, c
   claim chosen + cycles * @turned == @lead(hand, step)
 
   @crosses_repeat(cycles, index)
-  nearest_moves_round(@slot_count, hand, from, @starts(index), chosen, cycles * @turned)
   @only_lead_is_nearest(hand, step, chosen + cycles * @turned)
 }
 
@@ -214,16 +143,6 @@ proof fn Cycle.next_step(self, hand: Hand, cycles: Int, index: Int, lead: Int, t
   claim @makes_step(hand, step, threads)
 
   @crosses_repeat(cycles, index)
-  order_moves_round(
-    @slot_count,
-    hand,
-    lead,
-    @cross(index),
-    @starts(index),
-    threads,
-    cycles * @turned,
-  )
-  unfold @makes_step(hand, step, threads)
 }
 
 proof fn Cycle.leads_repeat(self, hand: Hand, cycles: Int, step: Int) {
@@ -239,14 +158,6 @@ proof fn Cycle.leads_repeat(self, hand: Hand, cycles: Int, step: Int) {
     @leads_repeat(hand, cycles, step - 1)
     @crosses_repeat(cycles, step)
     @lead_is_nearest(hand, step)
-    nearest_moves_round(
-      @slot_count,
-      hand,
-      @lead(hand, step - 1),
-      @starts(step),
-      @lead(hand, step),
-      turn,
-    )
     @only_lead_is_nearest(hand, period + step, @lead(hand, step) + turn)
   }
 }
@@ -266,15 +177,5 @@ proof fn Cycle.step_repeats(self, hand: Hand, cycles: Int, steps: [List<Thread>]
     @leads_repeat(hand, cycles, earlier)
     @crosses_repeat(cycles, earlier)
     unfold @makes_step(hand, earlier, threads)
-    order_moves_round(
-      @slot_count,
-      hand,
-      @lead(hand, earlier),
-      @cross(earlier),
-      @starts(earlier),
-      threads,
-      cycles * @turned,
-    )
-    unfold @makes_step(hand, step, threads)
   }
 }

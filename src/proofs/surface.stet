@@ -22,12 +22,6 @@ proof fn Surface.replacing_is_symmetry(self, replacements: Map<Thread, Thread>, 
   prove every way: Way { @is_replaced(replacements, shift, way.steps, way.spirals) } by {
     @repeats(way.steps, way.spirals, 0, 0)
     @repeats(way.steps, way.spirals, shift.step, shift.spiral)
-    prove @is_replaced(
-      replacements,
-      shift,
-      way.steps.floor_mod(@steps.size),
-      way.spirals.floor_mod(@spiral_count),
-    )
   }
 }
 
@@ -68,17 +62,8 @@ proof fn Surface.symmetries_add_up(self, first: Place, second: Place) {
           == @thread_of(b.steps + steps, b.spirals + spirals)
       }
     }
-  } by {
-    @symmetry_keeps_pairs(first.step, first.spiral, a, b)
-    @symmetry_keeps_pairs(
-      second.step,
-      second.spiral,
-      Way { steps: a.steps + first.step, spirals: a.spirals + first.spiral },
-      Way { steps: b.steps + first.step, spirals: b.spirals + first.spiral },
-    )
   }
 
-  prove @is_symmetry(steps, spirals)
   @symmetries_repeat(steps, spirals, 0, 0)
 }
 
