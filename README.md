@@ -98,41 +98,52 @@ differ where it fits best. Setups that make the same cord, rolled or slid along,
 
 ## What's proved and what's tested
 
-Proved, for every input:
+The numbers in brackets are the rules in NOTES.md. The proofs cover every plan, but only runs that
+finish. That the program finishes, and doesn't stop on an internal error, is only tested.
+
+Proved:
 - No two threads are ever in one slot. A move carries just its own thread, and neither a move nor a
-  turn loses one. A move is refused only if it has no thread to take or no free slot to go to.
+  turn loses one. A move is refused only if it has no thread to take or no free slot to go to. [1]
 - A turn takes the disk round by the distance given, the way that its sign says, and leaves every
   thread in its own slot of the real disk.
 - If the moves are accepted, the cord's hand and the thread in each of its stitches follow the rule
-  above, however long you braid. That includes telling whether the crosses are evenly spaced.
+  above, however long you braid. That includes telling whether the crosses are evenly spaced. [7]
 - The cord has as many stitches around as `around` says, or else half the threads, rounded up to
   give each spiral the same number.
-- If two evenly spaced braids' crosses take the same threads from the same real slots, listed in the
-  same order, they have the same hand and the same stitches. If the slots are mirrored, they have the
-  same stitches and opposite hands, unless the hand came from a move straight across.
-- Stitches lie on a left-handed surface as the mirror image of a right-handed one, for the scores.
-- Every ranked setup gives each thread one color, and uses no more of a color than you have.
+- If two evenly spaced braids' crosses move the same threads between the same real slots, listed in
+  the same order, they have the same hand and the same stitches. If the slots are mirrored, they
+  have the same stitches and opposite hands, unless the hand came from a move straight across. [8, 9]
+- Stitches lie on a left-handed surface as the mirror image of a right-handed one, for the
+  scores. [9]
+- Every ranked setup gives each thread one color, and uses no more of a color than you have. [2, 3]
 - A setup's score is the count of mismatched stitches at one alignment, and no alignment anywhere on
   the cord has fewer. The claim finds the stitch under each cell by walking from one stitch to the
-  next, and shares no code with the count.
-- The ranking is in order of score, and no cord in it is another one rolled or slid along.
-- No better setup is left out. A cord that your threads can make is missing only if the ranking
-  already has `--top` setups, and none of those has more mismatches.
+  next, and shares no code with the count. [4]
+- The ranking is in order of score, and no better setup is left out. A cord that your threads can
+  make is missing only if the ranking is already as long as was asked, and no setup in it has more
+  mismatches than that cord. [5]
+- No cord in the ranking is another one rolled or slid along. [6]
 - The search is given the counts that were read from the plan, and the text and the sheet are given
   its ranking. The list of slots for a color has just the threads of that color.
-- The only write is the SVG's, and it comes after the plan is accepted and is found to be another
-  file.
+- The only file that's written is the SVG, and only once the plan is accepted and is found to be
+  another file.
 
 Only tested:
-- That free threads get the colors that are listed first, among setups with the same score.
-- Reading the plan.
-- That moves are refused just when one fails in some repeat, or a thread never crosses. Every plan
-  of one cross, one slide and a turn on five slots is compared with braiding it.
-- That how the disk is turned never changes the cord, and that mirrored moves give its mirror image.
-  Both are tried on generated, evenly spaced braids of one to four spirals.
-- The printed slots and the pictures. A separate program loads each disk as it's drawn, braids it,
+- Reading the plan and the command line.
+- That moves are refused just when one fails in some repeat, or a thread never crosses. About 10,000
+  short plans on five slots are compared with braiding them.
+- That listing a cross's moves in another order doesn't change an evenly spaced braid's cord, if it
+  begins with the same move, and that mirroring a plan's lines mirrors its real slots. Generated
+  braids of one to four spirals are turned, reordered and mirrored, and their hands and stitches are
+  compared. [8, 9]
+- The order of setups with the same score, in which free threads get the colors listed first.
+- The printed text and the pictures. A separate program loads each disk as it's drawn, braids it,
   and compares the result with both previews and the score, for either hand. It also checks the
-  disk's numbers and symbols, the counts of threads to cut, and which stitches are crossed out.
+  disk's numbers and symbols, the counts of threads to cut, and which stitches are crossed
+  out. [7, 10]
 - That a crash never leaves half an SVG file.
+
+The search is also compared with trying every setup, on small surfaces and the 8-thread round braid.
+Each claim is beside its code, and the longer arguments are in src/proofs/.
 
 The surface is a simplified one, and the previews haven't been compared with real cords.
