@@ -169,3 +169,29 @@ test "every short plan on five slots is refused just when braiding it goes wrong
     }
   }
 }
+
+// Rings of these sizes are all home together only after 6,469,693,230 repeats.
+const prime_sizes: List<Size> = [2, 3, 5, 7, 11, 13, 17, 19, 23, 29]
+
+// Slot 0 is free, and the rest are divided into rings of threads. In each repeat, a ring's first
+// thread goes to its back by way of slot 0. That move is a cross, except in the `idle` rings.
+fn trace_rings(sizes: [Size], idle: [Int]) -> Surface {
+  var actions = List<Action>(), first: Slot = 1
+  for ring, size in sizes {
+    out = moves([(first, 0)])
+    actions.push(if idle.has(ring) { :slide(out) } else { :cross(out) })
+    actions.push(:slide(List.filled_by(size - 1, at => Move {
+      from: first + at + 1,
+      to: first + at,
+    })))
+
+    actions.push(:slide([Move { from: 0, to: first + size - 1 }]))
+    first += size
+  }
+
+  trace(disk_with(first, List.filled_by(first - 1, thread => Slot(thread + 1))), actions, none)
+}
+
+test "a thread that never crosses is refused without waiting for the pattern to repeat" {
+  expect trace_rings(prime_sizes, [0]) fails :never_crosses(1)
+}
