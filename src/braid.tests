@@ -193,5 +193,13 @@ fn trace_rings(sizes: [Size], idle: [Int]) -> Surface {
 }
 
 test "a thread that never crosses is refused without waiting for the pattern to repeat" {
-  expect trace_rings(prime_sizes, [0]) fails :never_crosses(1)
+  sizes = each(prime_sizes, prime_sizes.reversed())
+  idle = each(0..sizes.size)
+  expect trace_rings(sizes, [idle]) fails :never_crosses(1 + sizes[..idle].sum())
+}
+
+test "moves are accepted however late a thread first crosses, or the pattern repeats" {
+  size = each(1..=20)
+  expect trace_rings([size], []).steps.size == size
+  expect trace_rings([size, 23], []).steps.size == 2 * size * 23
 }
