@@ -148,6 +148,14 @@ fn perform(edit disk: Disk, action: Action) -> List<Stitch>? {
   none
 }
 
+fn check_every_thread_crosses(start: Disk, crosses: [List<Stitch>]) {
+  for thread, slot in start.slots {
+    if not crosses.any(cross => cross.any(stitch => stitch.thread == thread)) {
+      fail BraidError.never_crosses(slot)
+    }
+  }
+}
+
 // Repeats the actions until every thread is back in its own slot. Each repeat rearranges the slots
 // in the same reversible way, so that always happens, and no later move can go wrong.
 fn follow_threads(start: Disk, actions: [Action]) -> Cycle {
@@ -170,7 +178,11 @@ fn follow_threads(start: Disk, actions: [Action]) -> Cycle {
       if crossed is some(stitches) { crosses.push(stitches) }
     }
 
-    if disk.slots == start.slots {
+    // After a repeat for each slot, every thread has been home, and so has made all of its moves.
+    // It may be far longer before they're all home together.
+    is_home = disk.slots == start.slots
+    if is_home or repeat == start.slot_count { check_every_thread_crosses(start, crosses) }
+    if is_home {
       cycle = Cycle { slot_count: disk.slot_count, crosses, turned: disk.turned - start.turned }
       proof all_is_foreseen(cycle, start, actions, repeat, disk)
       return cycle
@@ -202,12 +214,6 @@ pub fn trace(start: Disk, actions: [Action], around: Count?) -> Surface {
 
   spiral_count = count_spirals(actions)
   cycle = follow_threads(start, actions)
-  for thread, slot in start.slots {
-    if not cycle.crosses.any(cross => cross.any(stitch => stitch.thread == thread)) {
-      fail BraidError.never_crosses(slot)
-    }
-  }
-
   if around is some(given) and given % spiral_count != 0 {
     fail BraidError.uneven_around(spiral_count)
   }
