@@ -8,6 +8,7 @@ import math
 import os
 import re
 import subprocess
+import unicodedata
 import xml.etree.ElementTree as ElementTree
 from collections import Counter
 from pathlib import Path
@@ -202,19 +203,67 @@ def check_threads_to_cut(plan, card, disk):
         for symbol, count in plan.stock.items() if used[symbol]]
 
 
+def corners(stitch):
+    return [tuple(map(float, corner.split(","))) for corner in stitch.get("points").split()]
+
+
 def middle(stitch):
-    corners = [map(float, corner.split(",")) for corner in stitch.get("points").split()]
-    return [sum(values) / len(values) for values in zip(*corners)]
+    return [sum(values) / len(values) for values in zip(*corners(stitch))]
+
+
+def translation(element):
+    return [float(value) for value in re.findall(r"[-\d.]+", element.get("transform", "0 0"))]
 
 
 def check_crosses(plan, unrolled):
     """A cross lies on each bordered stitch that differs from the sketch, and on no other."""
-    crosses = [[float(value) for value in re.findall(r"[-\d.]+", cross.get("transform"))]
-               for cross in named(unrolled, "mismatch")]
+    crosses = [translation(cross) for cross in named(unrolled, "mismatch")]
     cells = plan.sketched()
     for stitch, (_, _, symbol) in zip(named(unrolled, "stitch")[-len(cells):], cells):
         is_crossed = any(math.dist(middle(stitch), cross) < 0.5 for cross in crosses)
         assert is_crossed == (plan.symbols[stitch.get("fill")] != symbol)
+
+
+def text_width(text, font_size):
+    """East Asian characters are square in any font, and the rest are about half as wide."""
+    return font_size * sum(1 if unicodedata.east_asian_width(c) in "WF" else 0.5 for c in text)
+
+
+def extremes(element, left=0, top=0, inherited={}):
+    """Returns the outermost points of each card, picture, circle and line of text in an element."""
+    for child in element:
+        kind = child.tag.split("}")[1]
+        given = inherited | child.attrib
+        right, down = translation(child)
+        x, y = (start + float(child.get(axis) or child.get("c" + axis) or 0)
+                for start, axis in [(left + right, "x"), (top + down, "y")])
+        if kind == "g":
+            yield from extremes(child, x, y, given)
+        elif kind in ("rect", "svg"):
+            yield from [(x, y), (x + float(child.get("width")), y + float(child.get("height")))]
+        elif kind == "circle":
+            radius = float(child.get("r"))
+            yield from [(x - radius, y - radius), (x + radius, y + radius)]
+        elif kind == "text":
+            size = float(given["font-size"])
+            width = text_width(child.text, size)
+            start = x - width / 2 if given.get("text-anchor") == "middle" else x
+            yield from [(start, y - size), (start + width, y)]
+
+
+def check_inside(frame, points):
+    width, height = float(frame.get("width")), float(frame.get("height"))
+    for x, y in points:
+        assert 0 <= x <= width and 0 <= y <= height, f"{x}, {y} is outside {width} by {height}"
+
+
+def check_nothing_is_cut_off(plan, sheet):
+    check_inside(sheet.getroot(), extremes(sheet.getroot()))
+    for card in named(sheet, "setup"):
+        check_inside(card.find("{*}rect"), extremes(card))
+    for picture in named(sheet, "sketch") + named(sheet, "unrolled"):
+        for stitch in named(picture, "stitch")[-len(plan.sketched()):]:
+            check_inside(picture, corners(stitch))
 
 
 def shape(stitches):
@@ -249,6 +298,7 @@ def check(path):
     sheet = ElementTree.parse("out.svg")
     cards, paragraphs = named(sheet, "setup"), printed.split("\n\n")[1:]
     assert len(cards) == len(paragraphs) > 1
+    check_nothing_is_cut_off(plan, sheet)
     [sketch] = named(sheet, "sketch")
     assert differences_from_sketch(plan, flat_marks(plan, sketch)) == 0
     for card, paragraph in zip(cards, paragraphs):
@@ -280,6 +330,8 @@ plans = {path.stem: path.read_text() for path in examples}
 plans["irregular"] = IRREGULAR
 plans["three-spirals"] = THREE_SPIRALS
 plans["flowers-turned-back"] = plans["flowers"].replace("turn 4", "turn -12")
+plans["long-spiral"] = plans["spiral"] + "N W N W\n W N W N\nW N W N\n N W N W\n" * 5
+plans["japanese"] = plans["flowers"].replace("leaf green", "オリムパス刺繍糸エメラルドグリーン")
 plans |= {f"{name}-mirrored": mirrored(text) for name, text in plans.items()}
 for name, text in plans.items():
     print(name)
