@@ -1,6 +1,7 @@
 // Pieces of SVG that know their own size, so that they can be laid out side by side.
 import colors
 import markup
+import unicode
 
 pub data Figure { width: F64, height: F64, shapes: Html }
 
@@ -22,7 +23,7 @@ pub fn Figure.at(self, x: F64, y: F64) -> Html {
 // One line of text. Its width is an estimate, since the viewer chooses the font.
 pub fn label(text: Str, size: F64, weight: Str = "normal") -> Figure {
   Figure {
-    width: 0.62 * size * F64(text.char_count()),
+    width: 0.62 * size * F64(unicode.display_width(text)),
     height: 1.3 * size,
     shapes: """
       <text y="{number(size)}" font-size="{number(size)}" font-weight="{weight}">{text}</text>
