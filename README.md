@@ -123,15 +123,18 @@ Proved:
   make is missing only if the ranking is already as long as was asked, and no setup in it has more
   mismatches than that cord. [5]
 - No cord in the ranking is another one rolled or slid along. [6]
-- The search is given the counts that were read from the plan, and the text and the sheet are given
-  its ranking. The list of slots for a color has just the threads of that color.
-- The only file that's written is the SVG, and only once the plan is accepted and is found to be
-  another file.
+- The search is given `--top` and the counts that were read from the plan, and the text and the sheet
+  are given that plan and its ranking. The list of slots for a color has just the threads of that
+  color.
+- Nothing but the sheet is saved, and only once the plan is accepted and is found to be another
+  file. A run that gets to its end without an error has saved it.
 
 Only tested:
-- Reading the plan and the command line.
+- Reading the plan and the command line, which includes handing the moves, `around` and the sketch
+  to the proved code. The exit codes, and that the sheet is saved under the name that you gave.
 - That moves are refused just when one fails in some repeat, or a thread never crosses. About 10,000
-  short plans on five slots are compared with braiding them.
+  short plans on five slots are compared with braiding them, and some with very long repeats are
+  tried too.
 - That listing a cross's moves in another order doesn't change an evenly spaced braid's cord, if it
   begins with the same move, and that mirroring a plan's lines mirrors its real slots. Generated
   braids of one to four spirals are turned, reordered and mirrored, and their hands and stitches are
@@ -139,8 +142,8 @@ Only tested:
 - The order of setups with the same score, in which free threads get the colors listed first.
 - The printed text and the pictures. A separate program loads each disk as it's drawn, braids it,
   and compares the result with both previews and the score, for either hand. It also checks the
-  disk's numbers and symbols, the counts of threads to cut, and which stitches are crossed
-  out. [7, 10]
+  disk's numbers and symbols, the counts of threads to cut, which stitches are crossed out, and that
+  nothing is cut off, going by an estimate of the text's width. [7, 10]
 - That a crash never leaves half an SVG file.
 
 The search is also compared with trying every setup, on small surfaces and the 8-thread round braid.

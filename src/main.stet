@@ -28,14 +28,15 @@ claim before io.save(target) {
 
 claim never uses files except [files.read, io.save]
 
-// What's printed and drawn is the search's ranking, for that same plan.
+// What's printed and drawn is the plan just as it was read, and the search's ranking for it.
 claim before report.text(wanted, entries) { is_ranking_for(wanted, entries) }
 claim before sheet.svg(wanted, entries) { is_ranking_for(wanted, entries) }
 
 spec fn is_ranking_for(wanted: Plan, entries: [Entry]) -> Bool {
-  any search.best_setups(_, _) returned best {
-    identical(best.problem, wanted.problem) and best.entries == entries
-  }
+  (any plan.parse(_) returned parsed { identical(parsed, wanted) })
+    and any search.best_setups(_, _) returned best {
+      identical(best.problem, wanted.problem) and best.entries == entries
+    }
 }
 
 // A Text is the message for the user.
@@ -50,6 +51,13 @@ fn locate(path: Path, error: PlanError) -> Text {
 }
 
 fn run(options: Options) {
+  claim before search.best_setups(_, count) { count == options.top }
+  claim before io.save(_, contents) {
+    any sheet.svg(_, _) returned svg { contents == svg.bytes }
+  }
+
+  claim if succeeds { io.save returned _ }
+
   path = options.plan.path()
   text = io.read_text(path) catch e { fail Failure.read_failed("{e}") }
   svg_path = options.svg.path()
