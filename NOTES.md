@@ -1,7 +1,12 @@
 # Notes
 
 ## Open questions
-None.
+1. Should a run that would take minutes or gigabytes be refused? The spec gives no limit, so it's
+   attempted, and prints nothing until it's done. The last rule below says which runs those are. The
+   alternative is a limit on `--top`, on the length of the repeat, and on the threads and colors.
+2. Should I be told when a cross is unevenly spaced? Nothing in the output says that the cord was
+   taken to be right-handed, or that rules 8 and 9 don't apply. On a 32-slot disk, that goes for
+   every cross of three moves. The alternative is a line in the text and on the sheet.
 
 ## Rules that must always hold
 1. A move never puts two threads in one slot, and no thread is lost.
@@ -36,7 +41,8 @@ None.
 - Colors with different symbols count as different, even if they look the same.
 - Previews have the end that was braided first at the top.
 - An existing SVG file is replaced, unless it's the plan itself. A refused plan leaves it alone.
-- There's no limit on `--top`, or on how long the pattern takes to repeat. The time grows with the
-  square of each, so thousands of setups take seconds, and moves that were contrived to repeat only
-  after millions of stitches won't finish. The pattern repeats once the threads are home and the
-  spirals are back on their first moves.
+- There's no limit on `--top`, or on how long the pattern takes to repeat, which it does once the
+  threads are home and the spirals are back on their first moves. Memory grows with each, and the
+  time can grow with its square. So thousands of setups take seconds, a repeat of millions of
+  stitches takes about a minute or more, and a far longer one runs until memory is gone. A thousand
+  threads in dozens of colors take minutes at least.
