@@ -1,21 +1,18 @@
 # Notes
 
 ## Open questions
-1. Should a run that would take minutes or gigabytes be refused? The spec gives no limit, so it's
-   attempted, and prints nothing until it's done. The last rule below says which runs those are. The
-   alternative is a limit on `--top`, on the length of the repeat, and on the threads and colors.
-2. Should I be told when a cross is unevenly spaced? Nothing in the output says that the cord was
-   taken to be right-handed, or that rules 8 and 9 don't apply. On a 32-slot disk, that goes for
-   every cross of three moves. The alternative is a line in the text and on the sheet.
+None.
 
 ## Rules that must always hold
 1. A move never puts two threads in one slot, and no thread is lost.
 2. Each thread keeps one color along the whole cord.
-3. No setup needs more threads of a color than I have.
-4. A setup's score is the exact number of stitches that differ from my sketch, at the alignment
-   where the fewest do.
-5. The best setups come first, and none that's left out is better than one that's shown.
-6. I'm never shown the same cord twice, rolled or slid along.
+3. Every setup that's shown, my own too, keeps every fix, and needs no more threads of a color than
+   I have.
+4. A setup's score is the exact number of stitches that differ from my sketch, and then of strays,
+   both at one alignment. No alignment is better, and no saving in strays outweighs one mismatch.
+5. The best setups come first, and no allowed setup whose cord is left out beats one that's shown.
+6. I'm never shown the same cord twice, rolled or slid along. It's shown by an allowed setup with the
+   fewest strays of those that make it.
 7. If I load the disk as it's drawn and make my moves, I get the cord that's drawn beside it.
 8. If every cross is evenly spaced, how I turn the disk between crosses never changes the cord, so
    long as the same threads move between the same real slots.
@@ -29,17 +26,24 @@
 - The sketch is one patch, and isn't tiled. The braid repeats it at its own spacing.
 - The sheet's picture of the sketch leans as it would on the cord, so its rows slope down to the
   left for a left-handed braid.
-- Setups with the same score come in a fixed order. In the first of them, threads that the sketch
-  leaves free get the colors that are listed first, as far as those last, and unless that would give
-  the setup a better score elsewhere on the cord.
+- Setups that are equal in both mismatches and strays come in a fixed order. In the first of them,
+  threads that the sketch and my fixes leave free get the colors that are listed first, as far as
+  those last and add no stray, and unless that would give the cord a better score, at another
+  alignment or by another setup.
+- Where rotations of a cord are equally good and allowed, I get the one that has the sketch's top
+  left corner on the earliest stitch.
 - If fewer different cords can be made than `--top` asks for, all of them are shown.
 - A plan is refused if a move fails in any repeat, however late, or if a thread never crosses.
 - A plan is refused if its colors add up to fewer threads than the braid needs. A count may be 0.
+  If a `fix` or `background` line is at fault too, or a thread of my own setup has no color, I'm told
+  that instead.
+- A `sketch` line with no rows is refused, even if `fix` and `background` color every thread.
 - `around` has to be a multiple of the number of moves in a `cross`. The default is rounded up to one.
 - `slots` comes before `threads`, and there may be several `threads` lines.
 - The sketch's rows all have the same width, and blank lines in it are skipped.
 - Colors with different symbols count as different, even if they look the same.
-- Previews have the end that was braided first at the top.
+- Previews have the end that was braided first at the top. They show one stretch of the cord, and a
+  stray is counted even if it has no stitch there.
 - An existing SVG file is replaced, unless it's the plan itself. A refused plan leaves it alone.
 - There's no limit on `--top`, or on how long the pattern takes to repeat, which it does once the
   threads are home and the spirals are back on their first moves. Memory grows with each, and the
