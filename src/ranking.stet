@@ -21,9 +21,7 @@ pub type Ranking { pub readonly problem: Problem, pub readonly entries: List<Ent
     @problem.sketch.fits_best(@problem.surface, entry.setup, entry.fit)
   }
   claim every later in 0..@entries.size {
-    every earlier in 0..later {
-      @entries[earlier].fit.mismatches <= @entries[later].fit.mismatches
-    }
+    every earlier in 0..later { @entries[earlier].fit.score() <= @entries[later].fit.score() }
   }
 
   // No cord is shown twice.
@@ -55,7 +53,7 @@ pub fn Ranking.add(edit self, take setup: List<Color>) {
       @entries[rank].setup == old setup
         and @entries.without(rank) == old @entries
         and every later in rank + 1..@entries.size {
-          @entries[rank].fit.mismatches < @entries[later].fit.mismatches
+          @entries[rank].fit.score() < @entries[later].fit.score()
         }
     }
   }
@@ -68,6 +66,6 @@ pub fn Ranking.add(edit self, take setup: List<Color>) {
 
   proof cord.looks_like_itself(surface, setup)
   fit = @problem.sketch.best_fit(surface, setup)
-  rank = @entries.find_where(entry => entry.fit.mismatches > fit.mismatches) else @entries.size
+  rank = @entries.find_where(entry => entry.fit.score() > fit.score()) else @entries.size
   @entries.insert(rank, Entry { setup, fit })
 }

@@ -1,9 +1,9 @@
 // Finds the best setups without trying them all.
 //
-// Once the sketch's alignment is fixed, each thread's color adds its own number of mismatches, so
-// the best way to finish a half-colored disk can be worked out exactly. The search always extends
-// the most promising one, over all alignments. So finished setups appear best first, and no time
-// goes on a dead end.
+// Once the sketch's alignment is chosen, each thread's color adds its own cost, so the best way to
+// finish a half-colored disk can be worked out exactly. The search always extends the most
+// promising one, over all alignments. So finished setups appear best first, and no time goes on a
+// dead end.
 part proofs/search
 
 import ./assignment { cost_of, least_cost, total_cost }
@@ -12,11 +12,11 @@ import ./ranking { Problem, Ranking }
 import ./sketch { Cell }
 import ./surface { Place, Surface, Way }
 
-// The mismatches that each thread would make in each color, at one alignment.
+// What each thread would cost in each color, at one alignment.
 type Costs = List<List<Size>>
 
-// `colors` are those of the first threads, and `best_score` is the fewest mismatches that any setup
-// which starts with them has at this alignment.
+// `colors` are those of the first threads, and `best_score` is the least that any setup which
+// starts with them costs at this alignment.
 data Partial { best_score: Int, alignment: Size, colors: List<Color> }
 
 // Ties go to the colors that are listed first. That order also finishes one setup before it starts
@@ -25,20 +25,24 @@ fn is_before(a: Partial, b: Partial) -> Bool {
   (a.best_score, a.alignment, a.colors[..]) < (b.best_score, b.alignment, b.colors[..])
 }
 
-// With the sketch at `origin`, every setup costs just as much as it has mismatches.
+// A stray costs 1, so one mismatch costs more than it would for every thread to stray.
+fn mismatch_cost(problem: Problem) -> Int { problem.surface.thread_count + 1 }
+
+// With the sketch at `origin`, every setup costs just what its score does.
 spec fn are_costs_at(costs: Costs, problem: Problem, origin: Place) -> Bool {
   costs.size == problem.surface.thread_count
     and (every row in costs { row.size == problem.stock.size })
     and every setup: List<Color> {
       if problem.allows(setup) {
         total_cost(costs, setup)
-          == problem.sketch.differences(problem.surface, setup, origin.step, origin.spiral)
+          == cost_of_score(problem, problem.sketch.score_at(problem.surface, setup, origin))
       }
     }
 }
 
-fn costs_at(problem: Problem, origin: Place) -> Costs {
-  claim are_costs_at(result, problem, origin)
+// The mismatches that each thread would make in each color.
+fn mismatches_at(problem: Problem, origin: Place) -> Costs {
+  claim tallies(result, problem, origin, problem.sketch.cells)
 
   surface = problem.surface
   var costs: Costs = List.filled(surface.thread_count, List.filled(problem.stock.size, Size(0)))
@@ -59,6 +63,21 @@ fn costs_at(problem: Problem, origin: Place) -> Costs {
       if color != cell.color { costs[thread][color] += 1 }
     }
   }
+
+  costs
+}
+
+fn costs_at(problem: Problem, origin: Place) -> Costs {
+  claim are_costs_at(result, problem, origin)
+
+  mismatches = mismatches_at(problem, origin)
+  covered = problem.sketch.coverage(problem.surface, origin)
+  costs = List.filled_by(problem.surface.thread_count, thread => {
+    List.filled_by(problem.stock.size, color => {
+      is_stray = problem.sketch.stands_out(color) and not covered[thread]
+      Size(mismatches[thread][color] * mismatch_cost(problem) + Int(is_stray))
+    })
+  })
 
   proof tallies_are_costs(costs, problem, origin)
   costs
@@ -168,8 +187,7 @@ pub fn best_setups(problem: Problem, wanted: Int) -> Ranking {
     every place: Place {
       if problem.allows(setup) and not result.lists(setup) {
         result.entries.size == wanted and every entry in result.entries {
-          entry.fit.mismatches
-            <= problem.sketch.differences(problem.surface, setup, place.step, place.spiral)
+          entry.fit.score() <= problem.sketch.score_at(problem.surface, setup, place)
         }
       }
     }

@@ -1,17 +1,19 @@
+import ./disk { Thread }
 import ./ranking { Entry }
 import ./samples { round_braid, sketch_of }
 import ./sketch { Cell, Sketch }
 import ./surface { Hand, Surface }
 
 // The model draws a cord on squared paper and tries every setup. It shares no code with the search.
-// A square is `(column, height)`, and holds a stitch's color or is empty. The columns of a
+// A square is `(column, height)`, and holds a stitch's thread or is empty. The columns of a
 // left-handed cord are counted from the right.
 data Paper {
   hand: Hand,
   around: Int,
   row_height: Int,
   length: Int,
-  stitches: Map<(Int, Int), Color>,
+  stitches: Map<(Int, Int), Thread>,
+  setup: List<Color>,
 }
 
 fn draw(surface: Surface, setup: [Color]) -> Paper {
@@ -19,31 +21,41 @@ fn draw(surface: Surface, setup: [Color]) -> Paper {
 
   // After this length, the spirals are back in the columns where they started.
   length = surface.steps.size * around
-  var stitches = Map<(Int, Int), Color>()
+  var stitches = Map<(Int, Int), Thread>()
   for height in 0..length {
     for spiral, thread in surface.steps[height % surface.steps.size] {
-      stitches[((height + spiral * surface.steps_per_row) % around, height)] = setup[thread]
+      stitches[((height + spiral * surface.steps_per_row) % around, height)] = thread
     }
   }
 
-  Paper { hand: surface.hand, around, row_height: surface.steps_per_row, length, stitches }
+  Paper { hand: surface.hand, around, row_height: surface.steps_per_row, length, stitches, setup }
 }
 
-fn Paper.color(self, column: Int, height: Int) -> Color {
+fn Paper.thread(self, column: Int, height: Int) -> Thread {
   @stitches.get((column % @around, height % @length)) else panic("no stitch is there")
 }
 
-fn Paper.score(self, wanted: Sketch) -> Int {
-  scores = @stitches.keys().map(((column, height)) => {
-    wanted.cells.count(cell => {
-      // The paper's columns lean with the cord's twist, by half a stitch in each row.
-      from_left = 2 * cell.column + cell.row % 2
-      from_edge = if @hand is :right { from_left } else { 2 * wanted.width - from_left }
-      along = (from_edge + cell.row) / 2
-      @color(column + along, height + along + cell.row * @row_height) != cell.color
-    })
-  })
+fn Paper.color(self, column: Int, height: Int) -> Color { @setup[@thread(column, height)] }
 
+// The mismatches and the strays, with the sketch's corner on this square.
+fn Paper.score_at(self, wanted: Sketch, column: Int, height: Int) -> (Int, Int) {
+  var mismatches = 0
+  var is_stray = @setup.map(color => wanted.background is some(plain) and color != plain)
+  for cell in wanted.cells {
+    // The paper's columns lean with the cord's twist, by half a stitch in each row.
+    from_left = 2 * cell.column + cell.row % 2
+    from_edge = if @hand is :right { from_left } else { 2 * wanted.width - from_left }
+    along = (from_edge + cell.row) / 2
+    thread = @thread(column + along, height + along + cell.row * @row_height)
+    if @setup[thread] != cell.color { mismatches += 1 }
+    is_stray[thread] = false
+  }
+
+  (mismatches, is_stray.count(strays => strays))
+}
+
+fn Paper.score(self, wanted: Sketch) -> (Int, Int) {
+  scores = @stitches.keys().map(((column, height)) => @score_at(wanted, column, height))
   scores.min() else panic("a cord has stitches")
 }
 
@@ -69,22 +81,35 @@ fn every_setup(thread_count: Size, stock: [Size]) -> List<List<Color>> {
   setups
 }
 
-fn expect_same_as_model(problem: Problem, wanted: Size) {
-  allowed = every_setup(problem.surface.thread_count, problem.stock)
-  var scores = Map<List<Color>, Int>()
-  for setup in allowed {
+fn allowed_setups(problem: Problem) -> List<List<Color>> {
+  every_setup(problem.surface.thread_count, problem.stock)
+}
+
+// The best score of any allowed setup, for each look that a cord can have.
+fn scores_of_cords(problem: Problem) -> Map<List<Color>, (Int, Int)> {
+  var scores = Map<List<Color>, (Int, Int)>()
+  for setup in allowed_setups(problem) {
     paper = draw(problem.surface, setup)
-    scores[paper.look()] = paper.score(problem.sketch)
+    score = paper.score(problem.sketch)
+    edit best = scores.get_or_insert(paper.look(), score)
+    if score < best { best = score }
   }
 
+  scores
+}
+
+fn expect_same_as_model(problem: Problem, wanted: Size) {
+  allowed = allowed_setups(problem)
+  var scores = scores_of_cords(problem)
   entries = best_setups(problem, wanted).entries
-  expect entries.map(entry => Int(entry.fit.mismatches))
-    == scores.values().sorted().first_items(wanted)
+  expect entries.map(entry => entry.fit.score()) == scores.values().sorted().first_items(wanted)
   for entry in entries {
+    paper = draw(problem.surface, entry.setup)
     expect allowed.has(entry.setup)
+    expect paper.score(problem.sketch) == (entry.fit.mismatches, entry.fit.strays)
 
     // Removing each cord also shows that none is listed twice.
-    expect scores.swap_remove(draw(problem.surface, entry.setup).look()) == entry.fit.mismatches
+    expect scores.swap_remove(paper.look()) == entry.fit.score()
   }
 }
 
@@ -102,6 +127,7 @@ data SmallProblem {
   hand: Hand,
   drawing: [[ThreeColors?; 3]; 3],
   counts: [FourThreads; 3],
+  background: ThreeColors?,
 }
 
 fn SmallProblem.problem(self) -> Problem {
@@ -115,7 +141,12 @@ fn SmallProblem.problem(self) -> Problem {
 
   Problem {
     surface: Surface(4, @steps_per_row, steps, @hand),
-    sketch: Sketch { height: 3, width: 3, cells },
+    sketch: Sketch {
+      height: 3,
+      width: 3,
+      cells,
+      background: @background.map(color => Color(color)),
+    },
     stock: @counts.map(count => Size(count)),
   }
 }
@@ -130,6 +161,21 @@ test "the ranking is the model's, for every cord of an 8-thread round braid" {
   expect_same_as_model(Problem { surface: round_braid(8), sketch: drawing, stock }, 1000)
 }
 
+test "the ranking is the model's, for a small sketch on a background" {
+  stock: List<Size> = each([8, 8, 0], [5, 2, 2])
+  drawing = Sketch { ..sketch_of(["01", "1."]), background: each(0, 2) }
+  expect_same_as_model(Problem { surface: round_braid(8), sketch: drawing, stock }, 1000)
+}
+
+test "a cord is shown by the setup with the fewest strays of those that make it" {
+  // Every second stitch is thread 0's, so stripes take either that thread or both of the others.
+  surface = Surface(3, 1, [[0], [1], [0], [2]])
+  blank = Sketch { ..sketch_of(["."]), background: 0 }
+  entries = best_setups(Problem { surface, sketch: blank, stock: [3, 3] }, 8).entries
+  expect entries.map(entry => entry.setup)
+    == [[0, 0, 0], [0, 0, 1], [1, 0, 0], [1, 0, 1], [1, 1, 1]]
+}
+
 test "a scarce color and a vast number of ties don't slow the search" {
   drawing = sketch_of(List.filled(4, "1".repeat(16)))
   problem = Problem { surface: round_braid(32), sketch: drawing, stock: [12, 8, 12, 12] }
@@ -140,20 +186,23 @@ test "a scarce color and a vast number of ties don't slow the search" {
 }
 
 // In the first setup of each score, no thread that the sketch leaves free could have a color that's
-// listed earlier, and still get that score.
+// listed earlier, and still make a cord with that score.
 fn expect_first_colors_on_free_threads(problem: Problem) {
   Problem { surface, sketch: drawing, stock } = problem
   entries = best_setups(problem, 1000).entries
-  for tied in entries.chunks_by(entry => entry.fit.mismatches) {
+  scores = scores_of_cords(problem)
+  for tied in entries.chunks_by(entry => entry.fit.score()) {
     Entry { setup, fit } = tied[0]
     sketched = drawing.cells.map(cell => surface.thread_at(cell.place(surface, fit.origin)))
     for thread, color in setup {
-      if sketched.has(thread) { continue }
+      // Any color in place of the background would add a stray.
+      if sketched.has(thread) or drawing.background == color { continue }
       for earlier in 0..color {
         has_run_out = setup.count(used => used == earlier) == stock[earlier]
         var recolored = copy setup
         recolored[thread] = earlier
-        expect has_run_out or draw(surface, recolored).score(drawing) < fit.mismatches
+        expect has_run_out
+          or (scores.get(draw(surface, recolored).look()) is some(score) and score < fit.score())
       }
     }
   }

@@ -1,15 +1,20 @@
 // The surface that the braider wants, and how closely a cord comes to it.
 import ./cord { Color, color_at, stitch }
+import ./disk { Thread }
 import ./surface { Place, Surface }
 
 // A row runs along the spiral. Rows are staggered, with the odd ones half a stitch to the right.
 pub data Cell { row: Size, column: Size, color: Color }
 
-// `cells` leaves out the stitches where any color will do.
-pub data Sketch { height: Size, width: Size, cells: List<Cell> }
+// `cells` leaves out the stitches where any color will do. `background` is the color that's wanted
+// for the rest of the cord.
+pub data Sketch { height: Size, width: Size, cells: List<Cell>, background: Color? = none }
 
 // `origin` is the stitch under the sketch's top left corner.
-pub data Fit { origin: Place, mismatches: Size }
+pub data Fit { origin: Place, mismatches: Size, strays: Size = 0 }
+
+// Lower is better. Pairs compare by their first number, so strays only ever break a tie.
+pub fn Fit.score(self) -> (Int, Int) { (@mismatches, @strays) }
 
 // Whether the cord has another color than the cell, with the sketch's corner on the given stitch.
 // The claims about scores rest on this, so it mustn't call the code that does the counting.
@@ -28,12 +33,41 @@ pub spec fn Sketch.differences(
   @cells.count(cell => cell.differs(surface, setup, step, spiral))
 }
 
-// The count is exact where the sketch is said to lie, and it's no lower anywhere on the cord.
+pub spec fn Cell.thread(self, surface: Surface, origin: Place) -> Int {
+  way = surface.way_to(@row, @column)
+  surface.thread_of(origin.step + way.steps, origin.spiral + way.spirals)
+}
+
+// Whether the thread makes a stitch under one of the colored cells.
+pub spec fn Sketch.covers(self, surface: Surface, origin: Place, thread: Int) -> Bool {
+  any cell in @cells { cell.thread(surface, origin) == thread }
+}
+
+pub spec fn Sketch.is_stray(
+  self,
+  surface: Surface,
+  setup: [Color],
+  origin: Place,
+  thread: Int,
+) -> Bool {
+  background = @background else return false
+  setup.get(thread) != background and not @covers(surface, origin, thread)
+}
+
+pub spec fn Sketch.stray_count(self, surface: Surface, setup: [Color], origin: Place) -> Int {
+  range_list(0, setup.size).count(thread => @is_stray(surface, setup, origin, thread))
+}
+
+pub spec fn Sketch.score_at(self, surface: Surface, setup: [Color], origin: Place) -> (Int, Int) {
+  (@differences(surface, setup, origin.step, origin.spiral), @stray_count(surface, setup, origin))
+}
+
+// Both counts are exact where the sketch is said to lie, and the score is no better anywhere on the
+// cord.
 pub spec fn Sketch.fits_best(self, surface: Surface, setup: [Color], fit: Fit) -> Bool {
-  fit.mismatches == @differences(surface, setup, fit.origin.step, fit.origin.spiral)
-    and every place: Place {
-      fit.mismatches <= @differences(surface, setup, place.step, place.spiral)
-    }
+  (fit.mismatches, fit.strays) == @score_at(surface, setup, fit.origin) and every place: Place {
+    (fit.mismatches, fit.strays) <= @score_at(surface, setup, place)
+  }
 }
 
 pub fn Cell.place(self, surface: Surface, origin: Place) -> Place {
@@ -52,16 +86,60 @@ pub fn Sketch.mismatches(self, surface: Surface, setup: [Color], origin: Place) 
   @cells.count(cell => cell.is_mismatched(surface, setup, origin))
 }
 
-proof fn Sketch.differences_repeat(self, surface: Surface, setup: [Color], place: Place) {
-  spec step = place.step.floor_mod(surface.steps.size)
-  spec spiral = place.spiral.floor_mod(surface.spiral_count)
-  claim @differences(surface, setup, step, spiral)
-    == @differences(surface, setup, place.step, place.spiral)
+// Says for each thread whether it makes a stitch under one of the colored cells.
+pub fn Sketch.coverage(self, surface: Surface, origin: Place) -> List<Bool> {
+  claim result.size == surface.thread_count
+  claim every thread, is_covered in result { is_covered == @covers(surface, origin, thread) }
 
-  prove every cell in @cells {
-    cell.differs(surface, setup, step, spiral)
-      == cell.differs(surface, setup, place.step, place.spiral)
-  } by {
+  var covered = List.filled(surface.thread_count, false)
+  for cell in @cells {
+    covered[surface.thread_at(cell.place(surface, origin))] = true
+  }
+
+  covered
+}
+
+// Whether a thread of this color is a stray, unless the sketch covers it.
+pub fn Sketch.stands_out(self, color: Color) -> Bool {
+  @background is some(background) and color != background
+}
+
+pub fn Sketch.strays(self, surface: Surface, setup: [Color], origin: Place) -> List<Thread> {
+  claim result.size == @stray_count(surface, setup, origin)
+  claim every thread in 0..setup.size {
+    result.has(thread) == @is_stray(surface, setup, origin, thread)
+  }
+
+  if @background is none { return [] }
+  covered = @coverage(surface, origin)
+  var threads = List<Thread>()
+  for thread, color in setup {
+    if @stands_out(color) and not covered[thread] { threads.push(thread) }
+  }
+
+  threads
+}
+
+fn Sketch.fit_at(self, surface: Surface, setup: [Color], origin: Place) -> Fit {
+  claim result.origin == origin
+  claim (result.mismatches, result.strays) == @score_at(surface, setup, origin)
+
+  Fit {
+    origin,
+    mismatches: @mismatches(surface, setup, origin),
+    strays: @strays(surface, setup, origin).size,
+  }
+}
+
+proof fn Sketch.scores_repeat(self, surface: Surface, setup: [Color], place: Place) {
+  spec first = Place {
+    step: place.step.floor_mod(surface.steps.size),
+    spiral: place.spiral.floor_mod(surface.spiral_count),
+  }
+
+  claim @score_at(surface, setup, first) == @score_at(surface, setup, place)
+
+  prove every cell in @cells { cell.thread(surface, first) == cell.thread(surface, place) } by {
     way = surface.way_to(cell.row, cell.column)
     surface.repeats(place.step, place.spiral, way.steps, way.spirals)
   }
@@ -72,20 +150,18 @@ pub fn Sketch.best_fit(self, surface: Surface, setup: [Color]) -> Fit {
   require setup.size == surface.thread_count
   claim @fits_best(surface, setup, result)
 
-  origin = surface.places().min_by(place => @mismatches(surface, setup, place))
+  origin = surface.places().min_by(place => @fit_at(surface, setup, place).score())
     else panic("a surface has stitches")
-  mismatches = @mismatches(surface, setup, origin)
+  fit = @fit_at(surface, setup, origin)
   prove every step in 0..surface.steps.size {
     every spiral in 0..surface.spiral_count {
-      mismatches <= @differences(surface, setup, step, spiral)
+      fit.score() <= @score_at(surface, setup, Place { step, spiral })
     }
   }
 
-  prove every place: Place {
-    mismatches <= @differences(surface, setup, place.step, place.spiral)
-  } by {
-    @differences_repeat(surface, setup, place)
+  prove every place: Place { fit.score() <= @score_at(surface, setup, place) } by {
+    @scores_repeat(surface, setup, place)
   }
 
-  Fit { origin, mismatches }
+  fit
 }

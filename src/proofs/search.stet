@@ -1,6 +1,10 @@
 // Why the search leaves no better setup out.
 part of search
 
+spec fn cost_of_score(problem: Problem, score: (Int, Int)) -> Int {
+  score.0 * mismatch_cost(problem) + score.1
+}
+
 spec fn thread_under(cell: Cell, surface: Surface, origin: Place) -> Int {
   way = surface.way_to(cell.row, cell.column)
   surface.thread_of(origin.step + way.steps, origin.spiral + way.spirals)
