@@ -92,10 +92,12 @@ test "whatever fails, the SVG is the old one or the whole new one" with scenario
   })
 }
 
-fn expect_best_setup(plan_text: Str, expected: Str) {
+fn expect_best_setup(plan_text: Str, expected: Str) { expect_output(plan_text, 1, expected) }
+
+fn expect_output(plan_text: Str, top: Int, expected: Str) {
   with_tool(() => {
     write_file("cord.plan", plan_text)
-    expect run_command("cord.plan cord.svg --top 1") == CommandResult { stdout: expected }
+    expect run_command("cord.plan cord.svg --top {top}") == CommandResult { stdout: expected }
   })
 }
 
@@ -267,4 +269,72 @@ test "a braid with one spiral can be worked left-handed" with scenarios {
 
     """
   expect_best_setup(plan_text, expected)
+}
+
+test "one dot on a background takes one thread" with scenarios {
+  plan_text = """
+    slots 32
+    threads 32 1 4 5 8 9 12 13 16 17 20 21 24 25 28 29
+    cross 1>15 17>31
+    slide 32>1 31>32 16>17 15>16
+    turn 4
+    color R 8 red
+    color W 16 white
+    background W
+    sketch
+    . W W
+     W R W
+    . W W
+    """
+  expected = """
+    16 threads, 8 stitches around the cord, 7 in the sketch
+
+    Setup 1: 0 mismatches, 0 strays
+      R red (1 of 8): 8
+      W white (15 of 16): 1 4 5 9 12 13 16 17 20 21 24 25 28 29 32
+
+    """
+  expect_best_setup(plan_text, expected)
+}
+
+test "other colors fill in for a scarce background, and stray" with scenarios {
+  plan_text = """
+    slots 9
+    threads 3 2 8 5 1
+    cross 3>9 1>7 2>6
+    turn -3
+    slide 9>5
+    around 9
+    color R 5 red
+    color W 1 white
+    background W
+    sketch
+    R R
+     W W
+    """
+  expected = """
+    5 threads, 9 stitches around the cord, 4 in the sketch
+
+    Setup 1: 0 mismatches, 2 strays
+      R red (4 of 5): 2 3 5 8
+      W white (1 of 1): 1
+
+    """
+  expect_best_setup(plan_text, expected)
+}
+
+test "a title counts the strays, in print and on the sheet" with scenarios {
+  with_tool(() => {
+    (braid_lines, _) = spiral.cut_text("color")
+    write_file("dot.plan", "{braid_lines}color N 8 navy\ncolor W 8 white\nbackground W\nsketch\nN")
+    printed = run_command("dot.plan out.svg --top 6").stdout
+    svg = read_file("out.svg") else panic("nothing was saved")
+    for title in [
+      "Setup 1: 0 mismatches, 0 strays",
+      "Setup 2: 0 mismatches, 1 stray",
+      "Setup 6: 0 mismatches, 2 strays",
+    ] {
+      expect printed.lines().has(title) and svg.contains(">{title}<")
+    }
+  })
 }

@@ -1,6 +1,7 @@
 // Reads a plan: the braider's disk, moves, colors and sketch. README.md describes the format.
 import colors
 import ./braid { Action, BraidError }
+import ./cord { Color }
 import ./disk { Disk, Move, MoveError, Slot }
 import ./ranking { Problem }
 import ./sketch { Cell, Sketch }
@@ -27,6 +28,7 @@ data Draft {
   actions: List<Numbered<Action>> = [],
   around: Numbered<Count>? = none,
   yarns: List<Yarn> = [],
+  background: Numbered<Text>? = none,        // a symbol, whose color may be on a later line
   rows: List<Numbered<List<Char>>>? = none,  // none until the line "sketch"
 }
 
@@ -64,6 +66,11 @@ fn parse_drawn_count(words: [Str]) -> Count {
 fn parse_turn(words: [Str]) -> Int {
   if words is [word] and word.to_int() is some(distance) { return distance }
   fail Mistake { message: "expected the number of slots to turn by" }
+}
+
+fn parse_background(words: [Str]) -> Text {
+  if words is [symbol] { return symbol }
+  fail Mistake { message: "expected one color's symbol, as in: background W" }
 }
 
 fn parse_yarn(words: [Str]) -> Yarn {
@@ -131,7 +138,11 @@ fn Draft.read_line(edit self, line: Int, text: Str) {
   match keyword {
     "slots" if @start is none => @start = Disk.empty(parse_drawn_count(rest))
     "around" if @around is none => @around = Numbered { line, value: parse_drawn_count(rest) }
-    "slots" | "around" => fail Mistake { message: "\"{keyword}\" is given twice" }
+    "background" if @background is none => @background = Numbered {
+      line,
+      value: parse_background(rest),
+    }
+    "slots" | "around" | "background" => fail Mistake { message: "\"{keyword}\" is given twice" }
     "threads" => @add_threads(rest)
     "cross" => @actions.push(Numbered { line, value: :cross(parse_moves(rest)) })
     "slide" => @actions.push(Numbered { line, value: :slide(parse_moves(rest)) })
@@ -140,7 +151,7 @@ fn Draft.read_line(edit self, line: Int, text: Str) {
     "sketch" if rest.is_empty() => @rows = []
     "sketch" => fail Mistake { message: "the sketch's rows go on the lines below \"sketch\"" }
     else => fail Mistake {
-      message: "expected slots, threads, cross, slide, turn, around, color or sketch, not \"{keyword}\"",
+      message: "expected slots, threads, cross, slide, turn, around, color, background or sketch, not \"{keyword}\"",
     }
   }
 }
@@ -170,7 +181,17 @@ fn Draft.explain(self, error: BraidError) -> PlanError {
   }
 }
 
-fn Draft.sketch(self, surface: Surface) -> Sketch {
+fn Draft.color_for(self, symbol: Str, line: Int) -> Color {
+  @yarns.find_where(yarn => "{yarn.symbol}" == symbol)
+    else fail PlanError { line, message: "no color has the symbol \"{symbol}\"" }
+}
+
+fn Draft.background_color(self) -> Color? {
+  Numbered { line, value: symbol } = try @background
+  @color_for(symbol, line)
+}
+
+fn Draft.sketch(self, surface: Surface, background: Color?) -> Sketch {
   rows = @rows else fail PlanError { line: none, message: "there's no sketch" }
   first = rows.first() else fail PlanError { line: none, message: "the sketch has no rows" }
   width = first.value.size
@@ -194,13 +215,11 @@ fn Draft.sketch(self, surface: Surface) -> Sketch {
 
     for column, symbol in symbols {
       if symbol == '.' { continue }
-      color = @yarns.find_where(yarn => yarn.symbol == symbol)
-        else fail PlanError { line, message: "no color has the symbol \"{symbol}\"" }
-      cells.push(Cell { row, column, color })
+      cells.push(Cell { row, column, color: @color_for("{symbol}", line) })
     }
   }
 
-  Sketch { height: rows.size, width, cells }
+  Sketch { height: rows.size, width, cells, background }
 }
 
 fn Draft.finish(self) -> Plan {
@@ -208,6 +227,7 @@ fn Draft.finish(self) -> Plan {
   actions = @actions.map(action => action.value)
   surface = braid.trace(start, actions, @around?.value) catch e { fail @explain(e) }
   stock = @yarns.map(yarn => yarn.count)
+  background = @background_color()
   if stock.sum() < start.thread_count() {
     fail PlanError {
       line: none,
@@ -215,7 +235,11 @@ fn Draft.finish(self) -> Plan {
     }
   }
 
-  Plan { start, yarns: @yarns, problem: Problem { sketch: @sketch(surface), surface, stock } }
+  Plan {
+    start,
+    yarns: @yarns,
+    problem: Problem { sketch: @sketch(surface, background), surface, stock },
+  }
 }
 
 pub fn parse(text: Str) -> Plan {

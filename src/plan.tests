@@ -84,6 +84,23 @@ test "mistakes in the sketch" {
   expect error_with("sketch\nR w .\nwwR", "") == "there's no sketch"
 }
 
+test "a background may stand anywhere above the sketch" {
+  expect parse(valid).problem.sketch.background is none
+  next = each("slots", "turn", "color w", "sketch")
+  expect parse(valid.replace(next, "background w\n{next}")).problem.sketch.background == 1
+}
+
+// The failure of the valid plan with these lines from line 9 on, just above its sketch.
+fn error_adding(lines: Str) -> Text { error_with("sketch", "{lines}\nsketch") }
+
+test "mistakes in the background" {
+  symbol = each("W", "ww", ".")
+  expect error_adding("background {symbol}") == "9: no color has the symbol \"{symbol}\""
+  expect error_adding(each("background", "background w R"))
+    == "9: expected one color's symbol, as in: background W"
+  expect error_adding("background w\nbackground w") == `10: "background" is given twice`
+}
+
 test "any word in place of another is read or refused, and never panics" (
   position: u8,
   text: Text,

@@ -3,8 +3,10 @@ import ./cord { Color }
 import ./plan { Plan, slot_number }
 import ./ranking { Entry }
 
-pub fn title(rank: Int, entry: Entry) -> Text {
-  "Setup {rank}: {entry.fit.mismatches.with_noun("mismatch", "mismatches")}"
+pub fn title(plan: Plan, rank: Int, entry: Entry) -> Text {
+  start = "Setup {rank}: {entry.fit.mismatches.with_noun("mismatch", "mismatches")}"
+  if plan.problem.sketch.background is none { return start }
+  "{start}, {entry.fit.strays.with_noun("stray", "strays")}"
 }
 
 pub fn summary(plan: Plan) -> Text {
@@ -32,7 +34,7 @@ fn slots_with(plan: Plan, setup: [Color], color: Color) -> List<Int> {
 pub fn text(plan: Plan, entries: [Entry]) -> Text {
   var output = "{summary(plan)}\n"
   for index, entry in entries {
-    output.add("\n{title(index + 1, entry)}\n")
+    output.add("\n{title(plan, index + 1, entry)}\n")
     for color, yarn in plan.yarns {
       slots = slots_with(plan, entry.setup, color).map(number => "{number}")
       if slots.is_empty() { continue }

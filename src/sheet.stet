@@ -41,7 +41,7 @@ fn card_contents(plan: Plan, rank: Int, entry: Entry) -> Figure {
     cord_picture.unrolled(plan, entry).captioned("unrolled"),
     threads_to_cut(plan, entry),
   ]
-  column([label(report.title(rank, entry), 18.0, "bold"), row(pictures, 30.0)], 10.0)
+  column([label(report.title(plan, rank, entry), 18.0, "bold"), row(pictures, 30.0)], 10.0)
 }
 
 fn card(contents: Figure, inner_width: F64) -> Figure {
