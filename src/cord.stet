@@ -21,6 +21,10 @@ pub spec fn is_within_stock(setup: [Color], stock: [Size]) -> Bool {
     and every color in 0..stock.size { setup.count(used => used == color) <= stock[color] }
 }
 
+pub spec fn keeps_fixes(setup: [Color], fixed: [Color?]) -> Bool {
+  every thread, color in fixed { color is none or setup.get(thread) == color }
+}
+
 // `spare` is what's left of the stock once these colors are used.
 pub spec fn leaves(stock: [Size], used: [Color], spare: [Size]) -> Bool {
   spare.size == stock.size

@@ -238,7 +238,12 @@ fn Draft.finish(self) -> Plan {
   Plan {
     start,
     yarns: @yarns,
-    problem: Problem { sketch: @sketch(surface, background), surface, stock },
+    problem: Problem {
+      sketch: @sketch(surface, background),
+      surface,
+      stock,
+      fixed: start.slots.map(_ => none),
+    },
   }
 }
 

@@ -1,14 +1,21 @@
 // The list of setups that the braider is shown. Its rules hold however the setups were found.
-import ./cord { Color, is_same_cord, is_within_stock, looks_the_same }
+import ./cord { Color, is_same_cord, is_within_stock, keeps_fixes, looks_the_same }
 import ./sketch { Fit, Sketch }
 import ./surface { Surface }
 
-// `stock` is the number of threads that the braider has of each color.
-pub data Problem { surface: Surface, sketch: Sketch, stock: List<Size> }
+pub data Problem {
+  surface: Surface,
+  sketch: Sketch,
+  stock: List<Size>,    // the number of threads that the braider has of each color
+  fixed: List<Color?>,  // the color that she has chosen for each thread, if any
+} where fixed.size == surface.thread_count
 
-// Each thread has one color, and the setup needs no more threads of a color than the braider has.
+// Each thread has one color, the setup needs no more threads of a color than the braider has, and
+// it keeps her fixes.
 pub spec fn Problem.allows(self, setup: [Color]) -> Bool {
-  setup.size == @surface.thread_count and is_within_stock(setup, @stock)
+  setup.size == @surface.thread_count
+    and is_within_stock(setup, @stock)
+    and keeps_fixes(setup, @fixed)
 }
 
 pub data Entry { setup: List<Color>, fit: Fit }
@@ -41,7 +48,7 @@ pub spec fn Ranking.lists(self, setup: [Color]) -> Bool {
 // Adds the setup after any that are as good, unless its cord is already listed.
 pub fn Ranking.add(edit self, take setup: List<Color>) {
   require setup.size == @problem.surface.thread_count
-  proved require is_within_stock(setup, @problem.stock)
+  proved require @problem.allows(setup)
   claim identical(@problem, old @problem)
   claim @lists(old setup)
   claim every entry in old @entries { @entries.has(entry) }

@@ -1,6 +1,7 @@
 // Braids that the tests of several modules use.
 import ./braid { Action }
 import ./disk { Disk, Move, Slot }
+import ./ranking { Problem }
 import ./sketch { Cell, Sketch }
 import ./surface { Surface }
 
@@ -37,4 +38,9 @@ pub fn sketch_of(rows: [Text]) -> Sketch {
   }
 
   Sketch { height: rows.size, width: rows[0].size, cells }
+}
+
+// A problem in which no thread is fixed.
+pub fn problem_of(surface: Surface, drawing: Sketch, stock: [Size]) -> Problem {
+  Problem { surface, sketch: drawing, stock, fixed: List.filled(surface.thread_count, none) }
 }

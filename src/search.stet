@@ -7,7 +7,7 @@
 part proofs/search
 
 import ./assignment { cost_of, least_cost, total_cost }
-import ./cord { Color, is_within_stock, leaves }
+import ./cord { Color, is_within_stock, keeps_fixes, leaves }
 import ./ranking { Problem, Ranking }
 import ./sketch { Cell }
 import ./surface { Place, Surface, Way }
@@ -28,14 +28,23 @@ fn is_before(a: Partial, b: Partial) -> Bool {
 // A stray costs 1, so one mismatch costs more than it would for every thread to stray.
 fn mismatch_cost(problem: Problem) -> Int { problem.surface.thread_count + 1 }
 
-// With the sketch at `origin`, every setup costs just what its score does.
+// Breaking a fix costs more than the worst score does.
+fn broken_fix_cost(problem: Problem) -> Int {
+  (problem.sketch.cells.size + 1) * mismatch_cost(problem)
+}
+
+// With the sketch at `origin`, every setup costs just what its score does, unless it breaks a fix.
 spec fn are_costs_at(costs: Costs, problem: Problem, origin: Place) -> Bool {
   costs.size == problem.surface.thread_count
     and (every row in costs { row.size == problem.stock.size })
     and every setup: List<Color> {
-      if problem.allows(setup) {
-        total_cost(costs, setup)
-          == cost_of_score(problem, problem.sketch.score_at(problem.surface, setup, origin))
+      if setup.size == costs.size and is_within_stock(setup, problem.stock) {
+        if keeps_fixes(setup, problem.fixed) {
+          total_cost(costs, setup)
+            == cost_of_score(problem, problem.sketch.score_at(problem.surface, setup, origin))
+        } else {
+          total_cost(costs, setup) >= broken_fix_cost(problem)
+        }
       }
     }
 }
@@ -75,7 +84,9 @@ fn costs_at(problem: Problem, origin: Place) -> Costs {
   costs = List.filled_by(problem.surface.thread_count, thread => {
     List.filled_by(problem.stock.size, color => {
       is_stray = problem.sketch.stands_out(color) and not covered[thread]
-      Size(mismatches[thread][color] * mismatch_cost(problem) + Int(is_stray))
+      breaks_fix = problem.fixed[thread] is some(fixed) and fixed != color
+      penalty = if breaks_fix { broken_fix_cost(problem) } else { 0 }
+      Size(penalty + mismatches[thread][color] * mismatch_cost(problem) + Int(is_stray))
     })
   })
 
@@ -194,7 +205,7 @@ pub fn best_setups(problem: Problem, wanted: Int) -> Ranking {
   }
 
   stock = problem.stock
-  origins = problem.surface.distinct_places()
+  origins = problem.surface.distinct_places(problem.fixed)
   alignments = origins.map(origin => costs_at(problem, origin))
   var queue = first_partials(alignments, stock), found = Ranking(problem)
   while found.entries.size < wanted {
@@ -206,6 +217,9 @@ pub fn best_setups(problem: Problem, wanted: Int) -> Ranking {
     proof order_is_valid(waiting)
     next = queue.pop(is_before) else break
     prove is_first_of(next, queue.items(), waiting)
+
+    // Every setup that's left breaks a fix.
+    if next.best_score >= broken_fix_cost(problem) { break }
     if next.colors.size == problem.surface.thread_count {
       spec before = found
       spec finished = next

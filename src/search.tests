@@ -1,6 +1,6 @@
 import ./disk { Thread }
 import ./ranking { Entry }
-import ./samples { round_braid, sketch_of }
+import ./samples { problem_of, round_braid, sketch_of }
 import ./sketch { Cell, Sketch }
 import ./surface { Hand, Surface }
 
@@ -82,7 +82,12 @@ fn every_setup(thread_count: Size, stock: [Size]) -> List<List<Color>> {
 }
 
 fn allowed_setups(problem: Problem) -> List<List<Color>> {
-  every_setup(problem.surface.thread_count, problem.stock)
+  var setups = every_setup(problem.surface.thread_count, problem.stock)
+  for thread, fixed in problem.fixed {
+    if fixed is some(color) { setups.retain(setup => setup[thread] == color) }
+  }
+
+  setups
 }
 
 // The best score of any allowed setup, for each look that a cord can have.
@@ -128,9 +133,11 @@ data SmallProblem {
   drawing: [[ThreeColors?; 3]; 3],
   counts: [FourThreads; 3],
   background: ThreeColors?,
+  fixes: [ThreeColors?; 4],
 }
 
-fn SmallProblem.problem(self) -> Problem {
+// Only the first `fix_count` threads may be fixed.
+fn SmallProblem.problem(self, fix_count: Int) -> Problem {
   steps = @threads[..@step_count].map(step => step[..@spiral_count].map(thread => Size(thread)))
   var cells = List<Cell>()
   for row, colors in @drawing {
@@ -148,37 +155,57 @@ fn SmallProblem.problem(self) -> Problem {
       background: @background.map(color => Color(color)),
     },
     stock: @counts.map(count => Size(count)),
+    fixed: List.filled_by(4, thread => if thread < fix_count {
+      @fixes[thread].map(color => Color(color))
+    } else {
+      none
+    }),
   }
 }
 
 test "the ranking is the model's, on any small surface" (small: SmallProblem, wanted: Wanted) {
-  expect_same_as_model(small.problem(), wanted)
+  expect_same_as_model(small.problem(each(0, 1, 2, 4)), wanted)
 }
 
 test "the ranking is the model's, for every cord of an 8-thread round braid" {
   stock: List<Size> = each([8, 8, 0], [5, 2, 2], [3, 3, 2])
   drawing = sketch_of(["0110", "2.01", "1102"])
-  expect_same_as_model(Problem { surface: round_braid(8), sketch: drawing, stock }, 1000)
+  expect_same_as_model(problem_of(round_braid(8), drawing, stock), 1000)
 }
 
 test "the ranking is the model's, for a small sketch on a background" {
   stock: List<Size> = each([8, 8, 0], [5, 2, 2])
   drawing = Sketch { ..sketch_of(["01", "1."]), background: each(0, 2) }
-  expect_same_as_model(Problem { surface: round_braid(8), sketch: drawing, stock }, 1000)
+  expect_same_as_model(problem_of(round_braid(8), drawing, stock), 1000)
 }
 
 test "a cord is shown by the setup with the fewest strays of those that make it" {
   // Every second stitch is thread 0's, so stripes take either that thread or both of the others.
   surface = Surface(3, 1, [[0], [1], [0], [2]])
   blank = Sketch { ..sketch_of(["."]), background: 0 }
-  entries = best_setups(Problem { surface, sketch: blank, stock: [3, 3] }, 8).entries
+  entries = best_setups(problem_of(surface, blank, [3, 3]), 8).entries
   expect entries.map(entry => entry.setup)
     == [[0, 0, 0], [0, 0, 1], [1, 0, 0], [1, 0, 1], [1, 1, 1]]
 }
 
+test "the ranking is the model's, with fixed threads on the 8-thread round braid" {
+  drawing = Sketch { ..sketch_of(["01", "12"]), background: each(none, 0) }
+  var problem = problem_of(round_braid(8), drawing, [5, 2, 2])
+  problem.fixed[5] = 2
+  problem.fixed[each(0, 1, 7)] = each(1, 2)
+  expect_same_as_model(problem, 1000)
+}
+
+test "fixes that use up a color, or leave few cords, don't slow the search" {
+  var problem = problem_of(round_braid(32), sketch_of(["00"]), [31, 32])
+  for thread in 2..32 { problem.fixed[thread] = 0 }
+  entries = best_setups(problem, 100).entries
+  expect entries.map(entry => entry.setup.count(color => color == 1)).sorted() == [1, 2]
+}
+
 test "a scarce color and a vast number of ties don't slow the search" {
   drawing = sketch_of(List.filled(4, "1".repeat(16)))
-  problem = Problem { surface: round_braid(32), sketch: drawing, stock: [12, 8, 12, 12] }
+  problem = problem_of(round_braid(32), drawing, [12, 8, 12, 12])
 
   // Of the sketch's 64 stitches, two threads make three each, and none of the rest more than two.
   least = Size(64 - 2 * 3 - 6 * 2)
@@ -188,7 +215,7 @@ test "a scarce color and a vast number of ties don't slow the search" {
 // In the first setup of each score, no thread that the sketch leaves free could have a color that's
 // listed earlier, and still make a cord with that score.
 fn expect_first_colors_on_free_threads(problem: Problem) {
-  Problem { surface, sketch: drawing, stock } = problem
+  Problem { surface, sketch: drawing, stock, fixed } = problem
   entries = best_setups(problem, 1000).entries
   scores = scores_of_cords(problem)
   for tied in entries.chunks_by(entry => entry.fit.score()) {
@@ -196,7 +223,10 @@ fn expect_first_colors_on_free_threads(problem: Problem) {
     sketched = drawing.cells.map(cell => surface.thread_at(cell.place(surface, fit.origin)))
     for thread, color in setup {
       // Any color in place of the background would add a stray.
-      if sketched.has(thread) or drawing.background == color { continue }
+      if sketched.has(thread) or fixed[thread] is not none or drawing.background == color {
+        continue
+      }
+
       for earlier in 0..color {
         has_run_out = setup.count(used => used == earlier) == stock[earlier]
         var recolored = copy setup
@@ -210,7 +240,7 @@ fn expect_first_colors_on_free_threads(problem: Problem) {
 
 test "free threads get the first colors, on any small surface" (small: SmallProblem) {
   // A sketch with few stitches leaves more threads free.
-  var problem = small.problem()
+  var problem = small.problem(each(0, 2))
   problem.sketch.cells.truncate(each(1, 2, 9))
   expect_first_colors_on_free_threads(problem)
 }
@@ -218,16 +248,16 @@ test "free threads get the first colors, on any small surface" (small: SmallProb
 test "free threads get the first colors, on the 8-thread round braid" {
   stock: List<Size> = each([8, 8, 0], [0, 5, 4], [2, 3, 4])
   drawing = sketch_of(each(["2"], ["01"], ["2.", ".1"], ["."]))
-  expect_first_colors_on_free_threads(Problem { surface: round_braid(8), sketch: drawing, stock })
+  expect_first_colors_on_free_threads(problem_of(round_braid(8), drawing, stock))
 }
 
 test "free threads move on to the next color when one runs out" {
-  problem = Problem { surface: round_braid(8), sketch: sketch_of(["3"]), stock: [2, 0, 3, 8] }
+  problem = problem_of(round_braid(8), sketch_of(["3"]), [2, 0, 3, 8])
   expect best_setups(problem, 1).entries[0].setup == [3, 0, 0, 2, 2, 2, 3, 3]
 }
 
 test "a free thread can't have the first color if that would give the setup a better score" {
-  problem = Problem { surface: Surface(2, 1, [[0], [1]]), sketch: sketch_of(["0"]), stock: [2, 2] }
+  problem = problem_of(Surface(2, 1, [[0], [1]]), sketch_of(["0"]), [2, 2])
   expect best_setups(problem, 5).entries.map(entry => (entry.setup, entry.fit.mismatches))
     == [([0, 0], 0), ([0, 1], 0), ([1, 1], 1)]
 }

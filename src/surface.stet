@@ -181,17 +181,33 @@ pub spec fn Surface.is_symmetry(self, steps: Int, spirals: Int) -> Bool {
   }
 }
 
-fn Surface.is_symmetric_under(self, shift: Place) -> Bool {
-  claim if result { @is_symmetry(shift.step, shift.spiral) }
+// One thread can stand in for another only if they have the same tag, or neither has one.
+pub type Tag = Size?
+
+pub spec fn Surface.keeps_tags(self, tags: [Tag], steps: Int, spirals: Int) -> Bool {
+  opaque
+
+  every way: Way {
+    tags.get(@thread_of(way.steps + steps, way.spirals + spirals))
+      == tags.get(@thread_of(way.steps, way.spirals))
+  }
+}
+
+pub spec fn Surface.is_tagged_symmetry(self, tags: [Tag], steps: Int, spirals: Int) -> Bool {
+  @is_symmetry(steps, spirals) and @keeps_tags(tags, steps, spirals)
+}
+
+fn Surface.is_symmetric_under(self, tags: [Tag], shift: Place) -> Bool {
+  claim if result { @is_tagged_symmetry(tags, shift.step, shift.spiral) }
 
   var replacements = Map<Thread, Thread>()
   for step, threads in @steps {
     for spiral, thread in threads {
       invariant every done in 0..step {
-        every each in 0..@spiral_count { @is_replaced(replacements, shift, done, each) }
+        every each in 0..@spiral_count { @is_replaced(tags, replacements, shift, done, each) }
       }
 
-      invariant every done in 0..spiral { @is_replaced(replacements, shift, step, done) }
+      invariant every done in 0..spiral { @is_replaced(tags, replacements, shift, step, done) }
 
       prove thread == @thread_of(step, spiral)
       replacement = @thread_at(@shifted(Place { step, spiral }, shift))
@@ -199,30 +215,32 @@ fn Surface.is_symmetric_under(self, shift: Place) -> Bool {
         @repeats(step + shift.step, spiral + shift.spiral, 0, 0)
       }
 
+      if tags[replacement] != tags[thread] { return false }
       if replacements.get_or_insert(thread, replacement) != replacement { return false }
     }
   }
 
-  proof @replacing_is_symmetry(replacements, shift)
+  proof @replacing_is_symmetry(tags, replacements, shift)
   true
 }
 
-// Every shift that only changes which thread is which. Testing one looks at every stitch, but one
-// such shift followed by another is also one, so few of them need the test.
-fn Surface.symmetries(self) -> Set<Place> {
-  claim every shift in result { @is_symmetry(shift.step, shift.spiral) }
+// Every shift that only changes which thread is which, among those with the same tag. Testing one
+// looks at every stitch, but one such shift followed by another is also one, so few of them need
+// the test.
+fn Surface.symmetries(self, tags: [Tag]) -> Set<Place> {
+  claim every shift in result { @is_tagged_symmetry(tags, shift.step, shift.spiral) }
 
   var found = Set.of([Place { step: 0, spiral: 0 }])
   for shift in @places() {
-    invariant every each in found { @is_symmetry(each.step, each.spiral) }
+    invariant every each in found { @is_tagged_symmetry(tags, each.step, each.spiral) }
 
-    if found.has(shift) or not @is_symmetric_under(shift) { continue }
+    if found.has(shift) or not @is_symmetric_under(tags, shift) { continue }
     for earlier in found.keys() {
-      proof @symmetries_add_up(earlier, shift)
+      proof @symmetries_add_up(tags, earlier, shift)
       var next = @shifted(earlier, shift)
       while not found.has(next) {
         found.add(next)
-        proof @symmetries_add_up(next, shift)
+        proof @symmetries_add_up(tags, next, shift)
         next = @shifted(next, shift)
       }
     }
@@ -233,26 +251,36 @@ fn Surface.symmetries(self) -> Set<Place> {
 
 // From one of these places, the surface looks as it does from the given stitch, apart from the
 // threads' names.
-pub spec fn Surface.is_seen_from(self, places: [Place], step: Int, spiral: Int) -> Bool {
-  any place in places { @is_symmetry(step - place.step, spiral - place.spiral) }
+pub spec fn Surface.is_seen_from(
+  self,
+  tags: [Tag],
+  places: [Place],
+  step: Int,
+  spiral: Int,
+) -> Bool {
+  any place in places {
+    @is_tagged_symmetry(tags, step - place.step, spiral - place.spiral)
+  }
 }
 
 // Leaves out each place from which the surface looks as it does from an earlier one, apart from the
-// threads' names. Any cord that can be seen from there can be made here with the same colors.
-pub fn Surface.distinct_places(self) -> List<Place> {
-  claim every place: Place { @is_seen_from(result, place.step, place.spiral) }
+// threads' names. Any cord that can be seen from there can be made here with the same colors
+// on the threads of each tag.
+pub fn Surface.distinct_places(self, tags: [Tag]) -> List<Place> {
+  claim every place: Place { @is_seen_from(tags, result, place.step, place.spiral) }
 
-  symmetries = @symmetries()
+  symmetries = @symmetries(tags)
   var distinct = List<Place>(), covered = Set<Place>()
   places = @places()
   for done, place in places {
-    invariant every each in covered { @is_seen_from(distinct, each.step, each.spiral) }
-    invariant every each in places[..done] { @is_seen_from(distinct, each.step, each.spiral) }
+    invariant every each in covered { @is_seen_from(tags, distinct, each.step, each.spiral) }
+    invariant every each in places[..done] { @is_seen_from(tags, distinct, each.step, each.spiral) }
 
     if covered.has(place) { continue }
     distinct.push(place)
     for shift in symmetries {
       proof @symmetries_repeat(
+        tags,
         place.step + shift.step,
         place.spiral + shift.spiral,
         -place.step,
@@ -262,6 +290,6 @@ pub fn Surface.distinct_places(self) -> List<Place> {
     }
   }
 
-  proof @one_repeat_shows_all(distinct)
+  proof @one_repeat_shows_all(tags, distinct)
   distinct
 }

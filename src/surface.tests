@@ -34,8 +34,15 @@ test "the places are the stitches of one repeat" {
 }
 
 test "a regular surface has one distinct place, and an irregular one has more" {
-  expect two_spirals().distinct_places() == [Place { step: 0, spiral: 0 }]
-  expect Surface(3, 1, [[0], [1], [0], [2]]).distinct_places().map(place => place.step) == [0, 1]
+  expect two_spirals().distinct_places([none; 8]) == [Place { step: 0, spiral: 0 }]
+  expect Surface(3, 1, [[0], [1], [0], [2]]).distinct_places([none; 3]).map(place => place.step)
+    == [0, 1]
+}
+
+test "threads with different tags can't stand in for each other" {
+  surface = Surface(4, 1, [[0], [1], [2], [3]])
+  expect surface.distinct_places([7, none, 7, none]).map(place => place.step) == [0, 1]
+  expect surface.distinct_places([7, none, 8, none]) == surface.places()
 }
 
 test "the symmetries are those that testing every shift finds" {
@@ -46,6 +53,8 @@ test "the symmetries are those that testing every shift finds" {
   })
 
   surface = Surface(thread_count, 1, steps)
-  expect surface.symmetries()
-    == Set.of(surface.places().filter(shift => surface.is_symmetric_under(shift)))
+  var tags: List<Tag> = List.filled(thread_count, none)
+  tags[0] = each(none, 0)
+  expect surface.symmetries(tags)
+    == Set.of(surface.places().filter(shift => surface.is_symmetric_under(tags, shift)))
 }

@@ -182,7 +182,10 @@ proof fn alignments_are_enough(
   spec surface = problem.surface
 
   require misses_nothing(found, queue, alignments)
-  require every place: Place { surface.is_seen_from(origins, place.step, place.spiral) }
+  require every place: Place {
+    surface.is_seen_from(problem.fixed, origins, place.step, place.spiral)
+  }
+
   require alignments.size == origins.size
   require every at, origin in origins { are_costs_at(alignments[at], problem, origin) }
 
@@ -197,7 +200,11 @@ proof fn alignments_are_enough(
     }
   } by {
     if origins.find_where(
-      from => surface.is_symmetry(place.step - from.step, place.spiral - from.spiral)
+      from => surface.is_tagged_symmetry(
+        problem.fixed,
+        place.step - from.step,
+        place.spiral - from.spiral,
+      )
     ) is some(at) {
       origin = origins[at]
       shift = Way { steps: place.step - origin.step, spirals: place.spiral - origin.spiral }

@@ -1,25 +1,36 @@
 // Lemmas about a surface's symmetries.
 part of surface
 
-// Once it's shifted, this stitch has the thread that `replacements` gives for its own.
+// Once it's shifted, this stitch has the thread that `replacements` gives for its own, and the
+// same tag.
 spec fn Surface.is_replaced(
   self,
+  tags: [Tag],
   replacements: Map<Thread, Thread>,
   shift: Place,
   step: Int,
   spiral: Int,
 ) -> Bool {
-  replacements.get(@thread_of(step, spiral)) == @thread_of(step + shift.step, spiral + shift.spiral)
+  thread = @thread_of(step, spiral)
+  replacement = @thread_of(step + shift.step, spiral + shift.spiral)
+  replacements.get(thread) == replacement and tags.get(replacement) == tags.get(thread)
 }
 
-proof fn Surface.replacing_is_symmetry(self, replacements: Map<Thread, Thread>, shift: Place) {
+proof fn Surface.replacing_is_symmetry(
+  self,
+  tags: [Tag],
+  replacements: Map<Thread, Thread>,
+  shift: Place,
+) {
   require every step in 0..@steps.size {
-    every spiral in 0..@spiral_count { @is_replaced(replacements, shift, step, spiral) }
+    every spiral in 0..@spiral_count { @is_replaced(tags, replacements, shift, step, spiral) }
   }
 
-  claim @is_symmetry(shift.step, shift.spiral)
+  claim @is_tagged_symmetry(tags, shift.step, shift.spiral)
 
-  prove every way: Way { @is_replaced(replacements, shift, way.steps, way.spirals) } by {
+  prove every way: Way {
+    @is_replaced(tags, replacements, shift, way.steps, way.spirals)
+  } by {
     @repeats(way.steps, way.spirals, 0, 0)
     @repeats(way.steps, way.spirals, shift.step, shift.spiral)
   }
@@ -32,13 +43,21 @@ pub proof fn Surface.symmetry_keeps_pairs(self, steps: Int, spirals: Int, a: Way
     == @thread_of(b.steps + steps, b.spirals + spirals)
 }
 
-proof fn Surface.symmetries_repeat(self, step: Int, spiral: Int, steps: Int, spirals: Int) {
+proof fn Surface.symmetries_repeat(
+  self,
+  tags: [Tag],
+  step: Int,
+  spiral: Int,
+  steps: Int,
+  spirals: Int,
+) {
   spec wrapped = Way {
     steps: step.floor_mod(@steps.size) + steps,
     spirals: spiral.floor_mod(@spiral_count) + spirals,
   }
 
-  claim @is_symmetry(wrapped.steps, wrapped.spirals) == @is_symmetry(step + steps, spiral + spirals)
+  claim @is_tagged_symmetry(tags, wrapped.steps, wrapped.spirals)
+    == @is_tagged_symmetry(tags, step + steps, spiral + spirals)
 
   prove every way: Way {
     @thread_of(way.steps + wrapped.steps, way.spirals + wrapped.spirals)
@@ -48,12 +67,13 @@ proof fn Surface.symmetries_repeat(self, step: Int, spiral: Int, steps: Int, spi
   }
 }
 
-proof fn Surface.symmetries_add_up(self, first: Place, second: Place) {
-  require @is_symmetry(first.step, first.spiral), @is_symmetry(second.step, second.spiral)
+proof fn Surface.symmetries_add_up(self, tags: [Tag], first: Place, second: Place) {
+  require @is_tagged_symmetry(tags, first.step, first.spiral),
+    @is_tagged_symmetry(tags, second.step, second.spiral)
 
   spec steps = first.step + second.step
   spec spirals = first.spiral + second.spiral
-  claim @is_symmetry(steps.floor_mod(@steps.size), spirals.floor_mod(@spiral_count))
+  claim @is_tagged_symmetry(tags, steps.floor_mod(@steps.size), spirals.floor_mod(@spiral_count))
 
   prove every a: Way {
     every b: Way {
@@ -64,21 +84,21 @@ proof fn Surface.symmetries_add_up(self, first: Place, second: Place) {
     }
   }
 
-  @symmetries_repeat(steps, spirals, 0, 0)
+  @symmetries_repeat(tags, steps, spirals, 0, 0)
 }
 
-proof fn Surface.one_repeat_shows_all(self, places: [Place]) {
+proof fn Surface.one_repeat_shows_all(self, tags: [Tag], places: [Place]) {
   require every step in 0..@steps.size {
-    every spiral in 0..@spiral_count { @is_seen_from(places, step, spiral) }
+    every spiral in 0..@spiral_count { @is_seen_from(tags, places, step, spiral) }
   }
 
-  claim every place: Place { @is_seen_from(places, place.step, place.spiral) } by {
+  claim every place: Place { @is_seen_from(tags, places, place.step, place.spiral) } by {
     step = place.step.floor_mod(@steps.size)
     spiral = place.spiral.floor_mod(@spiral_count)
-    prove @is_seen_from(places, step, spiral)
-    if places.first_where(from => @is_symmetry(step - from.step, spiral - from.spiral))
+    prove @is_seen_from(tags, places, step, spiral)
+    if places.first_where(from => @is_tagged_symmetry(tags, step - from.step, spiral - from.spiral))
         is some(kept) {
-      @symmetries_repeat(place.step, place.spiral, -kept.step, -kept.spiral)
+      @symmetries_repeat(tags, place.step, place.spiral, -kept.step, -kept.spiral)
     }
   }
 }
