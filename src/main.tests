@@ -338,3 +338,133 @@ test "a title counts the strays, in print and on the sheet" with scenarios {
     }
   })
 }
+
+test "a flower is placed around its fixed center" with scenarios {
+  plan_text = """
+    slots 32
+    threads 32 1 4 5 8 9 12 13 16 17 20 21 24 25 28 29
+    cross 1>15 17>31
+    slide 32>1 31>32 16>17 15>16
+    turn 4
+    color P 6 pink
+    color Y 2 yellow
+    color G 10 green
+    background G
+    fix Y 1
+    sketch
+    . P P
+     P Y P
+    . P P
+    """
+  expected = """
+    16 threads, 8 stitches around the cord, 7 in the sketch
+
+    Setup 1: 0 mismatches, 0 strays
+      P pink (6 of 6): 4 5 12 13 16 32
+      Y yellow (1 of 2): 1
+      G green (9 of 10): 8 9 17 20 21 24 25 28 29
+
+    """
+  expect_best_setup(plan_text, expected)
+}
+
+test "fixes leave fewer cords than were asked for" with scenarios {
+  plan_text = """
+    slots 32
+    threads 32 1 8 9 16 17 24 25
+    cross 1>15 17>31
+    slide 32>1 31>32 16>17 15>16
+    turn 8
+    fix N 1 17 32
+    fix W 9 16
+    color N 4 navy
+    color W 5 white
+    sketch
+    N N W W
+     N N N W
+    W W N N
+     W W W N
+    """
+  expected = """
+    8 threads, 4 stitches around the cord, 16 in the sketch
+
+    Setup 1: 1 mismatch
+      N navy (4 of 4): 1 17 25 32
+      W white (4 of 5): 8 9 16 24
+
+    Setup 2: 2 mismatches
+      N navy (4 of 4): 1 8 17 32
+      W white (4 of 5): 9 16 24 25
+
+    Setup 3: 4 mismatches
+      N navy (3 of 4): 1 17 32
+      W white (5 of 5): 8 9 16 24 25
+
+    Setup 4: 5 mismatches
+      N navy (4 of 4): 1 17 24 32
+      W white (4 of 5): 8 9 16 25
+
+    """
+  expect_output(plan_text, 5, expected)
+}
+
+test "a fixed thread mismatches or strays like any other" with scenarios {
+  plan_text = """
+    slots 32
+    threads 32 1 8 9 16 17 24 25
+    cross 32>18 16>2
+    slide 1>32 2>1 17>16 18>17
+    turn -8
+    color R 2 red
+    color N 3 navy
+    color W 4 white
+    background W
+    fix R 8
+    fix N 24 32
+    sketch
+    W R R
+     R R W
+    W R W
+    """
+  expected = """
+    8 threads, 4 stitches around the cord, 9 in the sketch
+
+    Setup 1: 2 mismatches, 2 strays
+      R red (2 of 2): 1 8
+      N navy (2 of 3): 24 32
+      W white (4 of 4): 9 16 17 25
+
+    Setup 2: 3 mismatches, 1 stray
+      R red (2 of 2): 8 16
+      N navy (2 of 3): 24 32
+      W white (4 of 4): 1 9 17 25
+
+    """
+  expect_output(plan_text, 2, expected)
+}
+
+fn expect_refusal(plan_text: Str, message: Str) {
+  with_tool(() => {
+    write_file("cord.plan", plan_text)
+    expect run_command("cord.plan cord.svg --top 5")
+      == CommandResult { exit_code: 1, stderr: "cordplan: {message}\n" }
+    expect read_file("cord.svg") is none
+  })
+}
+
+test "fixing more threads than there are exits with 1" with scenarios {
+  plan_text = """
+    slots 32
+    threads 32 1 8 9 16 17 24 25
+    cross 1>15 17>31
+    slide 32>1 31>32 16>17 15>16
+    turn 8
+    color R 2 red
+    color W 8 white
+    fix R 1 8
+    fix R 17
+    sketch
+    R W
+    """
+  expect_refusal(plan_text, "cord.plan:9: the fixes need 3 threads of R, but you have 2")
+}

@@ -22,13 +22,17 @@ data Mistake { message: Text }
 
 data Numbered<T> { line: Int, value: T }
 
+// The color and the threads may be given on later lines, so they're looked up at the end.
+data Fix { symbol: Text, slots: List<Slot> }
+
 // What the lines have said so far.
 data Draft {
   start: Disk? = none,
   actions: List<Numbered<Action>> = [],
   around: Numbered<Count>? = none,
   yarns: List<Yarn> = [],
-  background: Numbered<Text>? = none,        // a symbol, whose color may be on a later line
+  background: Numbered<Text>? = none,  // a symbol, whose color may be on a later line
+  fixes: List<Numbered<Fix>> = [],
   rows: List<Numbered<List<Char>>>? = none,  // none until the line "sketch"
 }
 
@@ -71,6 +75,14 @@ fn parse_turn(words: [Str]) -> Int {
 fn parse_background(words: [Str]) -> Text {
   if words is [symbol] { return symbol }
   fail Mistake { message: "expected one color's symbol, as in: background W" }
+}
+
+fn parse_fix(words: [Str]) -> Fix {
+  [symbol, _, ..] = words else fail Mistake {
+    message: "expected a color's symbol and at least one slot, as in: fix R 1 17",
+  }
+
+  Fix { symbol, slots: words[1..].map(word => parse_slot(word)) }
 }
 
 fn parse_yarn(words: [Str]) -> Yarn {
@@ -148,10 +160,11 @@ fn Draft.read_line(edit self, line: Int, text: Str) {
     "slide" => @actions.push(Numbered { line, value: :slide(parse_moves(rest)) })
     "turn" => @actions.push(Numbered { line, value: :turn(parse_turn(rest)) })
     "color" => @add_yarn(parse_yarn(rest))
+    "fix" => @fixes.push(Numbered { line, value: parse_fix(rest) })
     "sketch" if rest.is_empty() => @rows = []
     "sketch" => fail Mistake { message: "the sketch's rows go on the lines below \"sketch\"" }
     else => fail Mistake {
-      message: "expected slots, threads, cross, slide, turn, around, color, background or sketch, not \"{keyword}\"",
+      message: "expected slots, threads, cross, slide, turn, around, color, background, fix or sketch, not \"{keyword}\"",
     }
   }
 }
@@ -191,6 +204,45 @@ fn Draft.background_color(self) -> Color? {
   @color_for(symbol, line)
 }
 
+// `needer` begins the message, and includes its verb.
+fn Draft.check_count(self, color: Color, needed: Int, line: Int, needer: Str) {
+  yarn = @yarns[color]
+  if needed > yarn.count {
+    fail PlanError {
+      line,
+      message: "{needer} {needed.with_noun("thread", "threads")} of {yarn.symbol}, but you have {yarn.count}",
+    }
+  }
+}
+
+fn Draft.fixed_colors(self, start: Disk) -> List<Color?> {
+  claim if succeeds {
+    result.size == start.slots.size
+      and (every fixed in result {
+        if fixed is some(color) { color < @yarns.size }
+      })
+      and every color, yarn in @yarns { result.count(fixed => fixed == color) <= yarn.count }
+  }
+
+  var fixed: List<Color?> = List.filled(start.thread_count(), none)
+  for Numbered { line, value: fix } in @fixes {
+    color = @color_for(fix.symbol, line)
+    for slot in fix.slots {
+      thread = start.slots.find(slot)
+        else fail PlanError { line, message: "slot {slot_number(slot)} has no thread at the start" }
+      if fixed[thread] is not none {
+        fail PlanError { line, message: "slot {slot_number(slot)} is already fixed" }
+      }
+
+      fixed[thread] = color
+    }
+
+    @check_count(color, fixed.count(each => each == color), line, "the fixes need")
+  }
+
+  fixed
+}
+
 fn Draft.sketch(self, surface: Surface, background: Color?) -> Sketch {
   rows = @rows else fail PlanError { line: none, message: "there's no sketch" }
   first = rows.first() else fail PlanError { line: none, message: "the sketch has no rows" }
@@ -228,6 +280,7 @@ fn Draft.finish(self) -> Plan {
   surface = braid.trace(start, actions, @around?.value) catch e { fail @explain(e) }
   stock = @yarns.map(yarn => yarn.count)
   background = @background_color()
+  fixed = @fixed_colors(start)
   if stock.sum() < start.thread_count() {
     fail PlanError {
       line: none,
@@ -238,12 +291,7 @@ fn Draft.finish(self) -> Plan {
   Plan {
     start,
     yarns: @yarns,
-    problem: Problem {
-      sketch: @sketch(surface, background),
-      surface,
-      stock,
-      fixed: start.slots.map(_ => none),
-    },
+    problem: Problem { sketch: @sketch(surface, background), surface, stock, fixed },
   }
 }
 

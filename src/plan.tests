@@ -101,12 +101,38 @@ test "mistakes in the background" {
   expect error_adding("background w\nbackground w") == `10: "background" is given twice`
 }
 
+test "fixes may stand anywhere above the sketch, and go by slot" {
+  next = each("slots", "threads", "color R", "sketch")
+  text = valid.replace("threads 1 4", "threads 4 1").replace(next, "fix w 16 1\nfix R 9\n{next}")
+  expect parse(text).problem.fixed == [none, 1, none, none, 0, none, none, 1]
+}
+
+test "mistakes in the fixes" {
+  expect error_adding("fix B 1") == `9: no color has the symbol "B"`
+  expect error_adding(each("fix", "fix R"))
+    == "9: expected a color's symbol and at least one slot, as in: fix R 1 17"
+  expect error_adding("fix R 0") == `9: "0" isn't a slot number`
+  expect error_adding("fix R 1 7") == "9: slot 7 has no thread at the start"
+  expect error_adding("fix R 17") == "9: slot 17 has no thread at the start"
+  expect error_adding("fix R 4 4") == "9: slot 4 is already fixed"
+  expect error_adding("fix R 4\nfix {each("R", "w")} 1 4") == "10: slot 4 is already fixed"
+}
+
+test "too many fixed threads are refused at the line that goes over" {
+  fixes = "fix w 1 4\nfix w 5 8\nfix R 9\nfix w 12\nfix w 13"
+
+  // With 3 of R, the colors don't add up to enough either.
+  expect error_with("color R 6", "{fixes}\ncolor R {each(6, 3)}")
+    == "9: the fixes need 5 threads of w, but you have 4"
+}
+
 test "any word in place of another is read or refused, and never panics" (
   position: u8,
   text: Text,
   number: Int,
 ) {
-  var words = valid.replace("\n", " \n ").split(' ').map(word => copy word)
+  plan_text = each(valid, "background w\nfix R 1 9\n{valid}")
+  var words = plan_text.replace("\n", " \n ").split(' ').map(word => copy word)
   words[Int(position) % words.size] = each(text, "{number}", "1>{number}")
   _ = parse(words.join(" ")) catch e {
     expect not e.message.is_empty()
