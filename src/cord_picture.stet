@@ -5,10 +5,9 @@
 import colors
 import markup
 import math { pi, tau }
-import ./cord { color_at }
+import ./cord { Color, color_at }
 import ./figure { Figure, ink_on, number }
 import ./plan { Plan }
-import ./ranking { Entry }
 import ./sketch { Cell }
 import ./surface { Hand, Place }
 
@@ -29,6 +28,9 @@ pub const gradients: Html = """
   </linearGradient>
   </defs>
   """
+
+// A setup's cord, seen with the sketch's top left corner on the stitch at `origin`.
+pub data View { setup: [Color], origin: Place }
 
 data Point { x: F64, y: F64 }
 data Stitch { place: Place, shade: colors.Color }
@@ -97,10 +99,10 @@ fn Window.resized(self, width: F64, length: F64) -> Window {
   }
 }
 
-fn stitch_at(plan: Plan, entry: Entry, place: Place) -> Stitch {
-  origin = entry.fit.origin
+fn stitch_at(plan: Plan, view: View, place: Place) -> Stitch {
+  origin = view.origin
   on_cord = Place { step: origin.step + place.step, spiral: origin.spiral + place.spiral }
-  Stitch { place, shade: plan.yarns[color_at(plan.problem.surface, entry.setup, on_cord)].shade }
+  Stitch { place, shade: plan.yarns[color_at(plan.problem.surface, view.setup, on_cord)].shade }
 }
 
 fn round_up(value: F64) -> Int {
@@ -109,7 +111,7 @@ fn round_up(value: F64) -> Int {
 
 // The stitches that may reach into the window. None reaches more than half a stitch to the side of
 // its center, or more than one up or down.
-fn Window.stitches(self, plan: Plan, entry: Entry) -> List<Stitch> {
+fn Window.stitches(self, plan: Plan, view: View) -> List<Stitch> {
   var stitches = List<Stitch>()
   for step in round_up((@top - 1.0) * @steps_per_row)..round_up(
     (@top + @length + 1.0) * @steps_per_row
@@ -118,7 +120,7 @@ fn Window.stitches(self, plan: Plan, entry: Entry) -> List<Stitch> {
     for rightward in round_up((-0.5 - x) / @steps_per_row)..round_up(
       (@width + 0.5 - x) / @steps_per_row
     ) {
-      stitches.push(stitch_at(plan, entry, Place { step, spiral: @hand.sign * rightward }))
+      stitches.push(stitch_at(plan, view, Place { step, spiral: @hand.sign * rightward }))
     }
   }
 
@@ -144,7 +146,7 @@ fn frame(name: Str, width: F64, length: F64, shapes: [Html]) -> Figure {
 }
 
 // The half of the cord that faces the viewer, with the sketch in front.
-pub fn round(plan: Plan, entry: Entry) -> Figure {
+pub fn round(plan: Plan, view: View) -> Figure {
   around = F64(plan.problem.surface.around())
   least = Window.of_sketch(plan)
   window = least.resized(around / 2.0, max(least.length, min_length))
@@ -152,7 +154,7 @@ pub fn round(plan: Plan, entry: Entry) -> Figure {
   // A cord with very few stitches around would be too thin to see.
   radius = max(around / tau, 0.8)
   var shapes = List<Html>()
-  for stitch in window.stitches(plan, entry) {
+  for stitch in window.stitches(plan, view) {
     points = outline(window.corners(stitch.place).map(corner => {
       // A corner that's out of sight is drawn at the cord's edge.
       angle = (pi * corner.x / window.width).clamp(0.0, pi)
@@ -209,17 +211,17 @@ fn Window.cross_out(self, stitch: Stitch) -> Html {
 fn place_of(plan: Plan, cell: Cell) -> Place { cell.place(plan.problem.surface, corner_of_sketch) }
 
 // The whole surface laid flat, with a border around the sketch and a cross on each mismatch.
-pub fn unrolled(plan: Plan, entry: Entry) -> Figure {
+pub fn unrolled(plan: Plan, view: View) -> Figure {
   around = F64(plan.problem.surface.around())
   least = Window.of_sketch(plan)
   window = least.resized(max(least.width, around), max(least.length, min_length))
   cells = plan.problem.sketch.cells
 
-  var shapes = window.stitches(plan, entry).map(stitch => window.flat_stitch(stitch))
-  shapes += window.bordered(cells.map(cell => stitch_at(plan, entry, place_of(plan, cell))))
+  var shapes = window.stitches(plan, view).map(stitch => window.flat_stitch(stitch))
+  shapes += window.bordered(cells.map(cell => stitch_at(plan, view, place_of(plan, cell))))
   for cell in cells {
-    if cell.is_mismatched(plan.problem.surface, entry.setup, entry.fit.origin) {
-      shapes.push(window.cross_out(stitch_at(plan, entry, place_of(plan, cell))))
+    if cell.is_mismatched(plan.problem.surface, view.setup, view.origin) {
+      shapes.push(window.cross_out(stitch_at(plan, view, place_of(plan, cell))))
     }
   }
 

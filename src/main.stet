@@ -28,14 +28,19 @@ claim before io.save(target) {
 
 claim never uses files except [files.read, io.save]
 
-// What's printed and drawn is the plan just as it was read, and the search's ranking for it.
+// What's printed and drawn is the plan just as it was read, and the search's ranking for it. A
+// plan that has its own setup has no ranking.
 claim before report.text(wanted, entries) { is_ranking_for(wanted, entries) }
 claim before sheet.svg(wanted, entries) { is_ranking_for(wanted, entries) }
 
 spec fn is_ranking_for(wanted: Plan, entries: [Entry]) -> Bool {
   (any plan.parse(_) returned parsed { identical(parsed, wanted) })
-    and any search.best_setups(_, _) returned best {
-      identical(best.problem, wanted.problem) and best.entries == entries
+    and if wanted.own_setup is not none {
+      entries.is_empty()
+    } else {
+      any search.best_setups(_, _) returned best {
+        identical(best.problem, wanted.problem) and best.entries == entries
+      }
     }
 }
 
@@ -65,9 +70,14 @@ fn run(options: Options) {
   if would_replace_plan { fail Failure.same_file }
 
   wanted = plan.parse(text) catch e { fail Failure.bad_plan(locate(path, e)) }
-  best = search.best_setups(wanted.problem, options.top)
-  io.save(svg_path, sheet.svg(wanted, best.entries)) catch e { fail Failure.write_failed("{e}") }
-  io.with_stdout(add => add(report.text(wanted, best.entries))) catch e {
+  entries: List<Entry> = if wanted.own_setup is none {
+    search.best_setups(wanted.problem, options.top).entries
+  } else {
+    []
+  }
+
+  io.save(svg_path, sheet.svg(wanted, entries)) catch e { fail Failure.write_failed("{e}") }
+  io.with_stdout(add => add(report.text(wanted, entries))) catch e {
     fail Failure.write_failed("the output is incomplete: {e}")
   }
 }

@@ -468,3 +468,60 @@ test "fixing more threads than there are exits with 1" with scenarios {
     """
   expect_refusal(plan_text, "cord.plan:9: the fixes need 3 threads of R, but you have 2")
 }
+
+test "with no sketch, the braider's own setup is shown" with scenarios {
+  plan_text = """
+    slots 32
+    threads 32 1 4 5 8 9 12 13 16 17 20 21 24 25 28 29
+    cross 1>15 17>31
+    slide 32>1 31>32 16>17 15>16
+    turn 4
+    color R 4 red
+    color K 2 black
+    color W 12 white
+    background W
+    fix R 1 17
+    fix K 8
+    fix R 4 20
+    """
+  expected = """
+    16 threads, 8 stitches around the cord
+
+    Your setup
+      R red (4 of 4): 1 4 17 20
+      K black (1 of 2): 8
+      W white (11 of 12): 5 9 12 13 16 21 24 25 28 29 32
+
+    """
+  expect_output(plan_text, 5, expected)
+}
+
+test "an own setup with too few background threads exits with 1" with scenarios {
+  plan_text = """
+    slots 32
+    threads 32 1 4 5 8 9 12 13 16 17 20 21 24 25 28 29
+    cross 1>15 17>31
+    slide 32>1 31>32 16>17 15>16
+    turn 4
+    color R 8 red
+    color W 12 white
+    background W
+    fix R 1 17
+    """
+  expect_refusal(plan_text, "cord.plan:8: your setup needs 14 threads of W, but you have 12")
+}
+
+test "an own setup's sheet has one card, and nothing about a sketch or a score" with scenarios {
+  with_tool(() => {
+    (above_sketch, _) = spiral.cut_text("sketch")
+    write_file("own.plan", "{above_sketch}background W\nfix N 1 4 9")
+    expect run_command("own.plan out.svg --top 3").exit_code == 0
+    svg = read_file("out.svg") else panic("nothing was saved")
+    for name in ["setup", "disk", "cord", "unrolled"] { expect svg.count("class=\"{name}\"") == 1 }
+    for text in ["Your setup", "navy: 3 of 4", "snow white: 5 of 5"] {
+      expect svg.contains(">{text}<")
+    }
+
+    for word in ["sketch", "mismatch", "stray", "border"] { expect not svg.contains(word) }
+  })
+}

@@ -13,7 +13,9 @@ const max_drawn = 1000
 // One of the braider's colors. `symbol` stands for it in the sketch.
 pub data Yarn { symbol: Char, count: Size, shade: colors.Color, name: Text }
 
-pub data Plan { start: Disk, yarns: List<Yarn>, problem: Problem }
+// A plan with no "sketch" line has its `own_setup`, which is shown in place of a search. Its
+// problem's sketch has no rows.
+pub data Plan { start: Disk, yarns: List<Yarn>, problem: Problem, own_setup: List<Color>? }
 
 pub data PlanError { line: Int?, message: Text }
 
@@ -205,7 +207,7 @@ fn Draft.background_color(self) -> Color? {
 }
 
 // `needer` begins the message, and includes its verb.
-fn Draft.check_count(self, color: Color, needed: Int, line: Int, needer: Str) {
+fn Draft.check_count(self, color: Color, needed: Int, line: Int?, needer: Str) {
   yarn = @yarns[color]
   if needed > yarn.count {
     fail PlanError {
@@ -243,8 +245,28 @@ fn Draft.fixed_colors(self, start: Disk) -> List<Color?> {
   fixed
 }
 
+// Returns none if there's a sketch to search for.
+fn Draft.own_setup(self, start: Disk, fixed: [Color?], background: Color?) -> List<Color>? {
+  if @rows is not none { return none }
+  var setup = List<Color>()
+  for thread, chosen in fixed {
+    color = (chosen else background) else fail PlanError {
+      line: none,
+      message: "there's no sketch, and the thread in slot {slot_number(start.slots[thread])} has no color: \"fix\" or \"background\" would also do",
+    }
+
+    setup.push(color)
+  }
+
+  if background is some(color) {
+    @check_count(color, setup.count(used => used == color), @background?.line, "your setup needs")
+  }
+
+  setup
+}
+
 fn Draft.sketch(self, surface: Surface, background: Color?) -> Sketch {
-  rows = @rows else fail PlanError { line: none, message: "there's no sketch" }
+  rows = @rows else return Sketch { height: 0, width: 0, cells: [], background }
   first = rows.first() else fail PlanError { line: none, message: "the sketch has no rows" }
   width = first.value.size
 
@@ -281,6 +303,9 @@ fn Draft.finish(self) -> Plan {
   stock = @yarns.map(yarn => yarn.count)
   background = @background_color()
   fixed = @fixed_colors(start)
+  own_setup = @own_setup(start, fixed, background)
+
+  // This comes after the counts above, whose errors can name a line.
   if stock.sum() < start.thread_count() {
     fail PlanError {
       line: none,
@@ -288,11 +313,8 @@ fn Draft.finish(self) -> Plan {
     }
   }
 
-  Plan {
-    start,
-    yarns: @yarns,
-    problem: Problem { sketch: @sketch(surface, background), surface, stock, fixed },
-  }
+  problem = Problem { sketch: @sketch(surface, background), surface, stock, fixed }
+  Plan { start, yarns: @yarns, problem, own_setup }
 }
 
 pub fn parse(text: Str) -> Plan {
@@ -301,6 +323,13 @@ pub fn parse(text: Str) -> Plan {
     result.problem.surface.thread_count == result.start.slots.size
       and result.problem.stock == result.yarns.map(yarn => yarn.count)
       and result.problem.stock.sum() >= result.start.slots.size
+  }
+
+  // Her own setup keeps to her counts, and has the background on each thread that isn't fixed.
+  claim if succeeds and result.own_setup is some(setup) {
+    result.problem.allows(setup) and every thread, fixed in result.problem.fixed {
+      fixed is not none or setup.get(thread) == result.problem.sketch.background
+    }
   }
 
   var draft = Draft {}

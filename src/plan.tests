@@ -81,7 +81,31 @@ test "mistakes in the sketch" {
   expect error_with("R w .", "RRRRR")
     == "10: the sketch is 5 stitches wide, but the cord has only 4 around"
   expect error_with("R w .\nwwR", "") == "the sketch has no rows"
-  expect error_with("sketch\nR w .\nwwR", "") == "there's no sketch"
+}
+
+const sketch_lines = "sketch\nR w .\nwwR"
+
+test "with no sketch, the setup is the fixed threads and the background" {
+  lines = each(
+    "fix w 4 16\nbackground R",
+    "background R\nfix R 1\nfix w 4 16",
+    "fix w 4 16\nfix R 1 5 8 9 12 13",
+  )
+  expect parse(valid.replace(sketch_lines, lines)).own_setup == [0, 1, 0, 0, 0, 0, 0, 1]
+  expect parse("{lines}\n{valid}").own_setup is none
+  expect error_with(sketch_lines, "{lines}\nsketch") == "the sketch has no rows"
+}
+
+test "with no sketch, every thread needs a color" {
+  (lines, slot) = each(("", 1), ("fix R 1 4 8", 5))
+  expect error_with(sketch_lines, lines)
+    == "there's no sketch, and the thread in slot {slot} has no color: \"fix\" or \"background\" would also do"
+}
+
+test "too few background threads are a mistake only with no sketch, and fixed ones count" {
+  lines = "fix R 1 4 5\nbackground w\nfix w 8 9"
+  expect error_with(sketch_lines, lines) == "10: your setup needs 5 threads of w, but you have 4"
+  expect error_adding(lines) == "no error"
 }
 
 test "a background may stand anywhere above the sketch" {
@@ -131,7 +155,11 @@ test "any word in place of another is read or refused, and never panics" (
   text: Text,
   number: Int,
 ) {
-  plan_text = each(valid, "background w\nfix R 1 9\n{valid}")
+  plan_text = each(
+    valid,
+    "background w\nfix R 1 9\n{valid}",
+    valid.replace(sketch_lines, "background R\nfix w 1 9"),
+  )
   var words = plan_text.replace("\n", " \n ").split(' ').map(word => copy word)
   words[Int(position) % words.size] = each(text, "{number}", "1>{number}")
   _ = parse(words.join(" ")) catch e {

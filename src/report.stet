@@ -1,7 +1,9 @@
-// The ranking in words.
+// The ranking, or the braider's own setup, in words.
 import ./cord { Color }
 import ./plan { Plan, slot_number }
 import ./ranking { Entry }
+
+pub const own_title = "Your setup"
 
 pub fn title(plan: Plan, rank: Int, entry: Entry) -> Text {
   start = "Setup {rank}: {entry.fit.mismatches.with_noun("mismatch", "mismatches")}"
@@ -12,7 +14,9 @@ pub fn title(plan: Plan, rank: Int, entry: Entry) -> Text {
 pub fn summary(plan: Plan) -> Text {
   threads = plan.start.thread_count().with_noun("thread", "threads")
   around = plan.problem.surface.around().with_noun("stitch", "stitches")
-  "{threads}, {around} around the cord, {plan.problem.sketch.cells.size} in the sketch"
+  start = "{threads}, {around} around the cord"
+  if plan.own_setup is not none { return start }
+  "{start}, {plan.problem.sketch.cells.size} in the sketch"
 }
 
 fn slots_with(plan: Plan, setup: [Color], color: Color) -> List<Int> {
@@ -31,15 +35,22 @@ fn slots_with(plan: Plan, setup: [Color], color: Color) -> List<Int> {
   numbers.sorted()
 }
 
+fn paragraph(plan: Plan, heading: Str, setup: [Color]) -> Text {
+  var output = "\n{heading}\n"
+  for color, yarn in plan.yarns {
+    slots = slots_with(plan, setup, color).map(number => "{number}")
+    if slots.is_empty() { continue }
+    output.add("  {yarn.symbol} {yarn.name} ({slots.size} of {yarn.count}): {slots.join(" ")}\n")
+  }
+
+  output
+}
+
 pub fn text(plan: Plan, entries: [Entry]) -> Text {
   var output = "{summary(plan)}\n"
+  if plan.own_setup is some(setup) { output.add(paragraph(plan, own_title, setup)) }
   for index, entry in entries {
-    output.add("\n{title(plan, index + 1, entry)}\n")
-    for color, yarn in plan.yarns {
-      slots = slots_with(plan, entry.setup, color).map(number => "{number}")
-      if slots.is_empty() { continue }
-      output.add("  {yarn.symbol} {yarn.name} ({slots.size} of {yarn.count}): {slots.join(" ")}\n")
-    }
+    output.add(paragraph(plan, title(plan, index + 1, entry), entry.setup))
   }
 
   output

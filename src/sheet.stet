@@ -1,11 +1,13 @@
 // Lays out the SVG file: what was asked for, and then a card for each setup.
 import markup
-import ./cord_picture
+import ./cord { Color }
+import ./cord_picture { View }
 import ./disk_picture
 import ./figure { Figure, column, ink_on, label, number, row }
 import ./plan { Plan, Yarn }
 import ./ranking { Entry }
 import ./report
+import ./surface { Place }
 
 const padding = 20.0
 
@@ -24,24 +26,24 @@ fn swatch(yarn: Yarn, used: Size) -> Figure {
   row([dot, label("{yarn.name}: {used} of {yarn.count}", 13.0)], 8.0)
 }
 
-fn threads_to_cut(plan: Plan, entry: Entry) -> Figure {
+fn threads_to_cut(plan: Plan, setup: [Color]) -> Figure {
   var swatches = List<Figure>()
   for color, yarn in plan.yarns {
-    used = entry.setup.count(each => each == color)
+    used = setup.count(each => each == color)
     if used > 0 { swatches.push(swatch(yarn, used)) }
   }
 
   column(swatches, 7.0)
 }
 
-fn card_contents(plan: Plan, rank: Int, entry: Entry) -> Figure {
+fn card_contents(plan: Plan, title: Str, view: View) -> Figure {
   pictures = [
-    disk_picture.draw(plan, entry.setup).captioned("starting disk, from above"),
-    cord_picture.round(plan, entry).captioned("cord"),
-    cord_picture.unrolled(plan, entry).captioned("unrolled"),
-    threads_to_cut(plan, entry),
+    disk_picture.draw(plan, view.setup).captioned("starting disk, from above"),
+    cord_picture.round(plan, view).captioned("cord"),
+    cord_picture.unrolled(plan, view).captioned("unrolled"),
+    threads_to_cut(plan, view.setup),
   ]
-  column([label(report.title(plan, rank, entry), 18.0, "bold"), row(pictures, 30.0)], 10.0)
+  column([label(title, 18.0, "bold"), row(pictures, 30.0)], 10.0)
 }
 
 fn card(contents: Figure, inner_width: F64) -> Figure {
@@ -57,20 +59,41 @@ fn card(contents: Figure, inner_width: F64) -> Figure {
   }
 }
 
+// Explains each mark that this plan's pictures can have.
+fn legend(plan: Plan) -> List<Text> {
+  var lines = List<Text>()
+  if plan.own_setup is none {
+    lines.push(
+      "On each unrolled cord, the border shows where the sketch fits best, and × marks a mismatch."
+    )
+  }
+
+  lines
+}
+
 fn heading(plan: Plan) -> Figure {
-  lines = [
+  var lines: List<Figure> = [
     label("Round cord color plan", 24.0, "bold"),
     label(report.summary(plan), 13.0),
-    label(
-      "On each unrolled cord, the border shows where the sketch fits best, and × marks a mismatch.",
-      13.0,
-    ),
   ]
-  row([cord_picture.wanted(plan).captioned("sketch"), column(lines, 6.0)], 30.0)
+  lines += legend(plan).map(line => label(line, 13.0))
+  words = column(lines, 6.0)
+  if plan.own_setup is not none { return words }
+  row([cord_picture.wanted(plan).captioned("sketch"), words], 30.0)
 }
 
 pub fn svg(plan: Plan, entries: [Entry]) -> Text {
-  contents = List.filled_by(entries.size, index => card_contents(plan, index + 1, entries[index]))
+  var contents = List<Figure>()
+  if plan.own_setup is some(setup) {
+    view = View { setup, origin: Place { step: 0, spiral: 0 } }
+    contents.push(card_contents(plan, report.own_title, view))
+  }
+
+  for index, entry in entries {
+    view = View { setup: entry.setup, origin: entry.fit.origin }
+    contents.push(card_contents(plan, report.title(plan, index + 1, entry), view))
+  }
+
   var card_width = 0.0
   for each in contents { card_width = max(card_width, each.width) }
   page = column([heading(plan)] + contents.map(each => card(each, card_width)), padding)
