@@ -99,10 +99,13 @@ fn Window.resized(self, width: F64, length: F64) -> Window {
   }
 }
 
+fn View.on_cord(self, place: Place) -> Place {
+  Place { step: @origin.step + place.step, spiral: @origin.spiral + place.spiral }
+}
+
 fn stitch_at(plan: Plan, view: View, place: Place) -> Stitch {
-  origin = view.origin
-  on_cord = Place { step: origin.step + place.step, spiral: origin.spiral + place.spiral }
-  Stitch { place, shade: plan.yarns[color_at(plan.problem.surface, view.setup, on_cord)].shade }
+  color = color_at(plan.problem.surface, view.setup, view.on_cord(place))
+  Stitch { place, shade: plan.yarns[color].shade }
 }
 
 fn round_up(value: F64) -> Int {
@@ -208,20 +211,38 @@ fn Window.cross_out(self, stitch: Stitch) -> Html {
     """
 }
 
+// The ring is small and open, since a stray has many stitches, and their color should still show.
+fn Window.ring(self, stitch: Stitch) -> Html {
+  Point { x, y } = @center(stitch.place)
+  """
+    <circle class="stray" cx="{pixels(x)}" cy="{pixels(y)}" r="3" fill="none" stroke="{ink_on(stitch.shade)}" stroke-width="1.4"/>
+
+    """
+}
+
 fn place_of(plan: Plan, cell: Cell) -> Place { cell.place(plan.problem.surface, corner_of_sketch) }
 
-// The whole surface laid flat, with a border around the sketch and a cross on each mismatch.
+// The whole surface laid flat, with a border around the sketch, a cross on each mismatch and a ring
+// on each stitch of a stray.
 pub fn unrolled(plan: Plan, view: View) -> Figure {
   around = F64(plan.problem.surface.around())
   least = Window.of_sketch(plan)
   window = least.resized(max(least.width, around), max(least.length, min_length))
   cells = plan.problem.sketch.cells
 
-  var shapes = window.stitches(plan, view).map(stitch => window.flat_stitch(stitch))
+  stitches = window.stitches(plan, view)
+  var shapes = stitches.map(stitch => window.flat_stitch(stitch))
   shapes += window.bordered(cells.map(cell => stitch_at(plan, view, place_of(plan, cell))))
   for cell in cells {
     if cell.is_mismatched(plan.problem.surface, view.setup, view.origin) {
       shapes.push(window.cross_out(stitch_at(plan, view, place_of(plan, cell))))
+    }
+  }
+
+  strays = plan.problem.sketch.strays(plan.problem.surface, view.setup, view.origin)
+  for stitch in stitches {
+    if strays.has(plan.problem.surface.thread_at(view.on_cord(stitch.place))) {
+      shapes.push(window.ring(stitch))
     }
   }
 

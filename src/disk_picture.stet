@@ -42,6 +42,18 @@ fn Rim.draw_thread(self, slot: Slot, yarn: Yarn) -> Html {
     """
 }
 
+// A padlock on the thread, just inside the rim. It has its own backing, so it shows on any color.
+fn Rim.draw_padlock(self, slot: Slot) -> Html {
+  (x, y) = @point(slot, -21.0)
+  """
+    <g class="fixed" transform="translate({x} {y})" stroke="#26221d">
+    <circle r="8.5" fill="#ffffff"/>
+    <path d="M-2.3 -1v-2a2.3 2.3 0 0 1 4.6 0v2" fill="none" stroke-width="1.4"/><path d="M-3.5 -0.5h7v5h-7z" fill="#26221d"/>
+    </g>
+
+    """
+}
+
 pub fn draw(plan: Plan, setup: [Color]) -> Figure {
   start = plan.start
   rim = Rim {
@@ -52,6 +64,9 @@ pub fn draw(plan: Plan, setup: [Color]) -> Figure {
   var parts = List<Html>()
   for slot in 0..start.slot_count { parts.push(rim.draw_slot(slot, start.slots.has(slot))) }
   for thread, slot in start.slots { parts.push(rim.draw_thread(slot, plan.yarns[setup[thread]])) }
+  for thread, slot in start.slots {
+    if plan.problem.fixed[thread] is not none { parts.push(rim.draw_padlock(slot)) }
+  }
 
   center = rim.radius + margin
   Figure {

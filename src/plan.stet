@@ -14,7 +14,7 @@ const max_drawn = 1000
 pub data Yarn { symbol: Char, count: Size, shade: colors.Color, name: Text }
 
 // A plan with no "sketch" line has its `own_setup`, which is shown in place of a search. Its
-// problem's sketch has no rows.
+// problem's sketch has no rows and no background, so nothing mismatches or strays.
 pub data Plan { start: Disk, yarns: List<Yarn>, problem: Problem, own_setup: List<Color>? }
 
 pub data PlanError { line: Int?, message: Text }
@@ -247,6 +247,12 @@ fn Draft.fixed_colors(self, start: Disk) -> List<Color?> {
 
 // Returns none if there's a sketch to search for.
 fn Draft.own_setup(self, start: Disk, fixed: [Color?], background: Color?) -> List<Color>? {
+  claim if succeeds { (result is none) == (@rows is not none) }
+  claim if succeeds and result is some(setup) {
+    setup.size == fixed.size
+      and every thread, chosen in fixed { setup[thread] == (chosen else background) }
+  }
+
   if @rows is not none { return none }
   var setup = List<Color>()
   for thread, chosen in fixed {
@@ -266,7 +272,7 @@ fn Draft.own_setup(self, start: Disk, fixed: [Color?], background: Color?) -> Li
 }
 
 fn Draft.sketch(self, surface: Surface, background: Color?) -> Sketch {
-  rows = @rows else return Sketch { height: 0, width: 0, cells: [], background }
+  rows = @rows else return Sketch { height: 0, width: 0, cells: [] }
   first = rows.first() else fail PlanError { line: none, message: "the sketch has no rows" }
   width = first.value.size
 
@@ -325,12 +331,8 @@ pub fn parse(text: Str) -> Plan {
       and result.problem.stock.sum() >= result.start.slots.size
   }
 
-  // Her own setup keeps to her counts, and has the background on each thread that isn't fixed.
-  claim if succeeds and result.own_setup is some(setup) {
-    result.problem.allows(setup) and every thread, fixed in result.problem.fixed {
-      fixed is not none or setup.get(thread) == result.problem.sketch.background
-    }
-  }
+  // Her own setup keeps her fixes, and keeps to her counts.
+  claim if succeeds and result.own_setup is some(setup) { result.problem.allows(setup) }
 
   var draft = Draft {}
   for index, line in text.lines() {

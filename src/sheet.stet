@@ -66,6 +66,16 @@ fn legend(plan: Plan) -> List<Text> {
     lines.push(
       "On each unrolled cord, the border shows where the sketch fits best, and × marks a mismatch."
     )
+    if plan.problem.sketch.background is not none {
+      lines.push(
+        "A small ring marks each stitch of a stray: a thread that isn't the background color,"
+      )
+      lines.push("and makes no stitch inside the border.")
+    }
+  }
+
+  if plan.problem.fixed.any(color => color is not none) {
+    lines.push("On each disk, a padlock marks a thread whose color you fixed.")
   }
 
   lines

@@ -55,7 +55,7 @@ C . B A B
 
 class Plan:
     def __init__(self, text):
-        settings, sketch = re.sub("//.*", "", text).split("\nsketch\n")
+        settings, _, sketch = re.sub("//.*", "", text).partition("\nsketch\n")
         self.lines = [line.split() for line in settings.splitlines() if line.strip()]
         self.rows = ["".join(row.split()) for row in sketch.splitlines() if row.strip()]
         given = {words[0]: words[1:] for words in self.lines}
@@ -68,6 +68,9 @@ class Plan:
         self.stock = Counter({words[1]: int(words[2]) for words in colors})
         self.symbols = {words[3]: words[1] for words in colors}
         self.names = {words[1]: " ".join(words[4:]) or words[3] for words in colors}
+        self.background = given.get("background", [None])[0]
+        self.fixed = {int(slot): words[1]
+                      for words in self.lines if words[0] == "fix" for slot in words[2:]}
         self.hand = self.find_hand()
 
     def work(self, start):
@@ -131,6 +134,25 @@ class Plan:
             sum(steps[(k + step) % len(steps)][(j + spiral) % self.spirals] != color
                 for step, spiral, color in stitches)
             for k in range(len(steps)) for j in range(self.spirals))
+
+    def placements(self, stitches):
+        """Yields the starting slots of the threads that make these stitches, at each alignment."""
+        steps = self.braid({slot: slot for slot in self.threads})
+        for k in range(len(steps)):
+            for j in range(self.spirals):
+                yield [steps[(k + step) % len(steps)][(j + spiral) % self.spirals]
+                       for step, spiral, _ in stitches]
+
+    def strays(self, disk, covered):
+        return {slot for slot, symbol in disk.items()
+                if self.background not in (None, symbol) and slot not in covered}
+
+    def score(self, disk):
+        """Returns the mismatches and the strays, where the sketch fits best."""
+        cells = self.sketched()
+        return min((sum(disk[slot] != cell[2] for slot, cell in zip(covered, cells)),
+                    len(self.strays(disk, covered)))
+                   for covered in self.placements(cells))
 
     def sketched(self):
         cells = [(column + row % 2 / 2, row, symbol)
@@ -224,6 +246,35 @@ def check_crosses(plan, unrolled):
         assert is_crossed == (plan.symbols[stitch.get("fill")] != symbol)
 
 
+def check_rings(plan, unrolled, disk, stray_count):
+    """The picture shows an alignment with that many strays, and rings just their stitches."""
+    rings = [(float(ring.get("cx")), float(ring.get("cy"))) for ring in named(unrolled, "stray")]
+    ringed = [any(math.dist(middle(stitch), ring) < 0.5 for ring in rings)
+              for stitch in named(unrolled, "stitch")]
+    assert sum(ringed) == len(rings)
+    stitches = plan.locate(flat_marks(plan, unrolled))
+    for slots in plan.placements(stitches):
+        strays = plan.strays(disk, slots[-len(plan.sketched()):])
+        if ([disk[slot] for slot in slots] == [color for _, _, color in stitches]
+                and len(strays) == stray_count and ringed == [slot in strays for slot in slots]):
+            return
+    assert False, "the rings aren't those of any alignment with this score"
+
+
+def check_padlocks(plan, card, disk):
+    assert plan.fixed.items() <= disk.items()
+    locked = [slot_at(plan, *translation(padlock)) for padlock in named(card, "fixed")]
+    assert sorted(locked) == sorted(plan.fixed)
+
+
+def check_legend(plan, sheet):
+    """A mark is explained just if the plan can have it."""
+    text = " ".join(sheet.getroot().itertext())
+    assert ("× marks" in text) == bool(plan.rows)
+    assert ("ring marks" in text) == bool(plan.rows and plan.background)
+    assert ("padlock marks" in text) == bool(plan.fixed)
+
+
 def text_width(text, font_size):
     """East Asian characters are square in any font, and the rest are about half as wide."""
     return font_size * sum(1 if unicodedata.east_asian_width(c) in "WF" else 0.5 for c in text)
@@ -262,7 +313,7 @@ def check_nothing_is_cut_off(plan, sheet):
     for card in named(sheet, "setup"):
         check_inside(card.find("{*}rect"), extremes(card))
     for picture in named(sheet, "sketch") + named(sheet, "unrolled"):
-        for stitch in named(picture, "stitch")[-len(plan.sketched()):]:
+        for stitch in named(picture, "stitch")[::-1][:len(plan.sketched())]:
             check_inside(picture, corners(stitch))
 
 
@@ -284,7 +335,7 @@ def mirrored(text):
     beyond_last = Plan(text).slot_count + 1
     lines = []
     for line in text.splitlines():
-        if line.startswith(("threads", "cross", "slide")):
+        if line.startswith(("threads", "cross", "slide", "fix")):
             line = re.sub(r"\d+", lambda slot: str(beyond_last - int(slot[0])), line)
         if line.startswith("turn"):
             line = f"turn {-int(line.split()[1])}"
@@ -297,10 +348,16 @@ def check(path):
     printed = subprocess.check_output([os.environ["PROGRAM"], path, "out.svg", "-n", "12"], text=True)
     sheet = ElementTree.parse("out.svg")
     cards, paragraphs = named(sheet, "setup"), printed.split("\n\n")[1:]
-    assert len(cards) == len(paragraphs) > 1
+    assert len(cards) == len(paragraphs)
     check_nothing_is_cut_off(plan, sheet)
-    [sketch] = named(sheet, "sketch")
-    assert differences_from_sketch(plan, flat_marks(plan, sketch)) == 0
+    check_legend(plan, sheet)
+    if plan.rows:
+        assert len(cards) > 1
+        [sketch] = named(sheet, "sketch")
+        assert differences_from_sketch(plan, flat_marks(plan, sketch)) == 0
+    else:
+        assert len(cards) == 1
+        assert not re.search("sketch|mismatch|stray", Path("out.svg").read_text())
     for card, paragraph in zip(cards, paragraphs):
         title, *colors = paragraph.splitlines()
         disk = load_disk(plan, card)
@@ -309,6 +366,7 @@ def check(path):
         assert disk == {int(slot): line.split()[0]
                         for line in colors for slot in line.split(":")[1].split()}
         check_labels(plan, card, disk)
+        check_padlocks(plan, card, disk)
         check_threads_to_cut(plan, card, disk)
 
         steps = plan.braid(disk)
@@ -317,12 +375,17 @@ def check(path):
             assert len(seen) >= 10
             assert plan.differences(steps, plan.locate(seen)) == 0
 
-        score = plan.differences(steps, plan.sketched())
-        assert title in card.itertext() and int(title.split()[2]) == score
+        assert title in card.itertext()
+        if not plan.rows:
+            continue
+        score, stray_count = plan.score(disk)
+        numbers = [int(number) for number in re.findall(r"\d+", title)[1:]]
+        assert numbers == ([score, stray_count] if plan.background else [score])
         assert len(named(card, "mismatch")) == score
         bordered = flat_marks(plan, unrolled)[-len(plan.sketched()):]
         assert differences_from_sketch(plan, bordered) == score
         check_crosses(plan, unrolled)
+        check_rings(plan, unrolled, disk, stray_count)
 
 
 examples = sorted((Path(__file__).parent.parent / "examples").glob("*.plan"))
@@ -332,6 +395,11 @@ plans["three-spirals"] = THREE_SPIRALS
 plans["flowers-turned-back"] = plans["flowers"].replace("turn 4", "turn -12")
 plans["long-spiral"] = plans["spiral"] + "N W N W\n W N W N\nW N W N\n N W N W\n" * 5
 plans["japanese"] = plans["flowers"].replace("leaf green", "オリムパス刺繍糸エメラルドグリーン")
+plans["irregular-background"] = "background C" + IRREGULAR.split("sketch")[0] + "sketch\nA . B\n"
+plans["irregular-fixed"] = "fix B 7\n" + plans["irregular-background"]
+plans["irregular-own"] = "fix A 7 2\nfix C 1 4 5" + IRREGULAR.split("sketch")[0]
+plans["three-spirals-background"] = "background B\nfix A 36 5" + THREE_SPIRALS
+plans["plain"] = plans["dot"].split("\nsketch")[0]
 plans |= {f"{name}-mirrored": mirrored(text) for name, text in plans.items()}
 for name, text in plans.items():
     print(name)
