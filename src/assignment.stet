@@ -80,6 +80,16 @@ pub fn least_cost(costs: [List<Size>], stock: [Size]) -> Int? {
     invariant chosen.size <= costs.size and total == total_cost(costs, chosen)
     invariant are_fair(prices, spare) and are_content(costs, chosen, prices)
 
+    // No chain can beat the thread's own cheapest color, if there's one of those to spare.
+    row = costs[chosen.size]
+    if row.find_min_by(cost => cost) is some(cheapest) and spare[cheapest] > 0 {
+      total += row[cheapest]
+      spare[cheapest] -= 1
+      proof adding_one_color(costs, chosen, cheapest)
+      chosen.push(cheapest)
+      continue
+    }
+
     chains = cheapest_chains(costs, chosen)
     available = List.filled_by(spare.size, color => Color(color)).filter(color => spare[color] > 0)
     proof if available.is_empty() { stock_runs_out(stock, chosen, spare) }

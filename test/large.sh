@@ -28,6 +28,17 @@ write_plan 500
 timeout 120 "$PROGRAM" large.plan large.svg --top 2 > out
 [ "$(grep -c '^Setup' out)" = 2 ]
 
+# One dot on a background. The fix sets every alignment apart, and nearly all give the same cord.
+sed '/^color/,$d' large.plan > own.plan
+printf 'color R 250 red\ncolor W 500 white\nbackground W\nfix W 1\n' >> own.plan
+printf 'sketch\n.WW\nWRW\n.WW\n' | cat own.plan - > dot.plan
+timeout 120 "$PROGRAM" dot.plan large.svg --top 2 > out
+grep -qx 'Setup 1: 0 mismatches, 0 strays' out
+grep -qx 'Setup 2: 0 mismatches, 1 stray' out
+
+timeout 60 "$PROGRAM" own.plan large.svg > out
+grep -q 'W white (500 of 500)' out
+
 # A cross of 500 moves, of which the first spiral takes each in turn, so a repeat has 250,000 stitches.
 awk 'BEGIN {
   print "slots 1000"
@@ -39,4 +50,9 @@ awk 'BEGIN {
   print "turn 3\ncolor A 500 red\ncolor B 500 blue\nsketch\nABBA\nBABB\nAABB"
 }' > large.plan
 timeout 60 "$PROGRAM" large.plan large.svg --top 2 > out
+[ "$(grep -c '^Setup' out)" = 2 ]
+
+# With a fix, 500 of those alignments still stand for all the rest.
+printf 'background A\nfix B 1\n' | cat - large.plan > fixed.plan
+timeout 60 "$PROGRAM" fixed.plan large.svg --top 2 > out
 [ "$(grep -c '^Setup' out)" = 2 ]
