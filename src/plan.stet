@@ -1,7 +1,7 @@
 // Reads a plan: the braider's disk, moves, colors and sketch. README.md describes the format.
 import colors
 import ./braid { Action, BraidError }
-import ./cord { Color }
+import ./cord { Color, is_within_stock }
 import ./disk { Disk, Move, MoveError, Slot }
 import ./ranking { Problem }
 import ./sketch { Cell, Sketch }
@@ -217,19 +217,31 @@ fn Draft.check_count(self, color: Color, needed: Int, line: Int?, needer: Str) {
   }
 }
 
+spec fn fits_stock(fixed: [Color?], yarns: [Yarn]) -> Bool {
+  (every each in fixed {
+    if each is some(color) { color < yarns.size }
+  }) and every color, yarn in yarns { fixed.count(each => each == color) <= yarn.count }
+}
+
 fn Draft.fixed_colors(self, start: Disk) -> List<Color?> {
   claim if succeeds {
-    result.size == start.slots.size
-      and (every fixed in result {
-        if fixed is some(color) { color < @yarns.size }
-      })
-      and every color, yarn in @yarns { result.count(fixed => fixed == color) <= yarn.count }
+    result.size == start.slots.size and fits_stock(result, @yarns)
   }
 
   var fixed: List<Color?> = List.filled(start.thread_count(), none)
   for Numbered { line, value: fix } in @fixes {
+    invariant fits_stock(fixed, @yarns)
+
     color = @color_for(fix.symbol, line)
     for slot in fix.slots {
+      invariant every each in fixed {
+        if each is some(other) { other < @yarns.size }
+      }
+
+      invariant every other, yarn in @yarns {
+        other == color or fixed.count(each => each == other) <= yarn.count
+      }
+
       thread = start.slots.find(slot)
         else fail PlanError { line, message: "slot {slot_number(slot)} has no thread at the start" }
       if fixed[thread] is not none {
@@ -247,15 +259,25 @@ fn Draft.fixed_colors(self, start: Disk) -> List<Color?> {
 
 // Returns none if there's a sketch to search for.
 fn Draft.own_setup(self, start: Disk, fixed: [Color?], background: Color?) -> List<Color>? {
+  proved require fits_stock(fixed, @yarns)
   claim if succeeds { (result is none) == (@rows is not none) }
   claim if succeeds and result is some(setup) {
     setup.size == fixed.size
       and every thread, chosen in fixed { setup[thread] == (chosen else background) }
   }
 
+  claim if succeeds and result is some(setup) {
+    is_within_stock(setup, @yarns.map(yarn => yarn.count))
+  }
+
   if @rows is not none { return none }
   var setup = List<Color>()
   for thread, chosen in fixed {
+    invariant every other in 0..@yarns.size {
+      background == other
+        or setup.count(used => used == other) == fixed[..thread].count(each => each == other)
+    }
+
     color = (chosen else background) else fail PlanError {
       line: none,
       message: "there's no sketch, and the thread in slot {slot_number(start.slots[thread])} has no color: \"fix\" or \"background\" would also do",

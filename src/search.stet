@@ -7,8 +7,8 @@
 part proofs/search
 
 import ./assignment { cost_of, least_cost, total_cost }
-import ./cord { Color, is_within_stock, keeps_fixes, leaves }
-import ./ranking { Problem, Ranking }
+import ./cord { Color, is_within_stock, keeps_fixes, leaves, looks_the_same }
+import ./ranking { Entry, Problem, Ranking }
 import ./sketch { Cell }
 import ./surface { Place, Surface, Way }
 
@@ -33,18 +33,19 @@ fn broken_fix_cost(problem: Problem) -> Int {
   (problem.sketch.cells.size + 1) * mismatch_cost(problem)
 }
 
-// With the sketch at `origin`, every setup costs just what its score does, unless it breaks a fix.
+// With the sketch at `origin`, a setup costs just what its score does, unless it breaks a fix.
+spec fn is_cost_at(cost: Int, problem: Problem, setup: [Color], origin: Place) -> Bool {
+  if not keeps_fixes(setup, problem.fixed) { return cost >= fix_weight(problem) }
+  cost < fix_weight(problem)
+    and cost == cost_of_score(problem, problem.sketch.score_at(problem.surface, setup, origin))
+}
+
 spec fn are_costs_at(costs: Costs, problem: Problem, origin: Place) -> Bool {
   costs.size == problem.surface.thread_count
     and (every row in costs { row.size == problem.stock.size })
     and every setup: List<Color> {
       if setup.size == costs.size and is_within_stock(setup, problem.stock) {
-        if keeps_fixes(setup, problem.fixed) {
-          total_cost(costs, setup)
-            == cost_of_score(problem, problem.sketch.score_at(problem.surface, setup, origin))
-        } else {
-          total_cost(costs, setup) >= broken_fix_cost(problem)
-        }
+        is_cost_at(total_cost(costs, setup), problem, setup, origin)
       }
     }
 }
@@ -90,7 +91,7 @@ fn costs_at(problem: Problem, origin: Place) -> Costs {
     })
   })
 
-  proof tallies_are_costs(costs, problem, origin)
+  proof weights_are_costs(costs, problem, origin)
   costs
 }
 
@@ -204,6 +205,17 @@ pub fn best_setups(problem: Problem, wanted: Int) -> Ranking {
     }
   }
 
+  // Of the allowed setups that make a cord, none has a better score than the one that's listed.
+  claim every setup: List<Color> {
+    every place: Place {
+      every entry in result.entries {
+        if problem.allows(setup) and looks_the_same(problem.surface, entry.setup, setup) {
+          entry.fit.score() <= problem.sketch.score_at(problem.surface, setup, place)
+        }
+      }
+    }
+  }
+
   stock = problem.stock
   origins = problem.surface.distinct_places(problem.fixed)
   alignments = origins.map(origin => costs_at(problem, origin))
@@ -219,7 +231,11 @@ pub fn best_setups(problem: Problem, wanted: Int) -> Ranking {
     prove is_first_of(next, queue.items(), waiting)
 
     // Every setup that's left breaks a fix.
-    if next.best_score >= broken_fix_cost(problem) { break }
+    if next.best_score >= broken_fix_cost(problem) {
+      proof stopping_misses_nothing(found, next, queue.items(), waiting, alignments, origins)
+      break
+    }
+
     if next.colors.size == problem.surface.thread_count {
       spec before = found
       spec finished = next
@@ -240,6 +256,7 @@ pub fn best_setups(problem: Problem, wanted: Int) -> Ranking {
     }
   }
 
-  proof alignments_are_enough(found, queue.items(), alignments, origins)
+  spec to_come = if found.entries.size == wanted { queue.items() } else { [] }
+  proof alignments_are_enough(found, to_come, alignments, origins)
   found
 }

@@ -1,7 +1,9 @@
 // The surface that the braider wants, and how closely a cord comes to it.
+part proofs/sketch
+
 import ./cord { Color, color_at, stitch }
 import ./disk { Thread }
-import ./surface { Place, Surface }
+import ./surface { Place, Surface, Way }
 
 // A row runs along the spiral. Rows are staggered, with the odd ones half a stitch to the right.
 pub data Cell { row: Size, column: Size, color: Color }
@@ -128,20 +130,6 @@ fn Sketch.fit_at(self, surface: Surface, setup: [Color], origin: Place) -> Fit {
     origin,
     mismatches: @mismatches(surface, setup, origin),
     strays: @strays(surface, setup, origin).size,
-  }
-}
-
-proof fn Sketch.scores_repeat(self, surface: Surface, setup: [Color], place: Place) {
-  spec first = Place {
-    step: place.step.floor_mod(surface.steps.size),
-    spiral: place.spiral.floor_mod(surface.spiral_count),
-  }
-
-  claim @score_at(surface, setup, first) == @score_at(surface, setup, place)
-
-  prove every cell in @cells { cell.thread(surface, first) == cell.thread(surface, place) } by {
-    way = surface.way_to(cell.row, cell.column)
-    surface.repeats(place.step, place.spiral, way.steps, way.spirals)
   }
 }
 

@@ -92,8 +92,60 @@ pub proof fn looks_like_itself(surface: Surface, setup: [Color]) {
   any_shift_will_do(surface, setup, setup, 0, 0)
 }
 
+proof fn shifts_add_up(
+  surface: Surface,
+  first: [Color],
+  second: [Color],
+  third: [Color],
+  a: Way,
+  b: Way,
+) {
+  require is_shifted(surface, first, second, a.steps, a.spirals)
+  require is_shifted(surface, second, third, b.steps, b.spirals)
+  claim looks_the_same(surface, first, third)
+
+  along = a.steps + b.steps
+  around = a.spirals + b.spirals
+  prove every step in 0..surface.steps.size {
+    every spiral in 0..surface.spiral_count {
+      stitch(surface, first, step + along, spiral + around) == stitch(surface, third, step, spiral)
+    }
+  } by {
+    shifted_anywhere(surface, first, second, a, step + b.steps, spiral + b.spirals)
+  }
+
+  any_shift_will_do(surface, first, third, along, around)
+}
+
+pub proof fn sameness_carries_over(
+  surface: Surface,
+  first: [Color],
+  second: [Color],
+  third: [Color],
+) {
+  claim if looks_the_same(surface, first, second) and looks_the_same(surface, second, third) {
+    looks_the_same(surface, first, third)
+  }
+
+  prove every steps in 0..surface.steps.size {
+    every spirals in 0..surface.spiral_count {
+      every more_steps in 0..surface.steps.size {
+        every more_spirals in 0..surface.spiral_count {
+          if is_shifted(surface, first, second, steps, spirals)
+              and is_shifted(surface, second, third, more_steps, more_spirals) {
+            looks_the_same(surface, first, third)
+          }
+        }
+      }
+    }
+  } by {
+    further = Way { steps: more_steps, spirals: more_spirals }
+    shifts_add_up(surface, first, second, third, Way { steps, spirals }, further)
+  }
+}
+
 // The thread that lies `shift` away from this one's first stitch. One with no stitch is left alone.
-spec fn replacement(surface: Surface, shift: Way, thread: Int) -> Int {
+pub spec fn replacement(surface: Surface, shift: Way, thread: Int) -> Int {
   opaque
 
   claim if 0 <= thread < surface.thread_count { 0 <= result < surface.thread_count }
@@ -103,7 +155,7 @@ spec fn replacement(surface: Surface, shift: Way, thread: Int) -> Int {
   surface.thread_of(step + shift.steps, spiral + shift.spirals)
 }
 
-proof fn any_stitch_gives_replacement(surface: Surface, shift: Way, way: Way) {
+pub proof fn any_stitch_gives_replacement(surface: Surface, shift: Way, way: Way) {
   require surface.is_symmetry(shift.steps, shift.spirals)
 
   spec thread = surface.thread_of(way.steps, way.spirals)
@@ -139,20 +191,44 @@ proof fn is_a_replacement(surface: Surface, shift: Way, thread: Int) {
   }
 }
 
-proof fn reordering_keeps_counts(setup: [Color], order: [Int], color: Int) {
-  require order.size <= setup.size, every thread in 0..order.size { order.has(thread) }
+proof fn reordering_keeps_counts(order: [Int], is_counted: fn(Int) -> Bool) {
+  require every thread in 0..order.size { order.has(thread) }
   decreases order.size
-  claim order.count(thread => (setup.get(thread) else 0) == color)
-    == setup[..order.size].count(used => used == color)
+  claim order.count(is_counted) == range_list(0, order.size).count(is_counted)
 
   last = order.size - 1
   if last >= 0 {
     prove order.has(last)
     if order.find_where(thread => thread == last) is some(at) {
       rest = order.without(at)
-      reordering_keeps_counts(setup, rest, color)
+      reordering_keeps_counts(rest, is_counted)
     }
   }
+}
+
+// A symmetry only reorders the threads.
+pub proof fn replacing_keeps_counts(surface: Surface, shift: Way, is_counted: fn(Int) -> Bool) {
+  require surface.is_symmetry(shift.steps, shift.spirals)
+
+  spec threads = range_list(0, surface.thread_count)
+  claim threads.count(thread => is_counted(replacement(surface, shift, thread)))
+    == threads.count(is_counted)
+
+  prove every thread in 0..surface.thread_count { replacements(surface, shift).has(thread) } by {
+    is_a_replacement(surface, shift, thread)
+  }
+
+  reordering_keeps_counts(replacements(surface, shift), is_counted)
+}
+
+pub proof fn replacements_differ(surface: Surface, shift: Way, a: Int, b: Int) {
+  require surface.is_symmetry(shift.steps, shift.spirals)
+  require 0 <= a < surface.thread_count, 0 <= b < surface.thread_count
+  claim a == b or replacement(surface, shift, a) != replacement(surface, shift, b)
+
+  shared_one = replacement(surface, shift, a)
+  replacing_keeps_counts(surface, shift, thread => thread == shared_one)
+  prove range_list(0, surface.thread_count).count(thread => thread == shared_one) == 1
 }
 
 // The setup whose cord is this one's, seen from `shift` further on.
@@ -164,7 +240,7 @@ pub spec fn shifted_setup(surface: Surface, setup: [Color], shift: Way) -> List<
   replacements(surface, shift).map(thread => setup.get(thread) else 0)
 }
 
-// A symmetry only reorders the threads, so the shifted cord needs as many of each color.
+// The shifted cord needs as many threads of each color.
 pub proof fn shifted_setup_is_within_stock(
   surface: Surface,
   setup: [Color],
@@ -177,14 +253,32 @@ pub proof fn shifted_setup_is_within_stock(
   spec shifted = shifted_setup(surface, setup, shift)
   claim is_within_stock(shifted, stock)
 
-  prove every thread in 0..setup.size { replacements(surface, shift).has(thread) } by {
-    is_a_replacement(surface, shift, thread)
-  }
-
   prove every color in 0..stock.size {
     shifted.count(used => used == color) == setup.count(used => used == color)
   } by {
-    reordering_keeps_counts(setup, replacements(surface, shift), color)
+    replacing_keeps_counts(surface, shift, thread => (setup.get(thread) else 0) == color)
+  }
+}
+
+pub proof fn shifted_setup_keeps_fixes(
+  surface: Surface,
+  setup: [Color],
+  fixed: [Color?],
+  shift: Way,
+) {
+  require surface.keeps_tags(fixed, shift.steps, shift.spirals), keeps_fixes(setup, fixed)
+  require setup.size == surface.thread_count, fixed.size == surface.thread_count
+  claim keeps_fixes(shifted_setup(surface, setup, shift), fixed)
+
+  prove every thread in 0..fixed.size {
+    fixed[replacement(surface, shift, thread)] == fixed[thread]
+  } by {
+    if surface.steps.find_where(threads => threads.any(each => each == thread)) is some(step) {
+      if surface.steps[step].find_where(each => each == thread) is some(spiral) {
+        prove surface.thread_of(step, spiral) == thread
+        surface.tag_is_kept(fixed, shift.steps, shift.spirals, Way { steps: step, spirals: spiral })
+      }
+    }
   }
 }
 
@@ -211,34 +305,19 @@ pub proof fn shifted_setup_looks_the_same(
   require surface.is_symmetry(shift.steps, shift.spirals), setup.size == surface.thread_count
 
   spec shifted = shifted_setup(surface, setup, shift)
-  claim if looks_the_same(surface, other, shifted) { looks_the_same(surface, other, setup) }
+  claim looks_the_same(surface, other, shifted) == looks_the_same(surface, other, setup)
 
-  prove every steps in 0..surface.steps.size {
-    every spirals in 0..surface.spiral_count {
-      if is_shifted(surface, other, shifted, steps, spirals) {
-        looks_the_same(surface, other, setup)
-      }
+  prove every step in 0..surface.steps.size {
+    every spiral in 0..surface.spiral_count {
+      stitch(surface, setup, step + shift.steps, spiral + shift.spirals)
+        == stitch(surface, shifted, step, spiral)
     }
   } by {
-    along = steps - shift.steps
-    around = spirals - shift.spirals
-    prove every step in 0..surface.steps.size {
-      every spiral in 0..surface.spiral_count {
-        stitch(surface, other, step + along, spiral + around)
-          == stitch(surface, setup, step, spiral)
-      }
-    } by {
-      shifted_anywhere(
-        surface,
-        other,
-        shifted,
-        Way { steps, spirals },
-        step - shift.steps,
-        spiral - shift.spirals,
-      )
-      shifted_setup_has_stitch(surface, setup, shift, step - shift.steps, spiral - shift.spirals)
-    }
-
-    any_shift_will_do(surface, other, setup, along, around)
+    shifted_setup_has_stitch(surface, setup, shift, step, spiral)
   }
+
+  any_shift_will_do(surface, setup, shifted, shift.steps, shift.spirals)
+  sameness_is_mutual(surface, setup, shifted)
+  sameness_carries_over(surface, other, setup, shifted)
+  sameness_carries_over(surface, other, shifted, setup)
 }

@@ -1,18 +1,9 @@
 // Why the search leaves no better setup out.
 part of search
 
-spec fn cost_of_score(problem: Problem, score: (Int, Int)) -> Int {
-  score.0 * mismatch_cost(problem) + score.1
-}
-
-spec fn thread_under(cell: Cell, surface: Surface, origin: Place) -> Int {
-  way = surface.way_to(cell.row, cell.column)
-  surface.thread_of(origin.step + way.steps, origin.spiral + way.spirals)
-}
-
 // How many of these cells lie on the thread, and ask for another color.
 spec fn tally(surface: Surface, origin: Place, cells: [Cell], thread: Int, color: Int) -> Int {
-  cells.count(cell => thread_under(cell, surface, origin) == thread and cell.color != color)
+  cells.count(cell => cell.thread(surface, origin) == thread and cell.color != color)
 }
 
 spec fn tallies(costs: Costs, problem: Problem, origin: Place, cells: [Cell]) -> Bool {
@@ -34,24 +25,93 @@ proof fn tallies_add_up(
   decreases count
   claim range_list(0, count).sum(thread => tally(surface, origin, cells, thread, setup[thread]))
     == cells.count(
-      cell => thread_under(cell, surface, origin) < count
+      cell => cell.thread(surface, origin) < count
         and cell.differs(surface, setup, origin.step, origin.spiral)
     )
 
   if count > 0 { tallies_add_up(surface, origin, cells, setup, count - 1) }
 }
 
-proof fn tallies_are_costs(costs: Costs, problem: Problem, origin: Place) {
-  require tallies(costs, problem, origin, problem.sketch.cells)
+spec fn cost_of_score(problem: Problem, score: (Int, Int)) -> Int {
+  score.0 * mismatch_weight(problem) + score.1
+}
+
+spec fn mismatch_weight(problem: Problem) -> Int { problem.surface.thread_count + 1 }
+
+spec fn fix_weight(problem: Problem) -> Int {
+  (problem.sketch.cells.size + 1) * mismatch_weight(problem)
+}
+
+spec fn is_possible(problem: Problem, score: (Int, Int)) -> Bool {
+  0 <= score.0 <= problem.sketch.cells.size and 0 <= score.1 <= problem.surface.thread_count
+}
+
+proof fn costs_keep_order(problem: Problem, a: (Int, Int), b: (Int, Int)) {
+  require is_possible(problem, a), is_possible(problem, b)
+  claim (a <= b) == (cost_of_score(problem, a) <= cost_of_score(problem, b))
+}
+
+proof fn fixes_outweigh(problem: Problem, score: (Int, Int)) {
+  require is_possible(problem, score)
+  claim 0 <= cost_of_score(problem, score) < fix_weight(problem)
+}
+
+spec fn is_ruled_out(problem: Problem, thread: Int, color: Int) -> Bool {
+  problem.fixed.get(thread) is some(some(fixed)) and fixed != color
+}
+
+spec fn would_stray(problem: Problem, origin: Place, thread: Int, color: Int) -> Bool {
+  problem.sketch.background is some(background)
+    and color != background
+    and not problem.sketch.covers(problem.surface, origin, thread)
+}
+
+spec fn weight(problem: Problem, origin: Place, thread: Int, color: Int) -> Int {
+  (if is_ruled_out(problem, thread, color) { fix_weight(problem) } else { 0 })
+    + tally(problem.surface, origin, problem.sketch.cells, thread, color) * mismatch_weight(problem)
+    + Int(would_stray(problem, origin, thread, color))
+}
+
+proof fn weights_add_up(problem: Problem, origin: Place, setup: [Color], count: Int) {
+  require 0 <= count <= setup.size
+  decreases count
+
+  spec threads = range_list(0, count)
+  spec total = threads.sum(thread => weight(problem, origin, thread, setup[thread]))
+  spec mismatches = threads.sum(
+    thread => tally(problem.surface, origin, problem.sketch.cells, thread, setup[thread])
+  )
+  spec strays =
+    threads.count(thread => problem.sketch.is_stray(problem.surface, setup, origin, thread))
+  claim if any thread in 0..count { is_ruled_out(problem, thread, setup[thread]) } {
+    total >= fix_weight(problem) + cost_of_score(problem, (mismatches, strays))
+  } else {
+    total == cost_of_score(problem, (mismatches, strays))
+  }
+
+  if count > 0 { weights_add_up(problem, origin, setup, count - 1) }
+}
+
+proof fn weights_are_costs(costs: Costs, problem: Problem, origin: Place) {
+  require costs.size == problem.surface.thread_count and every thread, row in costs {
+    row.size == problem.stock.size
+      and every color, cost in row { cost == weight(problem, origin, thread, color) }
+  }
+
   claim are_costs_at(costs, problem, origin)
 
   prove every setup: List<Color> {
-    if problem.allows(setup) {
-      total_cost(costs, setup)
-        == problem.sketch.differences(problem.surface, setup, origin.step, origin.spiral)
+    if setup.size == costs.size and is_within_stock(setup, problem.stock) {
+      is_cost_at(total_cost(costs, setup), problem, setup, origin)
     }
   } by {
+    prove total_cost(costs, setup)
+      == range_list(0, setup.size).sum(thread => weight(problem, origin, thread, setup[thread]))
+    prove keeps_fixes(setup, problem.fixed)
+      == not any thread in 0..setup.size { is_ruled_out(problem, thread, setup[thread]) }
     tallies_add_up(problem.surface, origin, problem.sketch.cells, setup, setup.size)
+    weights_add_up(problem, origin, setup, setup.size)
+    fixes_outweigh(problem, problem.sketch.score_at(problem.surface, setup, origin))
   }
 }
 
@@ -109,18 +169,47 @@ spec fn stands_in_for(
   }
 }
 
-// Every cord that isn't listed yet is still to come, and is no better than those that are.
+// The entry has to be as good as the setup, if it stands for the same cord or that cord is left
+// out.
+spec fn is_rival(found: Ranking, entry: Entry, setup: [Color]) -> Bool {
+  looks_the_same(found.problem.surface, entry.setup, setup) or not found.lists(setup)
+}
+
+spec fn cost_of_entry(problem: Problem, entry: Entry) -> Int {
+  opaque
+
+  cost_of_score(problem, (entry.fit.mismatches, entry.fit.strays))
+}
+
+// Every cord that isn't listed yet is still to come, and no entry costs more than a rival does.
 spec fn misses_nothing(found: Ranking, queue: [Partial], alignments: [Costs]) -> Bool {
   opaque
 
   every alignment, costs in alignments {
     every setup: List<Color> {
-      if found.problem.allows(setup) and not found.lists(setup) {
-        leads_to(queue, setup, alignment, costs)
-          and every entry in found.entries { entry.fit.mismatches <= total_cost(costs, setup) }
+      if found.problem.allows(setup) {
+        (found.lists(setup) or leads_to(queue, setup, alignment, costs))
+          and every entry in found.entries {
+            if is_rival(found, entry, setup) {
+              cost_of_entry(found.problem, entry) <= total_cost(costs, setup)
+            }
+          }
       }
     }
   }
+}
+
+// An entry's cost compares with a setup's just as their scores do.
+proof fn entry_compares(problem: Problem, entry: Entry, setup: [Color], origin: Place) {
+  require problem.allows(entry.setup),
+    problem.sketch.fits_best(problem.surface, entry.setup, entry.fit)
+  require setup.size == problem.surface.thread_count
+
+  spec score = problem.sketch.score_at(problem.surface, setup, origin)
+  claim (entry.fit.score() <= score)
+    == (cost_of_entry(problem, entry) <= cost_of_score(problem, score))
+
+  costs_keep_order(problem, (entry.fit.mismatches, entry.fit.strays), score)
 }
 
 spec fn is_first_of(first: Partial, rest: [Partial], queue: [Partial]) -> Bool {
@@ -143,14 +232,61 @@ proof fn listing_misses_nothing(
   require misses_nothing(before, queue, alignments), is_first_of(first, rest, queue)
   require first.colors.size == problem.surface.thread_count
   require first.best_score
-    == problem.sketch.differences(problem.surface, first.colors, origin.step, origin.spiral)
+    == cost_of_score(problem, problem.sketch.score_at(problem.surface, first.colors, origin))
   require identical(after.problem, problem), after.lists(first.colors)
   require every entry in before.entries { after.entries.has(entry) }
-  require every entry in after.entries { entry.setup == first.colors or before.entries.has(entry) }
+  require every entry in after.entries {
+    before.entries.has(entry) or (entry.setup == first.colors and not before.lists(first.colors))
+  }
 
   claim misses_nothing(after, rest, alignments)
 
+  prove every entry in after.entries {
+    if entry.setup == first.colors { cost_of_entry(problem, entry) <= first.best_score }
+  } by {
+    entry_compares(problem, entry, first.colors, origin)
+  }
+
+  // A new entry stands for no cord that was listed before.
+  prove every setup: List<Color> {
+    if before.lists(setup) and looks_the_same(problem.surface, first.colors, setup) {
+      before.lists(first.colors)
+    }
+  } by {
+    if before.entries.first_where(entry => looks_the_same(problem.surface, entry.setup, setup))
+        is some(entry) {
+      cord.sameness_is_mutual(problem.surface, first.colors, setup)
+      cord.sameness_carries_over(problem.surface, entry.setup, setup, first.colors)
+    }
+  }
+
+  prove every setup: List<Color> {
+    if before.lists(setup) { after.lists(setup) }
+  }
+
   unfold misses_nothing(before, queue, alignments)
+}
+
+proof fn stopping_misses_nothing(
+  found: Ranking,
+  first: Partial,
+  rest: [Partial],
+  queue: [Partial],
+  alignments: [Costs],
+  origins: [Place],
+) {
+  require misses_nothing(found, queue, alignments), is_first_of(first, rest, queue)
+  require first.best_score >= fix_weight(found.problem), alignments.size == origins.size
+  require every at, origin in origins { are_costs_at(alignments[at], found.problem, origin) }
+  claim misses_nothing(found, [], alignments)
+
+  prove every at, costs in alignments {
+    every setup: List<Color> {
+      if found.problem.allows(setup) { not leads_to(queue, setup, at, costs) }
+    }
+  } by {
+    prove are_costs_at(costs, found.problem, origins[at])
+  }
 }
 
 proof fn extending_misses_nothing(
@@ -191,10 +327,11 @@ proof fn alignments_are_enough(
 
   claim every setup: List<Color> {
     every place: Place {
-      if problem.allows(setup) and not found.lists(setup) {
-        queue.size > 0 and every entry in found.entries {
-          entry.fit.mismatches
-            <= problem.sketch.differences(surface, setup, place.step, place.spiral)
+      if problem.allows(setup) {
+        (found.lists(setup) or queue.size > 0) and every entry in found.entries {
+          if is_rival(found, entry, setup) {
+            entry.fit.score() <= problem.sketch.score_at(surface, setup, place)
+          }
         }
       }
     }
@@ -210,30 +347,25 @@ proof fn alignments_are_enough(
       shift = Way { steps: place.step - origin.step, spirals: place.spiral - origin.spiral }
       shifted = cord.shifted_setup(surface, setup, shift)
       cord.shifted_setup_is_within_stock(surface, setup, problem.stock, shift)
+      cord.shifted_setup_keeps_fixes(surface, setup, problem.fixed, shift)
       prove every entry in found.entries {
-        not cord.looks_the_same(surface, entry.setup, shifted)
+        looks_the_same(surface, entry.setup, shifted) == looks_the_same(surface, entry.setup, setup)
       } by {
         cord.shifted_setup_looks_the_same(surface, entry.setup, setup, shift)
       }
 
-      prove every cell in problem.sketch.cells {
-        cell.differs(surface, shifted, origin.step, origin.spiral)
-          == cell.differs(surface, setup, place.step, place.spiral)
-      } by {
-        way = surface.way_to(cell.row, cell.column)
-        cord.shifted_setup_has_stitch(
-          surface,
-          setup,
-          shift,
-          origin.step + way.steps,
-          origin.spiral + way.spirals,
-        )
-      }
-
-      prove problem.sketch.differences(surface, shifted, origin.step, origin.spiral)
-        == problem.sketch.differences(surface, setup, place.step, place.spiral)
+      prove found.lists(shifted) == found.lists(setup)
+      problem.sketch.shifted_setup_scores_the_same(surface, setup, origin, place)
+      prove problem.allows(shifted)
       prove total_cost(alignments[at], shifted)
-        == problem.sketch.differences(surface, shifted, origin.step, origin.spiral)
+        == cost_of_score(problem, problem.sketch.score_at(surface, shifted, origin))
+      prove every entry in found.entries {
+        if is_rival(found, entry, shifted) {
+          entry.fit.score() <= problem.sketch.score_at(surface, shifted, origin)
+        }
+      } by {
+        entry_compares(problem, entry, shifted, origin)
+      }
     }
   }
 }
