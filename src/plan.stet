@@ -273,11 +273,6 @@ fn Draft.own_setup(self, start: Disk, fixed: [Color?], background: Color?) -> Li
   if @rows is not none { return none }
   var setup = List<Color>()
   for thread, chosen in fixed {
-    invariant every other in 0..@yarns.size {
-      background == other
-        or setup.count(used => used == other) == fixed[..thread].count(each => each == other)
-    }
-
     color = (chosen else background) else fail PlanError {
       line: none,
       message: "there's no sketch, and the thread in slot {slot_number(start.slots[thread])} has no color: \"fix\" or \"background\" would also do",

@@ -198,7 +198,6 @@ proof fn reordering_keeps_counts(order: [Int], is_counted: fn(Int) -> Bool) {
 
   last = order.size - 1
   if last >= 0 {
-    prove order.has(last)
     if order.find_where(thread => thread == last) is some(at) {
       rest = order.without(at)
       reordering_keeps_counts(rest, is_counted)
@@ -276,7 +275,6 @@ pub proof fn shifted_setup_keeps_fixes(
     if surface.steps.find_where(threads => threads.any(each => each == thread)) is some(step) {
       if surface.steps[step].find_where(each => each == thread) is some(spiral) {
         prove surface.thread_of(step, spiral) == thread
-        surface.tag_is_kept(fixed, shift.steps, shift.spirals, Way { steps: step, spirals: spiral })
       }
     }
   }
@@ -319,5 +317,4 @@ pub proof fn shifted_setup_looks_the_same(
   any_shift_will_do(surface, setup, shifted, shift.steps, shift.spirals)
   sameness_is_mutual(surface, setup, shifted)
   sameness_carries_over(surface, other, setup, shifted)
-  sameness_carries_over(surface, other, shifted, setup)
 }

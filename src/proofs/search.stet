@@ -36,6 +36,7 @@ spec fn cost_of_score(problem: Problem, score: (Int, Int)) -> Int {
   score.0 * mismatch_weight(problem) + score.1
 }
 
+// These are `mismatch_cost` and `broken_fix_cost`, in arithmetic that can't overflow.
 spec fn mismatch_weight(problem: Problem) -> Int { problem.surface.thread_count + 1 }
 
 spec fn fix_weight(problem: Problem) -> Int {
@@ -209,6 +210,7 @@ proof fn entry_compares(problem: Problem, entry: Entry, setup: [Color], origin: 
   claim (entry.fit.score() <= score)
     == (cost_of_entry(problem, entry) <= cost_of_score(problem, score))
 
+  // There are never enough strays to cost as much as a mismatch.
   costs_keep_order(problem, (entry.fit.mismatches, entry.fit.strays), score)
 }
 
@@ -243,8 +245,6 @@ proof fn listing_misses_nothing(
 
   prove every entry in after.entries {
     if entry.setup == first.colors { cost_of_entry(problem, entry) <= first.best_score }
-  } by {
-    entry_compares(problem, entry, first.colors, origin)
   }
 
   // A new entry stands for no cord that was listed before.
@@ -279,14 +279,6 @@ proof fn stopping_misses_nothing(
   require first.best_score >= fix_weight(found.problem), alignments.size == origins.size
   require every at, origin in origins { are_costs_at(alignments[at], found.problem, origin) }
   claim misses_nothing(found, [], alignments)
-
-  prove every at, costs in alignments {
-    every setup: List<Color> {
-      if found.problem.allows(setup) { not leads_to(queue, setup, at, costs) }
-    }
-  } by {
-    prove are_costs_at(costs, found.problem, origins[at])
-  }
 }
 
 proof fn extending_misses_nothing(
@@ -354,9 +346,7 @@ proof fn alignments_are_enough(
         cord.shifted_setup_looks_the_same(surface, entry.setup, setup, shift)
       }
 
-      prove found.lists(shifted) == found.lists(setup)
       problem.sketch.shifted_setup_scores_the_same(surface, setup, origin, place)
-      prove problem.allows(shifted)
       prove total_cost(alignments[at], shifted)
         == cost_of_score(problem, problem.sketch.score_at(surface, shifted, origin))
       prove every entry in found.entries {

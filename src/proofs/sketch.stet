@@ -30,10 +30,6 @@ pub proof fn Sketch.shifted_setup_scores_the_same(
 
   claim @score_at(surface, shifted, origin) == @score_at(surface, setup, place)
 
-  prove every thread in 0..setup.size {
-    shifted.get(thread) == setup.get(cord.replacement(surface, shift, thread))
-  }
-
   prove every cell in @cells {
     cell.thread(surface, place) == cord.replacement(surface, shift, cell.thread(surface, origin))
   } by {
@@ -47,8 +43,6 @@ pub proof fn Sketch.shifted_setup_scores_the_same(
       == cell.differs(surface, setup, place.step, place.spiral)
   }
 
-  prove @differences(surface, shifted, origin.step, origin.spiral)
-    == @differences(surface, setup, place.step, place.spiral)
   prove every thread in 0..setup.size {
     @is_stray(surface, shifted, origin, thread)
       == @is_stray(surface, setup, place, cord.replacement(surface, shift, thread))
@@ -62,5 +56,4 @@ pub proof fn Sketch.shifted_setup_scores_the_same(
   }
 
   cord.replacing_keeps_counts(surface, shift, thread => @is_stray(surface, setup, place, thread))
-  prove @stray_count(surface, shifted, origin) == @stray_count(surface, setup, place)
 }

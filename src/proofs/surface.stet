@@ -43,12 +43,6 @@ pub proof fn Surface.symmetry_keeps_pairs(self, steps: Int, spirals: Int, a: Way
     == @thread_of(b.steps + steps, b.spirals + spirals)
 }
 
-pub proof fn Surface.tag_is_kept(self, tags: [Tag], steps: Int, spirals: Int, way: Way) {
-  require @keeps_tags(tags, steps, spirals)
-  claim tags.get(@thread_of(way.steps + steps, way.spirals + spirals))
-    == tags.get(@thread_of(way.steps, way.spirals))
-}
-
 proof fn Surface.symmetries_repeat(
   self,
   tags: [Tag],
