@@ -50,3 +50,5 @@ None.
   time can grow with its square. So thousands of setups take seconds, a repeat of millions of
   stitches takes about a minute or more, and a far longer one runs until memory is gone. A thousand
   threads in dozens of colors take minutes at least.
+- A fix can multiply the search's time and memory by about the number of threads, or by more if the
+  pattern takes long to repeat, since the same cord is then found at many alignments.

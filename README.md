@@ -2,7 +2,8 @@
 
 Give it the moves of a kumihimo braid, the threads that you have and a small sketch. It finds the
 starting colors whose cords come closest to the sketch, prints them, and saves an SVG sheet that
-shows each starting disk beside its cord.
+shows each starting disk beside its cord. You can also choose a background or some threads' colors,
+or see the cord of a setup of your own.
 
     stet build -o tmp/cordplan
     tmp/cordplan examples/flowers.plan tmp/flowers.svg --top 2
@@ -59,6 +60,8 @@ G P Y P G
 | `turn N` | Turns the disk counterclockwise by N slots, or clockwise if N is negative. |
 | `around N` | Optional. The cord has N stitches around, up to 1,000. The default is half the threads. |
 | `color SYMBOL COUNT COLOR [NAME]` | You have COUNT threads of COLOR, such as `#c8372d` or `navy`. SYMBOL is a letter or a digit. |
+| `background SYMBOL` | Optional. The color for the rest of the cord. |
+| `fix SYMBOL SLOT…` | Optional, and there may be several. The threads that start in these slots get this color. |
 | `sketch` | The rest of the file is the sketch, with a symbol for each stitch and `.` for any color. |
 
 **Slots** are counted clockwise from the top of the disk as you hold it. After a `turn`, slot 1 is
@@ -96,6 +99,86 @@ Spaces are ignored, so indent those rows to see it. The sketch can be no wider t
 around. It's tried at every stitch of the cord, and a setup's score is the number of stitches that
 differ where it fits best. Setups that make the same cord, rolled or slid along, are shown once.
 
+## Deciding the rest of the cord
+
+`background` and `fix` lines may stand anywhere above `sketch`. These examples all use the braid
+above.
+
+**A background** makes the rest of the cord count. A *stray* is a thread of any other color that
+makes none of the stitches under the sketch's colored cells, and a `.` isn't a colored cell. Setups
+rank by mismatches and then by strays, both counted where the sketch fits best. If you have too few
+threads of the background, other colors fill in. On the sheet, a small ring marks each stitch of a
+stray. Here's the end of examples/dot.plan, and what `--top 2` prints:
+
+```
+color R 8 #c8372d red
+color W 16 #ffffff white
+background W
+
+sketch
+. W W
+ W R W
+. W W
+```
+```
+16 threads, 8 stitches around the cord, 7 in the sketch
+
+Setup 1: 0 mismatches, 0 strays
+  R red (1 of 8): 8
+  W white (15 of 16): 1 4 5 9 12 13 16 17 20 21 24 25 28 29 32
+
+Setup 2: 0 mismatches, 1 stray
+  R red (2 of 8): 8 32
+  W white (14 of 16): 1 4 5 9 12 13 16 17 20 21 24 25 28 29
+```
+
+**A fix** chooses the color of some threads, by their slots in `threads`. They come out of your
+counts, and mismatch or stray like any others. The sketch is still tried at every alignment, and each
+cord is shown by a setup that keeps your fixes, with the fewest strays of those that make it. On the
+sheet, a padlock marks each fixed thread. This is examples/daisy.plan, with `--top 1`:
+
+```
+color P 6 #f2a7bd pink
+color Y 2 #f6c945 yellow
+color G 10 #2f6b4f green
+background G
+fix Y 1
+
+sketch
+. P P
+ P Y P
+. P P
+```
+```
+16 threads, 8 stitches around the cord, 7 in the sketch
+
+Setup 1: 0 mismatches, 0 strays
+  P pink (6 of 6): 4 5 12 13 16 32
+  Y yellow (1 of 2): 1
+  G green (9 of 10): 8 9 17 20 21 24 25 28 29
+```
+
+**With no `sketch` line,** you get your own setup, whatever `--top` says: the fixed threads, and the
+background on all the others. Every thread needs a color, and you need enough threads of each. This
+is examples/own.plan:
+
+```
+color R 4 #c8372d red
+color K 2 #1d1b1a black
+color W 12 #ffffff white
+background W
+fix R 1 4 17 20
+fix K 8
+```
+```
+16 threads, 8 stitches around the cord
+
+Your setup
+  R red (4 of 4): 1 4 17 20
+  K black (1 of 2): 8
+  W white (11 of 12): 5 9 12 13 16 21 24 25 28 29 32
+```
+
 ## What's proved and what's tested
 
 The numbers in brackets are the rules in NOTES.md. The proofs cover every plan, but only runs that
@@ -115,23 +198,27 @@ Proved:
   have the same stitches and opposite hands, unless the hand came from a move straight across. [8, 9]
 - Stitches lie on a left-handed surface as the mirror image of a right-handed one, for the
   scores. [9]
-- Every ranked setup gives each thread one color, and uses no more of a color than you have. [2, 3]
-- A setup's score is the count of mismatched stitches at one alignment, and no alignment anywhere on
-  the cord has fewer. The claim finds the stitch under each cell by walking from one stitch to the
-  next, and shares no code with the count. [4]
-- The ranking is in order of score, and no better setup is left out. A cord that your threads can
-  make is missing only if the ranking is already as long as was asked, and no setup in it has more
-  mismatches than that cord. [5]
-- No cord in the ranking is another one rolled or slid along. [6]
-- The search is given `--top` and the counts that were read from the plan, and the text and the sheet
-  are given that plan and its ranking. The list of slots for a color has just the threads of that
-  color.
+- Every ranked setup, and your own, gives each thread one color, keeps every fix, and uses no more of
+  a color than you have. [2, 3]
+- A setup's mismatches and strays are the exact counts at one and the same alignment. No alignment
+  anywhere on the cord has fewer mismatches, or as many and fewer strays. The claim finds the stitch
+  under each cell by walking from one stitch to the next, and shares no code with the counts. [4]
+- The ranking is in order of mismatches and then strays, and no better setup is left out. A cord
+  that your threads and fixes allow is missing only if the ranking is already as long as was asked,
+  and no setup in it scores worse than any allowed setup of that cord. [5]
+- No cord in the ranking is another one rolled or slid along, and no allowed setup that makes it
+  scores better than the one that's ranked. [6]
+- The search is given `--top` and the counts, fixes and background that were read from the plan, and
+  the text and the sheet are given that plan and its ranking, or no ranking for your own setup. The
+  list of slots for a color has just the threads of that color.
 - Nothing but the sheet is saved, and only once the plan is accepted and is found to be another
   file. A run that gets to its end without an error has saved it.
 
 Only tested:
-- Reading the plan and the command line, which includes handing the moves, `around` and the sketch
-  to the proved code. The exit codes, and that the sheet is saved under the name that you gave.
+- Reading the plan and the command line, which includes handing the moves, `around`, the sketch, the
+  background and each fix's threads and color to the proved code, and which lines are refused. That
+  a plan with no sketch shows your own setup, with the background on the threads that aren't fixed.
+  The exit codes, and that the sheet is saved under the name that you gave.
 - That moves are refused just when one fails in some repeat, or a thread never crosses. About 10,000
   short plans on five slots are compared with braiding them, and some with very long repeats are
   tried too.
@@ -139,14 +226,17 @@ Only tested:
   begins with the same move, and that mirroring a plan's lines mirrors its real slots. Generated
   braids of one to four spirals are turned, reordered and mirrored, and their hands and stitches are
   compared. [8, 9]
-- The order of setups with the same score, in which free threads get the colors listed first.
+- The order of setups with the same score, in which free threads get the colors listed first, and
+  which of a cord's equally good rotations is shown.
 - The printed text and the pictures. A separate program loads each disk as it's drawn, braids it,
   and compares the result with both previews and the score, for either hand. It also checks the
-  disk's numbers and symbols, the counts of threads to cut, which stitches are crossed out, and that
-  nothing is cut off, going by an estimate of the text's width. [7, 10]
+  disk's numbers and symbols, the counts of threads to cut, which stitches are crossed out or
+  ringed, which threads have a padlock, what the heading explains, and that nothing is cut off, going
+  by an estimate of the text's width. [7, 10]
 - That a crash never leaves half an SVG file.
 
-The search is also compared with trying every setup, on small surfaces and the 8-thread round braid.
+The search is also compared with trying every setup, on small surfaces and the 8-thread round braid,
+with and without a background and fixes.
 Each claim is beside its code, and the longer arguments are in src/proofs/.
 
 The surface is a simplified one, and the previews haven't been compared with real cords.
