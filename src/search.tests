@@ -164,6 +164,7 @@ fn SmallProblem.problem(self, fix_count: Int) -> Problem {
 }
 
 test "the ranking is the model's, on any small surface" (small: SmallProblem, wanted: Wanted) {
+  set_time_limit(120s)
   expect_same_as_model(small.problem(each(0, 1, 2, 4)), wanted)
 }
 
