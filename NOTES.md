@@ -1,24 +1,32 @@
 # Notes
 
 ## Open questions
-None.
+- Should a swapped setup be shown even if it changes a fixed thread, or needs more threads than I
+  have? The ticket on `swap` doesn't say that rule 3 gives way, so for now it's left out. That matters
+  most for my own setup, where every color but the background is fixed, so that only the background
+  and an unused color can be swapped.
+- Should it be shown even if its cord is already there, as when two equal stripes trade places, or
+  the setup has neither color? The ticket doesn't say that rule 6 gives way, so for now it's left out.
 
 ## Rules that must always hold
 1. A move never puts two threads in one slot, and no thread is lost.
 2. Each thread keeps one color along the whole cord.
-3. Every setup that's shown, my own too, keeps every fix, and needs no more threads of a color than
-   I have.
+3. Every setup that's shown, my own and swapped ones too, keeps every fix, and needs no more threads
+   of a color than I have.
 4. A setup's score is the exact number of stitches that differ from my sketch, and then of strays,
    both at one alignment. No alignment is better, and no saving in strays outweighs one mismatch.
-5. The best setups come first, and no allowed setup whose cord is left out beats one that's shown.
-6. I'm never shown the same cord twice, rolled or slid along. It's shown by an allowed setup with the
-   fewest strays of those that make it.
+5. The best setups come first, and no allowed setup whose cord is left out beats one that's ranked.
+6. I'm never shown the same cord twice, rolled or slid along, even by a swap. A ranked cord is shown by
+   an allowed setup with the fewest strays of those that make it.
 7. If I load the disk as it's drawn and make my moves, I get the cord that's drawn beside it.
 8. If every cross is evenly spaced, how I turn the disk between crosses never changes the cord, so
    long as the same threads move between the same real slots.
 9. If every cross is evenly spaced, mirrored moves on a mirrored setup give the mirror-image cord,
    unless the hand came from a move straight across.
 10. The cord that's drawn is the one that was scored, for either hand.
+11. The ranked setups, their scores and their order are just what they'd be without a `swap` line. A
+    swapped setup isn't ranked, and has no score.
+12. In a swapped setup, each thread of the two colors has the other one, and no other thread changes.
 
 ## Other rules
 - Turning the starting disk doesn't always give the same cord, rolled or slid along, and then both
@@ -35,8 +43,9 @@ None.
 - If fewer different cords can be made than `--top` asks for, all of them are shown.
 - A plan is refused if a move fails in any repeat, however late, or if a thread never crosses.
 - A plan is refused if its colors add up to fewer threads than the braid needs. A count may be 0.
-  If a `fix` or `background` line is at fault too, or a thread of my own setup has no color, I'm told
-  that instead.
+  If a `fix`, `background` or `swap` line is at fault too, or a thread of my own setup has no color,
+  I'm told that instead.
+- If a swap is left out for several reasons, I'm told one: a fix, or else my counts, or else the cord.
 - A `sketch` line with no rows is refused, even if `fix` and `background` color every thread.
 - `around` has to be a multiple of the number of moves in a `cross`. The default is rounded up to one.
 - `slots` comes before `threads`, and there may be several `threads` lines.
