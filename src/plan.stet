@@ -13,9 +13,18 @@ const max_drawn = 1000
 // One of the braider's colors. `symbol` stands for it in the sketch.
 pub data Yarn { symbol: Char, count: Size, shade: colors.Color, name: Text }
 
+// Two colors that trade places, in the order that the braider wrote them.
+pub data Swap { first: Color, second: Color }
+
 // A plan with no "sketch" line has its `own_setup`, which is shown in place of a search. Its
 // problem's sketch has no rows and no background, so nothing mismatches or strays.
-pub data Plan { start: Disk, yarns: List<Yarn>, problem: Problem, own_setup: List<Color>? }
+pub data Plan {
+  start: Disk,
+  yarns: List<Yarn>,
+  problem: Problem,
+  own_setup: List<Color>?,
+  swap: Swap?,
+}
 
 pub data PlanError { line: Int?, message: Text }
 
@@ -35,6 +44,7 @@ data Draft {
   yarns: List<Yarn> = [],
   background: Numbered<Text>? = none,  // a symbol, whose color may be on a later line
   fixes: List<Numbered<Fix>> = [],
+  swap: Numbered<(Text, Text)>? = none,      // two symbols, whose colors may be on later lines
   rows: List<Numbered<List<Char>>>? = none,  // none until the line "sketch"
 }
 
@@ -85,6 +95,16 @@ fn parse_fix(words: [Str]) -> Fix {
   }
 
   Fix { symbol, slots: words[1..].map(word => parse_slot(word)) }
+}
+
+fn parse_swap(words: [Str]) -> (Text, Text) {
+  [first, second] = words
+    else fail Mistake { message: "expected two colors' symbols, as in: swap R W" }
+  if first == second {
+    fail Mistake { message: "\"{first}\" can't be swapped with itself" }
+  }
+
+  (first, second)
 }
 
 fn parse_yarn(words: [Str]) -> Yarn {
@@ -156,7 +176,10 @@ fn Draft.read_line(edit self, line: Int, text: Str) {
       line,
       value: parse_background(rest),
     }
-    "slots" | "around" | "background" => fail Mistake { message: "\"{keyword}\" is given twice" }
+    "swap" if @swap is none => @swap = Numbered { line, value: parse_swap(rest) }
+    "slots" | "around" | "background" | "swap" => fail Mistake {
+      message: "\"{keyword}\" is given twice",
+    }
     "threads" => @add_threads(rest)
     "cross" => @actions.push(Numbered { line, value: :cross(parse_moves(rest)) })
     "slide" => @actions.push(Numbered { line, value: :slide(parse_moves(rest)) })
@@ -166,7 +189,7 @@ fn Draft.read_line(edit self, line: Int, text: Str) {
     "sketch" if rest.is_empty() => @rows = []
     "sketch" => fail Mistake { message: "the sketch's rows go on the lines below \"sketch\"" }
     else => fail Mistake {
-      message: "expected slots, threads, cross, slide, turn, around, color, background, fix or sketch, not \"{keyword}\"",
+      message: "expected slots, threads, cross, slide, turn, around, color, background, fix, swap or sketch, not \"{keyword}\"",
     }
   }
 }
@@ -204,6 +227,11 @@ fn Draft.color_for(self, symbol: Str, line: Int) -> Color {
 fn Draft.background_color(self) -> Color? {
   Numbered { line, value: symbol } = try @background
   @color_for(symbol, line)
+}
+
+fn Draft.swapped_colors(self) -> Swap? {
+  Numbered { line, value: (first, second) } = try @swap
+  Swap { first: @color_for(first, line), second: @color_for(second, line) }
 }
 
 // `needer` begins the message, and includes its verb.
@@ -326,6 +354,7 @@ fn Draft.finish(self) -> Plan {
   stock = @yarns.map(yarn => yarn.count)
   background = @background_color()
   fixed = @fixed_colors(start)
+  swap = @swapped_colors()
   own_setup = @own_setup(start, fixed, background)
 
   // This comes after the counts above, whose errors can name a line.
@@ -337,7 +366,7 @@ fn Draft.finish(self) -> Plan {
   }
 
   problem = Problem { sketch: @sketch(surface, background), surface, stock, fixed }
-  Plan { start, yarns: @yarns, problem, own_setup }
+  Plan { start, yarns: @yarns, problem, own_setup, swap }
 }
 
 pub fn parse(text: Str) -> Plan {

@@ -150,6 +150,24 @@ test "too many fixed threads are refused at the line that goes over" {
     == "9: the fixes need 5 threads of w, but you have 4"
 }
 
+test "a swap may stand anywhere above the sketch, and changes nothing that's searched" {
+  next = each("slots", "turn", "color w", "sketch")
+  read = parse(valid.replace(next, "swap w R\n{next}"))
+  expect read.swap == Swap { first: 1, second: 0 }
+  expect Plan { ..read, swap: none } == parse(valid)
+}
+
+test "mistakes in the swap" {
+  expect error_adding(each("swap", "swap R", "swap Rw", "swap R w R"))
+    == "9: expected two colors' symbols, as in: swap R W"
+  expect error_adding("swap R R") == `9: "R" can't be swapped with itself`
+  expect error_adding(each("swap R W", "swap W R")) == `9: no color has the symbol "W"`
+  expect error_adding("swap R w\nswap {each("R w", "w R")}") == `10: "swap" is given twice`
+
+  // With 3 of R, the colors don't add up to enough either.
+  expect error_with("color R 6", "swap R W\ncolor R 3") == `6: no color has the symbol "W"`
+}
+
 test "any word in place of another is read or refused, and never panics" (
   position: u8,
   text: Text,
@@ -159,6 +177,7 @@ test "any word in place of another is read or refused, and never panics" (
     valid,
     "background w\nfix R 1 9\n{valid}",
     valid.replace(sketch_lines, "background R\nfix w 1 9"),
+    "swap R w\n{valid}",
   )
   var words = plan_text.replace("\n", " \n ").split(' ').map(word => copy word)
   words[Int(position) % words.size] = each(text, "{number}", "1>{number}")
