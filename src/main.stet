@@ -7,6 +7,7 @@ import ./ranking { Entry }
 import ./report
 import ./search
 import ./sheet
+import ./swap
 
 type Top = Int where it >= 1
 
@@ -30,7 +31,7 @@ claim never uses files except [files.read, io.save]
 
 // What's printed and drawn is the plan just as it was read, and the search's ranking for it. A
 // plan that has its own setup has no ranking.
-claim before report.text(wanted, entries) { is_ranking_for(wanted, entries) }
+claim before report.text(wanted, entries, _) { is_ranking_for(wanted, entries) }
 claim before sheet.svg(wanted, entries) { is_ranking_for(wanted, entries) }
 
 spec fn is_ranking_for(wanted: Plan, entries: [Entry]) -> Bool {
@@ -76,8 +77,9 @@ fn run(options: Options) {
     []
   }
 
+  swaps = swap.outcomes(wanted, entries)
   io.save(svg_path, sheet.svg(wanted, entries)) catch e { fail Failure.write_failed("{e}") }
-  io.with_stdout(add => add(report.text(wanted, entries))) catch e {
+  io.with_stdout(add => add(report.text(wanted, entries, swaps))) catch e {
     fail Failure.write_failed("the output is incomplete: {e}")
   }
 }

@@ -2,6 +2,7 @@
 import ./cord { Color }
 import ./plan { Plan, slot_number }
 import ./ranking { Entry }
+import ./swap { Outcome }
 
 pub const own_title = "Your setup"
 
@@ -9,6 +10,29 @@ pub fn title(plan: Plan, rank: Int, entry: Entry) -> Text {
   start = "Setup {rank}: {entry.fit.mismatches.with_noun("mismatch", "mismatches")}"
   if plan.problem.sketch.background is none { return start }
   "{start}, {entry.fit.strays.with_noun("stray", "strays")}"
+}
+
+// The title of the swapped setup that follows the one at `index`, or else why it's left out.
+pub fn swap_title(plan: Plan, index: Size, outcome: Outcome) -> Text {
+  pair = plan.swap else panic("only a plan with a swap has outcomes")
+  symbols = "{plan.yarns[pair.first].symbol} and {plan.yarns[pair.second].symbol}"
+  is_own = plan.own_setup is not none
+  :left_out(obstacle) = outcome else {
+    name = if is_own { copy own_title } else { "Setup {index + 1}" }
+    return "{name} with {symbols} swapped"
+  }
+
+  reason = match obstacle {
+    :fixed(thread) => "change the fixed thread in slot {slot_number(plan.start.slots[thread])}"
+    :too_few(color, needed) => {
+      yarn = plan.yarns[color]
+      "need {needed.with_noun("thread", "threads")} of {yarn.symbol}, but you have {yarn.count}"
+    }
+    :same_cord(_) if is_own => "make the same cord as your setup"
+    :same_cord(other) => "make the same cord as setup {other + 1}"
+  }
+
+  "No swap of {symbols}: it would {reason}"
 }
 
 pub fn summary(plan: Plan) -> Text {
@@ -46,11 +70,22 @@ fn paragraph(plan: Plan, heading: Str, setup: [Color]) -> Text {
   output
 }
 
-pub fn text(plan: Plan, entries: [Entry]) -> Text {
+fn swap_paragraph(plan: Plan, swaps: [Outcome], index: Size) -> Text {
+  if plan.swap is none { return "" }
+  heading = swap_title(plan, index, swaps[index])
+  if swaps[index] is :shown(setup) { paragraph(plan, heading, setup) } else { "\n{heading}\n" }
+}
+
+pub fn text(plan: Plan, entries: [Entry], swaps: [Outcome]) -> Text {
   var output = "{summary(plan)}\n"
-  if plan.own_setup is some(setup) { output.add(paragraph(plan, own_title, setup)) }
+  if plan.own_setup is some(setup) {
+    output.add(paragraph(plan, own_title, setup))
+    output.add(swap_paragraph(plan, swaps, 0))
+  }
+
   for index, entry in entries {
     output.add(paragraph(plan, title(plan, index + 1, entry), entry.setup))
+    output.add(swap_paragraph(plan, swaps, index))
   }
 
   output
