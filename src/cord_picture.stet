@@ -30,7 +30,7 @@ pub const gradients: Html = """
   """
 
 // A setup's cord, seen with the sketch's top left corner on the stitch at `origin`.
-pub data View { setup: [Color], origin: Place }
+pub data View { setup: [Color], origin: Place, is_scored: Bool }
 
 data Point { x: F64, y: F64 }
 data Stitch { place: Place, shade: colors.Color }
@@ -222,8 +222,8 @@ fn Window.ring(self, stitch: Stitch) -> Html {
 
 fn place_of(plan: Plan, cell: Cell) -> Place { cell.place(plan.problem.surface, corner_of_sketch) }
 
-// The whole surface laid flat, with a border around the sketch, a cross on each mismatch and a ring
-// on each stitch of a stray.
+// The whole surface laid flat. If it's scored, it has a border around the sketch, a cross on each
+// mismatch and a ring on each stitch of a stray.
 pub fn unrolled(plan: Plan, view: View) -> Figure {
   around = F64(plan.problem.surface.around())
   least = Window.of_sketch(plan)
@@ -232,6 +232,10 @@ pub fn unrolled(plan: Plan, view: View) -> Figure {
 
   stitches = window.stitches(plan, view)
   var shapes = stitches.map(stitch => window.flat_stitch(stitch))
+  if not view.is_scored {
+    return frame("unrolled", window.width, window.length, shapes)
+  }
+
   shapes += window.bordered(cells.map(cell => stitch_at(plan, view, place_of(plan, cell))))
   for cell in cells {
     if cell.is_mismatched(plan.problem.surface, view.setup, view.origin) {

@@ -32,7 +32,7 @@ claim never uses files except [files.read, io.save]
 // What's printed and drawn is the plan just as it was read, and the search's ranking for it. A
 // plan that has its own setup has no ranking.
 claim before report.text(wanted, entries, _) { is_ranking_for(wanted, entries) }
-claim before sheet.svg(wanted, entries) { is_ranking_for(wanted, entries) }
+claim before sheet.svg(wanted, entries, _) { is_ranking_for(wanted, entries) }
 
 spec fn is_ranking_for(wanted: Plan, entries: [Entry]) -> Bool {
   (any plan.parse(_) returned parsed { identical(parsed, wanted) })
@@ -59,7 +59,7 @@ fn locate(path: Path, error: PlanError) -> Text {
 fn run(options: Options) {
   claim before search.best_setups(_, count) { count == options.top }
   claim before io.save(_, contents) {
-    any sheet.svg(_, _) returned svg { contents == svg.bytes }
+    any sheet.svg(_, _, _) returned svg { contents == svg.bytes }
   }
 
   claim if succeeds { io.save returned _ }
@@ -78,7 +78,7 @@ fn run(options: Options) {
   }
 
   swaps = swap.outcomes(wanted, entries)
-  io.save(svg_path, sheet.svg(wanted, entries)) catch e { fail Failure.write_failed("{e}") }
+  io.save(svg_path, sheet.svg(wanted, entries, swaps)) catch e { fail Failure.write_failed("{e}") }
   io.with_stdout(add => add(report.text(wanted, entries, swaps))) catch e {
     fail Failure.write_failed("the output is incomplete: {e}")
   }

@@ -8,6 +8,7 @@ import ./plan { Plan, Yarn }
 import ./ranking { Entry }
 import ./report
 import ./surface { Place }
+import ./swap { Outcome }
 
 const padding = 20.0
 
@@ -46,6 +47,20 @@ fn card_contents(plan: Plan, title: Str, view: View) -> Figure {
   column([label(title, 18.0, "bold"), row(pictures, 30.0)], 10.0)
 }
 
+// A setup's card and its swap's. If the swap is left out, the one card ends with the reason.
+fn with_swap(plan: Plan, title: Str, view: View, swaps: [Outcome], index: Size) -> List<Figure> {
+  original = card_contents(plan, title, view)
+  if plan.swap is none { return [original] }
+  swap_title = report.swap_title(plan, index, swaps[index])
+  match swaps[index] {
+    :shown(setup) => {
+      swapped = View { setup, origin: view.origin, is_scored: false }
+      [original, card_contents(plan, swap_title, swapped)]
+    }
+    :left_out(_) => [column([original, label(swap_title, 13.0)], 10.0)]
+  }
+}
+
 fn card(contents: Figure, inner_width: F64) -> Figure {
   width = inner_width + 2.0 * padding
   height = contents.height + 2.0 * padding
@@ -72,6 +87,10 @@ fn legend(plan: Plan) -> List<Text> {
       )
       lines.push("and makes no stitch inside the border.")
     }
+
+    if plan.swap is not none {
+      lines.push("A swapped setup has no score, so nothing is marked on its cord.")
+    }
   }
 
   if plan.problem.fixed.any(color => color is not none) {
@@ -92,16 +111,16 @@ fn heading(plan: Plan) -> Figure {
   row([cord_picture.wanted(plan).captioned("sketch"), words], 30.0)
 }
 
-pub fn svg(plan: Plan, entries: [Entry]) -> Text {
+pub fn svg(plan: Plan, entries: [Entry], swaps: [Outcome]) -> Text {
   var contents = List<Figure>()
   if plan.own_setup is some(setup) {
-    view = View { setup, origin: Place { step: 0, spiral: 0 } }
-    contents.push(card_contents(plan, report.own_title, view))
+    view = View { setup, origin: Place { step: 0, spiral: 0 }, is_scored: false }
+    contents.append(with_swap(plan, report.own_title, view, swaps, 0))
   }
 
   for index, entry in entries {
-    view = View { setup: entry.setup, origin: entry.fit.origin }
-    contents.push(card_contents(plan, report.title(plan, index + 1, entry), view))
+    view = View { setup: entry.setup, origin: entry.fit.origin, is_scored: true }
+    contents.append(with_swap(plan, report.title(plan, index + 1, entry), view, swaps, index))
   }
 
   var card_width = 0.0

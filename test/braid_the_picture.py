@@ -71,6 +71,7 @@ class Plan:
         self.background = given.get("background", [None])[0]
         self.fixed = {int(slot): words[1]
                       for words in self.lines if words[0] == "fix" for slot in words[2:]}
+        self.swap = given.get("swap")
         self.hand = self.find_hand()
 
     def work(self, start):
@@ -134,6 +135,11 @@ class Plan:
             sum(steps[(k + step) % len(steps)][(j + spiral) % self.spirals] != color
                 for step, spiral, color in stitches)
             for k in range(len(steps)) for j in range(self.spirals))
+
+    def is_same_cord(self, disk, other):
+        stitches = [(step, spiral, color) for step, colors in enumerate(self.braid(other))
+                    for spiral, color in enumerate(colors)]
+        return self.differences(self.braid(disk), stitches) == 0
 
     def placements(self, stitches):
         """Yields the starting slots of the threads that make these stitches, at each alignment."""
@@ -273,6 +279,7 @@ def check_legend(plan, sheet):
     assert ("× marks" in text) == bool(plan.rows)
     assert ("ring marks" in text) == bool(plan.rows and plan.background)
     assert ("padlock marks" in text) == bool(plan.fixed)
+    assert ("A swapped setup" in text) == bool(plan.rows and plan.swap)
 
 
 def text_width(text, font_size):
@@ -308,11 +315,16 @@ def check_inside(frame, points):
         assert 0 <= x <= width and 0 <= y <= height, f"{x}, {y} is outside {width} by {height}"
 
 
+def is_swapped(card):
+    return card.find(".//{*}text").text.endswith(" swapped")
+
+
 def check_nothing_is_cut_off(plan, sheet):
     check_inside(sheet.getroot(), extremes(sheet.getroot()))
     for card in named(sheet, "setup"):
         check_inside(card.find("{*}rect"), extremes(card))
-    for picture in named(sheet, "sketch") + named(sheet, "unrolled"):
+    bordered = [named(card, "unrolled")[0] for card in named(sheet, "setup") if not is_swapped(card)]
+    for picture in named(sheet, "sketch") + bordered:
         for stitch in named(picture, "stitch")[::-1][:len(plan.sketched())]:
             check_inside(picture, corners(stitch))
 
@@ -328,6 +340,56 @@ def differences_from_sketch(plan, seen):
     stitches, cells = plan.locate(seen), plan.sketched()
     assert shape(stitches) == shape(cells)
     return sum(stitch[2] != cell[2] for stitch, cell in zip(stitches, cells))
+
+
+def reasons_to_leave_out(plan, disk, originals):
+    """Yields each way to say which rule a swapped disk breaks."""
+    for slot in plan.threads:
+        if plan.fixed.get(slot, disk[slot]) != disk[slot]:
+            yield f"change the fixed thread in slot {slot}"
+    for symbol, count in plan.stock.items():
+        if (needed := list(disk.values()).count(symbol)) > count:
+            yield f"need {needed} thread{'s' * (needed != 1)} of {symbol}, but you have {count}"
+    for name, original in originals.items():
+        if plan.is_same_cord(original, disk):
+            yield f"make the same cord as {name.lower()}"
+
+
+def check_same_stretch(plan, card, above, trade):
+    """Both previews have the stitches of the card above, in the other colors, and nothing else."""
+    for name, marked_count in ("cord", 0), ("unrolled", len(plan.sketched())):
+        [picture], [original] = named(card, name), named(above, name)
+        stitches = [(x, y, trade.get(color, color)) for x, y, color in marks(plan, original)]
+        assert list(marks(plan, picture)) == stitches[:len(stitches) - marked_count]
+        assert picture.attrib == original.attrib
+    [unrolled] = named(card, "unrolled")
+    assert list(unrolled) == named(unrolled, "stitch")
+
+
+def check_swaps(plan, cards, paragraphs):
+    """Each setup is followed by its swap if that keeps the rules, and otherwise by the reason."""
+    first, second = plan.swap
+    trade = {first: second, second: first}
+    originals = {paragraph.splitlines()[0].split(":")[0]: printed_disk(paragraph)
+                 for paragraph in paragraphs[::2]}
+    cards = iter(cards)
+    for (name, original), paragraph in zip(originals.items(), paragraphs[1::2], strict=True):
+        above = next(cards)
+        disk = {slot: trade.get(symbol, symbol) for slot, symbol in original.items()}
+        if reason := next(reasons_to_leave_out(plan, disk, originals), None):
+            assert paragraph.strip() == f"No swap of {first} and {second}: it would {reason}"
+            assert paragraph.strip() in above.itertext()
+            outcomes.add(reason.split()[0])
+        else:
+            assert paragraph.startswith(f"{name} with {first} and {second} swapped\n")
+            assert printed_disk(paragraph) == disk
+            check_same_stretch(plan, next(cards), above, trade)
+            outcomes.add("shown")
+
+
+def printed_disk(paragraph):
+    return {int(slot): line.split()[0]
+            for line in paragraph.splitlines()[1:] for slot in line.split(":")[1].split()}
 
 
 def mirrored(text):
@@ -348,23 +410,27 @@ def check(path):
     printed = subprocess.check_output([os.environ["PROGRAM"], path, "out.svg", "-n", "12"], text=True)
     sheet = ElementTree.parse("out.svg")
     cards, paragraphs = named(sheet, "setup"), printed.split("\n\n")[1:]
+    setup_count = len(paragraphs)
+    if plan.swap:
+        check_swaps(plan, cards, paragraphs)
+        setup_count //= 2
+        paragraphs = [paragraph for paragraph in paragraphs if not paragraph.startswith("No swap")]
     assert len(cards) == len(paragraphs)
     check_nothing_is_cut_off(plan, sheet)
     check_legend(plan, sheet)
     if plan.rows:
-        assert len(cards) > 1
+        assert setup_count > 1
         [sketch] = named(sheet, "sketch")
         assert differences_from_sketch(plan, flat_marks(plan, sketch)) == 0
     else:
-        assert len(cards) == 1
+        assert setup_count == 1
         assert not re.search("sketch|mismatch|stray", Path("out.svg").read_text())
     for card, paragraph in zip(cards, paragraphs):
-        title, *colors = paragraph.splitlines()
+        title = paragraph.splitlines()[0]
         disk = load_disk(plan, card)
         assert sorted(disk) == sorted(plan.threads)
         assert not Counter(disk.values()) - plan.stock
-        assert disk == {int(slot): line.split()[0]
-                        for line in colors for slot in line.split(":")[1].split()}
+        assert disk == printed_disk(paragraph)
         check_labels(plan, card, disk)
         check_padlocks(plan, card, disk)
         check_threads_to_cut(plan, card, disk)
@@ -376,7 +442,7 @@ def check(path):
             assert plan.differences(steps, plan.locate(seen)) == 0
 
         assert title in card.itertext()
-        if not plan.rows:
+        if not plan.rows or is_swapped(card):
             continue
         score, stray_count = plan.score(disk)
         numbers = [int(number) for number in re.findall(r"\d+", title)[1:]]
@@ -400,8 +466,18 @@ plans["irregular-fixed"] = "fix B 7\n" + plans["irregular-background"]
 plans["irregular-own"] = "fix A 7 2\nfix C 1 4 5" + IRREGULAR.split("sketch")[0]
 plans["three-spirals-background"] = "background B\nfix A 36 5" + THREE_SPIRALS
 plans["plain"] = plans["dot"].split("\nsketch")[0]
+plans["spiral-swap"] = "swap W N\n" + plans["spiral"]
+plans["dot-swap"] = "swap R W\n" + plans["dot"]
+plans["daisy-swap"] = "swap G P\n" + plans["daisy"].replace("color P 6", "color P 9")
+plans["irregular-swap"] = "swap A B" + IRREGULAR
+plans["irregular-fixed-swap"] = "swap C B\n" + plans["irregular-fixed"]
+plans["three-spirals-swap"] = "swap B C\nfix A 36 5" + THREE_SPIRALS
+plans["own-swap"] = "swap W T\ncolor T 14 #008080 teal\n" + plans["own"]
+plans["own-fixed-swap"] = "swap R W\n" + plans["own"]
 plans |= {f"{name}-mirrored": mirrored(text) for name, text in plans.items()}
+outcomes = set()
 for name, text in plans.items():
     print(name)
     Path(f"{name}.plan").write_text(text)
     check(Path(f"{name}.plan"))
+assert outcomes == {"shown", "change", "need", "make"}, "some outcome of a swap wasn't tried"
