@@ -7,7 +7,7 @@ import ./ranking { Entry }
 import ./report
 import ./search
 import ./sheet
-import ./swap
+import ./swap { Outcome }
 
 type Top = Int where it >= 1
 
@@ -43,6 +43,16 @@ spec fn is_ranking_for(wanted: Plan, entries: [Entry]) -> Bool {
         identical(best.problem, wanted.problem) and best.entries == entries
       }
     }
+}
+
+// So are the swaps for that plan and that ranking.
+claim before report.text(wanted, entries, swaps) { are_swaps_for(wanted, entries, swaps) }
+claim before sheet.svg(wanted, entries, swaps) { are_swaps_for(wanted, entries, swaps) }
+
+spec fn are_swaps_for(wanted: Plan, entries: [Entry], swaps: [Outcome]) -> Bool {
+  any swap.outcomes(given, ranked) returned found {
+    identical(given, wanted) and ranked == entries and found == swaps
+  }
 }
 
 // A Text is the message for the user.

@@ -380,6 +380,11 @@ pub fn parse(text: Str) -> Plan {
   // Her own setup keeps her fixes, and keeps to her counts.
   claim if succeeds and result.own_setup is some(setup) { result.problem.allows(setup) }
 
+  // The colors to swap are two of hers.
+  claim if succeeds and result.swap is some(swap) {
+    swap.first < result.yarns.size and swap.second < result.yarns.size
+  }
+
   var draft = Draft {}
   for index, line in text.lines() {
     (content, _) = line.cut_text("//")
