@@ -56,3 +56,8 @@ timeout 60 "$PROGRAM" large.plan large.svg --top 2 > out
 printf 'background A\nfix B 1\n' | cat - large.plan > fixed.plan
 timeout 60 "$PROGRAM" fixed.plan large.svg --top 2 > out
 [ "$(grep -c '^Setup' out)" = 2 ]
+
+# Each swapped cord is compared with every ranked one, at each of those 250,000 alignments.
+printf 'swap A B\n' | cat - large.plan > swap.plan
+timeout 60 "$PROGRAM" swap.plan large.svg --top 2 > out
+[ "$(grep -c 'with A and B swapped$' out)" = 2 ]
