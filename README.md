@@ -3,7 +3,7 @@
 Give it the moves of a kumihimo braid, the threads that you have and a small sketch. It finds the
 starting colors whose cords come closest to the sketch, prints them, and saves an SVG sheet that
 shows each starting disk beside its cord. You can also choose a background or some threads' colors,
-or see the cord of a setup of your own.
+see the cord of a setup of your own, or compare each setup with two of its colors swapped.
 
     stet build -o tmp/cordplan
     tmp/cordplan examples/flowers.plan tmp/flowers.svg --top 2
@@ -62,6 +62,7 @@ G P Y P G
 | `color SYMBOL COUNT COLOR [NAME]` | You have COUNT threads of COLOR, such as `#c8372d` or `navy`. SYMBOL is a letter or a digit. |
 | `background SYMBOL` | Optional. The color for the rest of the cord. |
 | `fix SYMBOL SLOT…` | Optional, and there may be several. The threads that start in these slots get this color. |
+| `swap SYMBOL SYMBOL` | Optional. Shows each setup again with these two colors swapped. |
 | `sketch` | The rest of the file is the sketch, with a symbol for each stitch and `.` for any color. |
 
 **Slots** are counted clockwise from the top of the disk as you hold it. After a `turn`, slot 1 is
@@ -179,6 +180,46 @@ Your setup
   W white (11 of 12): 5 9 12 13 16 21 24 25 28 29 32
 ```
 
+## Swapping two colors
+
+A `swap` line may stand anywhere above `sketch`. Right after each setup, your own too, you get it
+again with the two colors swapped. That one is only there to compare with, so it isn't ranked, has no
+score, and doesn't count toward `--top`. Its card on the sheet shows the same stretch of cord as the
+card above, with no border, crosses or rings. This is examples/swap.plan, with `--top 1`:
+
+```
+color R 16 #c8372d red
+color W 16 #ffffff white
+background W
+swap R W
+
+sketch
+. W W
+ W R W
+. W W
+```
+```
+16 threads, 8 stitches around the cord, 7 in the sketch
+
+Setup 1: 0 mismatches, 0 strays
+  R red (1 of 16): 8
+  W white (15 of 16): 1 4 5 9 12 13 16 17 20 21 24 25 28 29 32
+
+Setup 1 with R and W swapped
+  R red (15 of 16): 1 4 5 9 12 13 16 17 20 21 24 25 28 29 32
+  W white (1 of 16): 8
+```
+
+**A swapped setup is left out** if it would change a fixed thread, need more threads than you have,
+or make the same cord as a ranked setup or your own. Then one of these lines is printed in its place,
+and at the foot of the setup's card:
+
+```
+No swap of R and W: it would change the fixed thread in slot 1
+No swap of R and W: it would need 15 threads of R, but you have 8
+No swap of R and W: it would make the same cord as setup 3
+```
+
 ## What's proved and what's tested
 
 The numbers in brackets are the rules in NOTES.md. The proofs cover every plan, but only runs that
@@ -208,6 +249,11 @@ Proved:
   and no setup in it scores worse than any allowed setup of that cord. [5]
 - No cord in the ranking is another one rolled or slid along, and no allowed setup that makes it
   scores better than the one that's ranked. [6]
+- In a swapped setup, each thread of the two colors has the other one, and no other thread
+  changes. [12]
+- A swapped setup is handed to the text and the sheet just if it keeps every fix, uses no more of a
+  color than you have, and makes another cord than each ranked setup, or than your own. No two of
+  them make the same cord. [3, 6]
 - The search is given `--top` and the counts, fixes and background that were read from the plan, and
   the text and the sheet are given that plan and its ranking, or no ranking for your own setup. The
   list of slots for a color has just the threads of that color.
@@ -216,9 +262,11 @@ Proved:
 
 Only tested:
 - Reading the plan and the command line, which includes handing the moves, `around`, the sketch, the
-  background and each fix's threads and color to the proved code, and which lines are refused. That
-  a plan with no sketch shows your own setup, with the background on the threads that aren't fixed.
-  The exit codes, and that the sheet is saved under the name that you gave.
+  background, each fix's threads and color, and the swap's colors to the proved code, and which lines
+  are refused. That a plan with no sketch shows your own setup, with the background on the threads
+  that aren't fixed. The exit codes, and that the sheet is saved under the name that you gave.
+- That a `swap` line changes nothing that the search is given, so the ranking is the same without
+  it. [11]
 - That moves are refused just when one fails in some repeat, or a thread never crosses. About 10,000
   short plans on five slots are compared with braiding them, and some with very long repeats are
   tried too.
@@ -233,6 +281,8 @@ Only tested:
   disk's numbers and symbols, the counts of threads to cut, which stitches are crossed out or
   ringed, which threads have a padlock, what the heading explains, and that nothing is cut off, going
   by an estimate of the text's width. [7, 10]
+- That each swap is printed and drawn right after its setup, on the same stretch of cord and with no
+  marks, or else that the right reason is given. The same program checks those.
 - That a crash never leaves half an SVG file.
 
 The search is also compared with trying every setup, on small surfaces and the 8-thread round braid,
