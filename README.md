@@ -222,8 +222,11 @@ No swap of R and W: it would make the same cord as setup 3
 
 ## What's proved and what's tested
 
-The numbers in brackets are the rules in NOTES.md. The proofs cover every plan, but only runs that
-finish. That the program finishes, and doesn't stop on an internal error, is only tested.
+What's proved holds for every plan, as the program has read it. Reading your plan, and printing and
+drawing the setups, are only tested. It's also only tested that the program finishes, and doesn't
+stop on an internal error.
+
+The numbers in brackets are the rules in NOTES.md. A rule that's in both lists is partly proved.
 
 Proved:
 - No two threads are ever in one slot. A move carries just its own thread, and neither a move nor a
@@ -237,36 +240,32 @@ Proved:
 - If two evenly spaced braids' crosses move the same threads between the same real slots, listed in
   the same order, they have the same hand and the same stitches. If the slots are mirrored, they
   have the same stitches and opposite hands, unless the hand came from a move straight across. [8, 9]
-- Stitches lie on a left-handed surface as the mirror image of a right-handed one, for the
-  scores. [9]
+- A left-handed cord is scored as the mirror image of a right-handed one. [9]
 - Every ranked setup, and your own, gives each thread one color, keeps every fix, and uses no more of
   a color than you have. [2, 3]
-- A setup's mismatches and strays are the exact counts at one and the same alignment. No alignment
-  anywhere on the cord has fewer mismatches, or as many and fewer strays. The claim finds the stitch
-  under each cell by walking from one stitch to the next, and shares no code with the counts. [4]
-- The ranking is in order of mismatches and then strays, and no better setup is left out. A cord
-  that your threads and fixes allow is missing only if the ranking is already as long as was asked,
-  and no setup in it scores worse than any allowed setup of that cord. [5]
+- A ranked setup's mismatches and strays are the exact counts at one and the same alignment. No
+  alignment anywhere on the cord has fewer mismatches, or as many and fewer strays. [4]
+- The ranking is in order of mismatches and then strays, and has at most `--top` setups. A cord that
+  your threads and fixes allow is left out only if the ranking is full, and that cord beats none of
+  those in it. [5]
 - No cord in the ranking is another one rolled or slid along, and no allowed setup that makes it
   scores better than the one that's ranked. [6]
 - In a swapped setup, each thread of the two colors has the other one, and no other thread
   changes. [12]
-- A swapped setup is handed to the text and the sheet just if it keeps every fix, uses no more of a
-  color than you have, and makes another cord than each ranked setup, or than your own. No two of
-  them make the same cord. [3, 6]
-- The search is given `--top` and the counts, fixes and background that were read from the plan, and
-  the text and the sheet are given that plan and its ranking, or no ranking for your own setup. The
-  list of slots for a color has just the threads of that color.
-- Nothing but the sheet is saved, and only once the plan is accepted and is found to be another
-  file. A run that gets to its end without an error has saved it.
+- A swapped setup is left out if it breaks a fix, needs more threads than you have, or makes the same
+  cord as a ranked setup or your own, and for no other reason. No two swapped setups make the same
+  cord. [3, 6]
+- That ranking and those swaps are the ones that are passed on to be printed and drawn.
+- Nothing but the sheet is saved, and only after checking that the plan is accepted and that the
+  sheet won't replace it. A run that gets to its end without an error has saved the sheet.
 
 Only tested:
-- Reading the plan and the command line, which includes handing the moves, `around`, the sketch, the
-  background, each fix's threads and color, and the swap's colors to the proved code, and which lines
-  are refused. That a plan with no sketch shows your own setup, with the background on the threads
-  that aren't fixed. The exit codes, and that the sheet is saved under the name that you gave.
-- That a `swap` line changes nothing that the search is given, so the ranking is the same without
-  it. [11]
+- That your moves, `around`, counts, sketch, background, fixes, swap and `--top` reach the proved
+  code as you wrote them, and which lines are refused.
+- That a plan with no sketch shows your own setup, with the background on the threads that aren't
+  fixed.
+- The exit codes, and that the sheet is saved under the name that you gave.
+- That the ranking is the same with and without a `swap` line. [11]
 - That moves are refused just when one fails in some repeat, or a thread never crosses. About 10,000
   short plans on five slots are compared with braiding them, and some with very long repeats are
   tried too.
@@ -276,11 +275,11 @@ Only tested:
   compared. [8, 9]
 - The order of setups with the same score, in which free threads get the colors listed first, and
   which of a cord's equally good rotations is shown.
-- The printed text and the pictures. A separate program loads each disk as it's drawn, braids it,
-  and compares the result with both previews and the score, for either hand. It also checks the
-  disk's numbers and symbols, the counts of threads to cut, which stitches are crossed out or
-  ringed, which threads have a padlock, what the heading explains, and that nothing is cut off, going
-  by an estimate of the text's width. [7, 10]
+- The printed text, including the slots to load, and the pictures. A separate program loads each disk
+  as it's drawn, braids it, and compares the result with both previews and the score, for either
+  hand. It also checks the disk's numbers and symbols, the counts of threads to cut, which stitches
+  are crossed out or ringed, which threads have a padlock, what the heading explains, and that
+  nothing is cut off, going by an estimate of the text's width. [7, 10]
 - That each swap is printed and drawn right after its setup, on the same stretch of cord and with no
   marks, or else that the right reason is given. The same program checks those.
 - That a crash never leaves half an SVG file.
