@@ -1,12 +1,7 @@
 # Notes
 
 ## Open questions
-- Should a swapped setup be shown even if it changes a fixed thread, or needs more threads than I
-  have? The ticket on `swap` doesn't say that rule 3 gives way, so for now it's left out. That matters
-  most for my own setup, where every color but the background is fixed, so that only the background
-  and an unused color can be swapped.
-- Should it be shown even if its cord is already there, as when two equal stripes trade places, or
-  the setup has neither color? The ticket doesn't say that rule 6 gives way, so for now it's left out.
+None.
 
 ## Rules that must always hold
 1. A move never puts two threads in one slot, and no thread is lost.
