@@ -764,3 +764,49 @@ test "a swap line adds a paragraph after each setup, and changes no other" (
     }
   })
 }
+
+const daisy = """
+  slots 32
+  threads 32 1  4 5  8 9  12 13  16 17  20 21  24 25  28 29
+  cross 1>15 17>31
+  slide 32>1 31>32 16>17 15>16
+  turn 4
+  color P 6 #f2a7bd pink
+  color Y 2 #f6c945 yellow
+  color G 10 #2f6b4f leaf green
+  background G
+  fix Y 1
+  sketch
+  . P P
+   P Y P
+  . P P
+
+  """
+
+const best_daisy = """
+  16 threads, 8 stitches around the cord, 7 in the sketch
+
+  Setup 1: 0 mismatches, 0 strays
+    P pink (6 of 6): 4 5 12 13 16 32
+    Y yellow (1 of 2): 1
+    G leaf green (9 of 10): 8 9 17 20 21 24 25 28 29
+
+  """
+
+fn refusal_to_replace(name: Str) -> CommandResult {
+  CommandResult {
+    exit_code: 2,
+    stderr: "cordplan: {name} wasn't replaced, since it isn't empty and its name doesn't end in .svg\n",
+  }
+}
+
+test "a second plan isn't replaced by the sheet, but an old sheet is" with scenarios {
+  with_tool(() => {
+    write_file("b.plan", daisy)
+    write_file("OLD.SVG", "an old sheet\n")
+    expect run_command("spiral.plan b.plan") == refusal_to_replace("b.plan")
+    expect read_file("b.plan") == daisy
+    expect run_command("b.plan OLD.SVG --top 1") == CommandResult { stdout: best_daisy }
+    expect read_file("OLD.SVG")?.starts_with("<svg") == true
+  })
+}
