@@ -27,6 +27,16 @@ claim before io.save(target) {
     and plan.parse(text) returned _
 }
 
+// A file is replaced only if its name ends in .svg, or it had nothing to lose once the sheet was
+// ready. An earlier look won't do, since the search can take minutes.
+claim before io.save(target) {
+  target.display().lower_ascii().ends_with(".svg") or after sheet.svg(_, _, _) returned _ {
+    any io.stat(path) returned found {
+      path == target and if found is some(file) { file.kind != :file or file.size == 0 }
+    }
+  }
+}
+
 claim never uses files except [files.read, io.save]
 
 // What's printed and drawn is the plan just as it was read, and the search's ranking for it. A
