@@ -22,6 +22,8 @@ None.
 11. The ranked setups, their scores and their order are just what they'd be without a `swap` line. A
     swapped setup isn't ranked, and has no score.
 12. In a swapped setup, each thread of the two colors has the other one, and no other thread changes.
+13. A run never changes an ordinary file that has something in it, unless the name that I gave ends in
+    `.svg`.
 
 ## Other rules
 - Turning the starting disk doesn't always give the same cord, rolled or slid along, and then both
@@ -48,7 +50,12 @@ None.
 - Colors with different symbols count as different, even if they look the same.
 - Previews have the end that was braided first at the top. They show one stretch of the cord, and a
   stray is counted even if it has no stitch there.
-- An existing SVG file is replaced, unless it's the plan itself. A refused plan leaves it alone.
+- A refused plan leaves an existing sheet alone. If the file mustn't be replaced, I'm told that before
+  any mistake in the plan.
+- A link counts by the name that I gave, and by the file that it leads to. So `/dev/stdout` is refused
+  if it leads to an ordinary file that has something in it.
+- An empty file, or the missing one that a link leads to, is looked at just before the save. What
+  another program writes there during the save itself is lost.
 - There's no limit on `--top`, or on how long the pattern takes to repeat, which it does once the
   threads are home and the spirals are back on their first moves. Memory grows with each, and the
   time can grow with its square. So thousands of setups take seconds, a repeat of millions of

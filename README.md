@@ -23,8 +23,11 @@ Setup 2: 1 mismatch
 ```
 
 The numbers are the slots to load. `--top` is 5 unless you give it. The exit code is 1 for a mistake
-in the plan, 2 for a wrong command line or a plan that can't be read, and 3 if the output can't be
-written.
+in the plan, 2 for a wrong command line, a plan that can't be read or a file that mustn't be
+replaced, and 3 if the output can't be written.
+
+The sheet replaces an ordinary file only if that's empty, or the name that you gave ends in `.svg`,
+in capitals or not. It never replaces the plan itself. A new file may have any name.
 
 ## Writing a plan
 
@@ -258,6 +261,8 @@ Proved:
 - That ranking and those swaps are the ones that are passed on to be printed and drawn.
 - Nothing but the sheet is saved, and only after checking that the plan is accepted and that the
   sheet won't replace it. A run that gets to its end without an error has saved the sheet.
+- Unless the name ends in `.svg`, the sheet is saved only under a free name, or after a look, once the
+  search is over, has found no ordinary file with anything in it. [13]
 
 Only tested:
 - That your moves, `around`, counts, sketch, background, fixes, swap and `--top` reach the proved
@@ -265,6 +270,7 @@ Only tested:
 - That a plan with no sketch shows your own setup, with the background on the threads that aren't
   fixed.
 - The exit codes, and that the sheet is saved under the name that you gave.
+- That a file which another program or run creates during the save is kept. [13]
 - That the ranking is the same with and without a `swap` line. [11]
 - That moves are refused just when one fails in some repeat, or a thread never crosses. About 10,000
   short plans on five slots are compared with braiding them, and some with very long repeats are

@@ -21,7 +21,10 @@ data Options {
 Options is cli.Cli { plan as "PLAN", svg as "SVG", top as "-n --top N" }
 
 // Nothing is saved over the plan, or for a plan that was refused.
-claim before io.save(target) {
+claim before io.save(target) { is_for_accepted_plan(target) }
+claim before io.save_new(target) { is_for_accepted_plan(target) }
+
+spec fn is_for_accepted_plan(target: Path) -> Bool {
   last io.read_text(source) returned text
     and io.is_same_file(source, target) returned false
     and plan.parse(text) returned _
@@ -37,7 +40,7 @@ claim before io.save(target) {
   }
 }
 
-claim never uses files except [files.read, io.save]
+claim never uses files except [files.read, io.save, io.save_new]
 
 // What's printed and drawn is the plan just as it was read, and the search's ranking for it. A
 // plan that has its own setup has no ranking.
@@ -66,7 +69,12 @@ spec fn are_swaps_for(wanted: Plan, entries: [Entry], swaps: [Outcome]) -> Bool 
 }
 
 // A Text is the message for the user.
-type Failure = bad_plan(Text) | read_failed(Text) | same_file | write_failed(Text)
+type Failure =
+  | bad_plan(Text)
+  | read_failed(Text)
+  | same_file
+  | would_lose(Text)
+  | write_failed(Text)
 
 fn locate(path: Path, error: PlanError) -> Text {
   if error.line is some(line) {
@@ -76,19 +84,48 @@ fn locate(path: Path, error: PlanError) -> Text {
   }
 }
 
-fn run(options: Options) {
-  claim before search.best_setups(_, count) { count == options.top }
-  claim before io.save(_, contents) {
-    any sheet.svg(_, _, _) returned svg { contents == svg.bytes }
+fn has_svg_name(path: Path) -> Bool { path.display().lower_ascii().ends_with(".svg") }
+
+fn check_replaceable(path: Path) {
+  if has_svg_name(path) { return }
+  found = io.stat(path) catch e { fail Failure.write_failed("{e}") }
+  if found is some(file) and file.kind == :file and file.size != 0 {
+    fail Failure.would_lose(
+      "{path} wasn't replaced, since it isn't empty and its name doesn't end in .svg"
+    )
+  }
+}
+
+// Something else may have written the file during the search, so it's checked again. A free name is
+// taken in one step, since even then another program could get there first.
+fn save_sheet(path: Path, svg: Str) {
+  if not has_svg_name(path) and not io.exists(path) {
+    {
+      io.save_new(path, svg)
+      return
+    } catch io.Error { reason: :exists, .. } {}
   }
 
-  claim if succeeds { io.save returned _ }
+  check_replaceable(path)
+  io.save(path, svg)
+}
+
+spec fn is_sheet(contents: [u8]) -> Bool {
+  any sheet.svg(_, _, _) returned svg { contents == svg.bytes }
+}
+
+fn run(options: Options) {
+  claim before search.best_setups(_, count) { count == options.top }
+  claim before io.save(_, contents) { is_sheet(contents) }
+  claim before io.save_new(_, contents) { is_sheet(contents) }
+  claim if succeeds { io.save returned _ or io.save_new returned _ }
 
   path = options.plan.path()
   text = io.read_text(path) catch e { fail Failure.read_failed("{e}") }
   svg_path = options.svg.path()
   would_replace_plan = io.is_same_file(path, svg_path) catch e { fail Failure.write_failed("{e}") }
   if would_replace_plan { fail Failure.same_file }
+  check_replaceable(svg_path)
 
   wanted = plan.parse(text) catch e { fail Failure.bad_plan(locate(path, e)) }
   entries: List<Entry> = if wanted.own_setup is none {
@@ -98,7 +135,10 @@ fn run(options: Options) {
   }
 
   swaps = swap.outcomes(wanted, entries)
-  io.save(svg_path, sheet.svg(wanted, entries, swaps)) catch e { fail Failure.write_failed("{e}") }
+  save_sheet(svg_path, sheet.svg(wanted, entries, swaps)) catch io.Error(e) {
+    fail Failure.write_failed("{e}")
+  }
+
   io.with_stdout(add => add(report.text(wanted, entries, swaps))) catch e {
     fail Failure.write_failed("the output is incomplete: {e}")
   }
@@ -113,7 +153,7 @@ fn main() -> u8 {
   run(options) catch failure {
     return match failure {
       :bad_plan(message) => report_error(1, message)
-      :read_failed(message) => report_error(2, message)
+      :read_failed(message) | :would_lose(message) => report_error(2, message)
       :same_file => report_error(2, "the SVG file would replace the plan")
       :write_failed(message) => report_error(3, message)
     }

@@ -91,7 +91,7 @@ test "an SVG that can't be saved exits with 3" with scenarios {
 test "whatever fails, the SVG is the old one or the whole new one" with scenarios {
   with_tool(() => {
     write_file("out.svg", "old")
-    check_all_or_nothing("spiral.plan out.svg --top 1")
+    check_all_or_nothing("spiral.plan {each("out.svg", "new")} --top 1")
   })
 }
 

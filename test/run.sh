@@ -29,5 +29,32 @@ done
 expect_exit 2 "$PROGRAM" missing out.svg
 expect_text err 'no such file or folder'
 
+# A link counts by its own name, and by what it leads to.
+plan=$examples/daisy.plan
+cp "$plan" kept.plan
+ln kept.plan hard
+ln -s kept.plan soft
+for name in kept.plan hard soft; do
+  expect_exit 2 "$PROGRAM" "$plan" "$name"
+  expect_text err "$name wasn't replaced"
+  cmp "$plan" kept.plan
+done
+
+ln -s made dangling
+expect_exit 0 "$PROGRAM" "$plan" dangling
+expect_text made '<svg'
+ln -s made link.svg
+expect_exit 0 "$PROGRAM" "$plan" link.svg
+
+# Devices are written to, and pipes and folders can't be.
+expect_exit 0 "$PROGRAM" "$plan" /dev/null
+"$PROGRAM" "$plan" /dev/stdout | cat > piped
+expect_text piped '</svg>'
+mkfifo pipe
+mkdir folder
+for name in pipe folder missing/sheet kept.plan/sheet; do
+  expect_exit 3 "$PROGRAM" "$plan" "$name"
+done
+
 expect_exit 0 "$PROGRAM" --help
 expect_text out usage
