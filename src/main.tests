@@ -859,3 +859,18 @@ test "two runs that save under one new name act as if they took turns" with scen
   name = each("out", "out.svg")
   with_tool(() => check_concurrent("spiral.plan {name} --top 1", "spiral.plan {name} --top 2"))
 }
+
+const daisy_rows = ". P P\n P Y P\n. P P\n"
+const stagger_rule = "the second, fourth, sixth... rows sit to the right, so this row can't be indented further than the one above or below it"
+
+test "a daisy with the other rows indented is refused" with scenarios {
+  (rows, message) = each(
+    (" P P .\nP Y P\n P P .\n", "12: {stagger_rule}. A row of dots above it will do"),
+    (". P P\n P Y P\n\n// the lower petals\n  P P .\n", "16: {stagger_rule}"),
+  )
+  expect_refusal(daisy.replace(daisy_rows, rows), "cord.plan:{message}")
+}
+
+test "with a row of dots above it, that daisy gets the usual setup" with scenarios {
+  expect_best_setup(daisy.replace(daisy_rows, ". . .\n P P .\nP Y P\n P P .\n"), best_daisy)
+}
