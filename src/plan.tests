@@ -85,6 +85,40 @@ test "mistakes in the sketch" {
 
 const sketch_lines = "sketch\nR w .\nwwR"
 
+fn with_rows(rows: [Text]) -> Text { valid.replace(sketch_lines, "sketch\n{rows.join("\n")}") }
+
+test "a staggered sketch is refused, or else read as the shape that it has on the page" {
+  (height, shifted_rows, margin) = (each(1..=6), each(0, 1), each(0..3))
+  indents = List.filled_by(height, row => margin + if row % 2 == shifted_rows { 1 } else { 0 })
+  read = parse(with_rows(indents.map(indent => " ".repeat(indent) + "R w R"))) catch _ {
+    expect shifted_rows == 0 and height > 1
+    return
+  }
+
+  // Both are counted in half stitches from the first stitch.
+  for cell in read.problem.sketch.cells {
+    expect 2 * cell.column + cell.row % 2 == 2 * cell.column + indents[cell.row] - indents[0]
+  }
+}
+
+test "indentation is refused at the first odd row that's right of a neighbor, or changes nothing" {
+  (space, between) = each((" ", ""), ("\t", "\n"), (" ", "\n   // a comment"))
+  (height, digits) = (each(1..=5), each(0..243))
+  if digits >= 3.pow(height) { return }
+  indents = List.filled_by(height, row => digits / 3.pow(row) % 3)
+  text = with_rows(indents.map(indent => "{space.repeat(indent)}R w .{between}"))
+  for row in 0..height by 2 {
+    if [row - 1, row + 1].any(other => indents.get(other) is some(less) and less < indents[row]) {
+      error = error_with(valid, text)
+      expect error.starts_with("{10 + row * (1 + between.count("\n"))}: the second, fourth, sixth")
+      expect error.contains("row of dots") == (row == 0)
+      return
+    }
+  }
+
+  expect parse(text) == parse(with_rows(List.filled(height, "Rw.")))
+}
+
 test "with no sketch, the setup is the fixed threads and the background" {
   lines = each(
     "fix w 4 16\nbackground R",
