@@ -46,7 +46,8 @@ None.
 - A `sketch` line with no rows is refused, even if `fix` and `background` color every thread.
 - `around` has to be a multiple of the number of moves in a `cross`. The default is rounded up to one.
 - `slots` comes before `threads`, and there may be several `threads` lines.
-- The sketch's rows all have the same width, and blank lines in it are skipped.
+- The sketch's rows all have the same width. If a row is wrongly indented, I'm told that before any
+  mistake in the sketch's width or symbols.
 - Colors with different symbols count as different, even if they look the same.
 - Previews have the end that was braided first at the top. They show one stretch of the cord, and a
   stray is counted even if it has no stitch there.

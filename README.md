@@ -99,9 +99,14 @@ taken to be right-handed. Each cross's first move adds a stitch to the first spi
 the next one clockwise, and so on.
 
 **The sketch's** rows run along a spiral, and every second row sits half a stitch to the right.
-Spaces are ignored, so indent those rows to see it. The sketch can be no wider than the cord is
-around. It's tried at every stitch of the cord, and a setup's score is the number of stitches that
-differ where it fits best. Setups that make the same cord, rolled or slid along, are shown once.
+Indent those rows to see it. A sketch is refused if its first, third, fifth… row is indented further
+than the row just above or below it, counting each space or tab as one. Blank and comment lines
+aren't rows. Otherwise spaces change nothing. For a shape whose top row sits to the right, put a row
+of dots above it.
+
+The sketch can be no wider than the cord is around. It's tried at every stitch of the cord, and a
+setup's score is the number of stitches that differ where it fits best. Setups that make the same
+cord, rolled or slid along, are shown once.
 
 ## Deciding the rest of the cord
 

@@ -36,6 +36,9 @@ data Numbered<T> { line: Int, value: T }
 // The color and the threads may be given on later lines, so they're looked up at the end.
 data Fix { symbol: Text, slots: List<Slot> }
 
+// A line of the sketch. `indent` is the number of spaces and tabs that it begins with.
+data Row { indent: Size, symbols: List<Char> }
+
 // What the lines have said so far.
 data Draft {
   start: Disk? = none,
@@ -44,8 +47,8 @@ data Draft {
   yarns: List<Yarn> = [],
   background: Numbered<Text>? = none,  // a symbol, whose color may be on a later line
   fixes: List<Numbered<Fix>> = [],
-  swap: Numbered<(Text, Text)>? = none,      // two symbols, whose colors may be on later lines
-  rows: List<Numbered<List<Char>>>? = none,  // none until the line "sketch"
+  swap: Numbered<(Text, Text)>? = none,  // two symbols, whose colors may be on later lines
+  rows: List<Numbered<Row>>? = none,     // none until the line "sketch"
 }
 
 // The braider counts slots from 1.
@@ -136,6 +139,14 @@ fn parse_yarn(words: [Str]) -> Yarn {
   }
 }
 
+fn parse_row(text: Str) -> Row {
+  margin = text[..text.size - text.trim_start().size]
+  Row {
+    indent: margin.bytes.count(byte => byte is ' ' | '\t'),
+    symbols: text.words().list().join("").char_list(),
+  }
+}
+
 fn describe(error: MoveError) -> Text {
   match error {
     :no_thread(slot) => "slot {slot_number(slot)} has no thread to move"
@@ -164,7 +175,7 @@ fn Draft.read_line(edit self, line: Int, text: Str) {
   words = text.words().list()
   keyword = words.first() else return
   if edit @rows is some(rows) {
-    rows.push(Numbered { line, value: words.join("").char_list() })
+    rows.push(Numbered { line, value: parse_row(text) })
     return
   }
 
@@ -316,10 +327,26 @@ fn Draft.own_setup(self, start: Disk, fixed: [Color?], background: Color?) -> Li
   setup
 }
 
+// A sketch that's drawn with the other rows to the right would be read as another shape.
+fn check_stagger(rows: [Numbered<Row>]) {
+  for index in 0..rows.size by 2 {
+    Numbered { line, value: row } = rows[index]
+    neighbors = [rows.get(index - 1), rows.get(index + 1)]
+    if neighbors.any(neighbor => neighbor is some(other) and row.indent > other.value.indent) {
+      advice = if index == 0 { ". A row of dots above it will do" } else { "" }
+      fail PlanError {
+        line,
+        message: "the second, fourth, sixth... rows sit to the right, so this row can't be indented further than the one above or below it{advice}",
+      }
+    }
+  }
+}
+
 fn Draft.sketch(self, surface: Surface, background: Color?) -> Sketch {
   rows = @rows else return Sketch { height: 0, width: 0, cells: [] }
   first = rows.first() else fail PlanError { line: none, message: "the sketch has no rows" }
-  width = first.value.size
+  check_stagger(rows)
+  width = first.value.symbols.size
 
   // A wider sketch would wrap onto itself, and count some stitches twice.
   if width > surface.around() {
@@ -330,7 +357,7 @@ fn Draft.sketch(self, surface: Surface, background: Color?) -> Sketch {
   }
 
   var cells = List<Cell>()
-  for row, Numbered { line, value: symbols } in rows {
+  for row, Numbered { line, value: Row { symbols, .. } } in rows {
     if symbols.size != width {
       fail PlanError {
         line,
