@@ -874,3 +874,11 @@ test "a daisy with the other rows indented is refused" with scenarios {
 test "with a row of dots above it, that daisy gets the usual setup" with scenarios {
   expect_best_setup(daisy.replace(daisy_rows, ". . .\n P P .\nP Y P\n P P .\n"), best_daisy)
 }
+
+test "opposite moves on two cross lines are refused" with scenarios {
+  (lines, line) = each(("cross 1>15\ncross 17>31", 4), ("cross 1>15\nturn 16\ncross 1>15", 5))
+  expect_refusal(
+    daisy.replace("cross 1>15 17>31", lines),
+    "cord.plan:{line}: the second cross starts straight across the disk from the first, and opposite moves belong on one \"cross\" line",
+  )
+}
