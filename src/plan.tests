@@ -1,3 +1,4 @@
+import ./routines { Habits, Routine }
 import ./samples { round_braid, sketch_of }
 
 const valid = """
@@ -61,6 +62,101 @@ test "mistakes in the moves" {
   expect error_with("cross", "slide") == `there's no "cross" line, so no stitch is made`
   expect error_with("turn 4", "turn left") == "5: expected the number of slots to turn by"
   expect error_with("turn 4", "twist 4").starts_with("5: expected slots, threads, cross")
+}
+
+fn moves_text(moves: [Move]) -> Text {
+  moves.map(move => "{move.from + 1}>{move.to + 1}").join(" ")
+}
+
+// The actions are on the lines from 3 on.
+fn plan_for(start: Disk, actions: [Action]) -> Text {
+  threads = start.slots.map(slot => "{slot + 1}").join(" ")
+  lines = actions.map(action => match action {
+    :cross(moves) => "cross {moves_text(moves)}"
+    :slide(moves) => "slide {moves_text(moves)}"
+    :turn(distance) => "turn {distance}"
+  })
+
+  "slots {start.slot_count}\nthreads {threads}\n{lines.join("\n")}\ncolor R 99 red\nbackground R"
+}
+
+// The same moves between the same real slots, with a cross for each. The disk is turned by
+// `distance` for all but the first move of a cross, and then turned back.
+fn one_to_a_line(actions: [Action], slot_count: Size, distance: Int) -> List<Action> {
+  var split = List<Action>()
+  for action in actions {
+    if action is :cross(moves) {
+      split.append([:cross([moves[0]]), :turn(distance)])
+      for move in moves[1..] {
+        split.push(:cross([
+          Move {
+            from: (move.from - distance).floor_mod(slot_count),
+            to: (move.to - distance).floor_mod(slot_count),
+          },
+        ]))
+      }
+
+      split.push(:turn(-distance))
+    } else {
+      split.push(action)
+    }
+  }
+
+  split
+}
+
+test "a braid of opposite moves is never taken for one with a single spiral" (
+  routine: Routine,
+  habits: Habits,
+  distance: i8,
+) {
+  pairs = Routine { ..routine, sector_count: 2 }
+  (start, actions) = (pairs.start(), pairs.actions(habits))
+  expect parse(plan_for(start, actions)).problem.surface.spiral_count == 2
+  expect parse(
+    plan_for(start, one_to_a_line(actions, start.slot_count, distance))
+  ) fails PlanError { .. }
+}
+
+test "single moves are refused just if the second starts opposite the first" (
+  routine: Routine,
+  habits: Habits,
+  distance: i8,
+) {
+  start = routine.start()
+  actions = one_to_a_line(routine.actions(habits), start.slot_count, distance)
+
+  // The numbers that are printed on the rim go round with the disk.
+  var rim = List.filled_by(start.slot_count, slot => slot), made = List<(Int, Int)>()
+  for index, action in actions + actions {
+    if action is :turn(turn) {
+      top = turn.floor_mod(rim.size)
+      rim = rim[top..] + rim[..top]
+    }
+
+    if action is :cross([move]) { made.push((rim[move.from], 3 + index % actions.size)) }
+  }
+
+  ((first, _), (second, line)) = (made[0], made[1])
+  text = plan_for(start, actions)
+  if rim.size % 2 == 0 and second == (first + rim.size / 2) % rim.size {
+    expect error_with(valid, text).starts_with("{line}: the second cross starts straight across")
+  } else {
+    expect parse(text).problem.surface == braid.trace(start, actions, none)
+  }
+}
+
+test "the second cross may be the first one's line again, in the next repeat" {
+  text = "slots 8\nthreads 1\ncross 1>5\nturn {each(4, -4, 12)}\ncolor R 1 red\nbackground R"
+  expect error_with(valid, text).starts_with("3: the second cross starts straight across")
+}
+
+test "a move that fails, or a thread that never crosses, is told before a split cross" {
+  split = valid.replace("1>7 9>15", "1>7\ncross 9>15")
+  expect error_with(valid, split.replace("turn 4", "turn 2"))
+    == "3: in repeat 2, slot 1 has no thread to move"
+  expect error_with(valid, split.replace("turn 4", "turn 8"))
+    == "the thread in slot 4 never crosses, so it isn't braided in"
 }
 
 test "mistakes in the colors" {
