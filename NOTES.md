@@ -39,6 +39,9 @@ None.
   left corner on the earliest stitch.
 - If fewer different cords can be made than `--top` asks for, all of them are shown.
 - A plan is refused if a move fails in any repeat, however late, or if a thread never crosses.
+  I'm told that before I'm told that opposite moves are split.
+- The second cross that's made may be the first one's line again, in the next repeat. So a plan with
+  a single `cross` of one move, which then turns by half the disk, is refused as split.
 - A plan is refused if its colors add up to fewer threads than the braid needs. A count may be 0.
   If a `fix`, `background` or `swap` line is at fault too, or a thread of my own setup has no color,
   I'm told that instead.

@@ -98,6 +98,11 @@ hand came from a move straight across.
 taken to be right-handed. Each cross's first move adds a stitch to the first spiral, its second to
 the next one clockwise, and so on.
 
+**Opposite moves belong on one `cross` line.** A plan is refused if every `cross` has one move, and
+the second cross that's made starts straight across the real disk from the first, counting any turns
+between them. That's the only split that's noticed. Any other, such as three moves on three lines, or
+four on two, is taken as written, and gives a cord with fewer spirals.
+
 **The sketch's** rows run along a spiral, and every second row sits half a stitch to the right.
 Indent those rows to see it. A sketch is refused if its first, third, fifth… row is indented further
 than the row just above or below it, counting each space or tab as one. Blank and comment lines
@@ -277,9 +282,9 @@ Only tested:
 - The exit codes, and that the sheet is saved under the name that you gave.
 - That a file which another program or run creates during the save is kept. [13]
 - That the ranking is the same with and without a `swap` line. [11]
-- That moves are refused just when one fails in some repeat, or a thread never crosses. About 10,000
-  short plans on five slots are compared with braiding them, and some with very long repeats are
-  tried too.
+- That moves are refused just when one fails in some repeat, a thread never crosses, or opposite moves
+  are split as above. About 10,000 short plans on five slots are compared with braiding them, and some
+  with very long repeats are tried too. Generated braids are also written one move to a line.
 - That listing a cross's moves in another order doesn't change an evenly spaced braid's cord, if it
   begins with the same move, and that mirroring a plan's lines mirrors its real slots. Generated
   braids of one to four spirals are turned, reordered and mirrored, and their hands and stitches are

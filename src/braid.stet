@@ -222,3 +222,25 @@ pub fn trace(start: Disk, actions: [Action], around: Count?) -> Surface {
   wanted = around else start.thread_count().ceil_div(2)
   Surface(start.thread_count(), wanted.ceil_div(spiral_count), steps, hand)
 }
+
+// Two opposite moves that are written as two crosses would be traced as one spiral. So if every
+// cross has one move, and the second that's made starts straight across the real disk from the
+// first, this returns the second one's position. It may be made in the next repeat.
+pub fn find_split_cross(start: Disk, actions: [Action]) -> Int? {
+  if actions.any(action => action is :cross(moves) and moves.size != 1) { return none }
+  var disk = copy start, first_start: Slot? = none
+  for _repeat in 1..=2 {
+    for index, action in actions {
+      if action is :turn(distance) { disk.turn(distance) }
+      :cross([move]) = action else continue
+      from = disk.real_slot(move.from)
+      if first_start is some(first) {
+        return if 2 * (from - first).abs() == disk.slot_count { index } else { none }
+      }
+
+      first_start = from
+    }
+  }
+
+  none
+}

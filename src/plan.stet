@@ -378,6 +378,13 @@ fn Draft.finish(self) -> Plan {
   start = @start else fail PlanError { line: none, message: "there's no \"slots\" line" }
   actions = @actions.map(action => action.value)
   surface = braid.trace(start, actions, @around?.value) catch e { fail @explain(e) }
+  if braid.find_split_cross(start, actions) is some(action) {
+    fail PlanError {
+      line: @actions[action].line,
+      message: "the second cross starts straight across the disk from the first, and opposite moves belong on one \"cross\" line",
+    }
+  }
+
   stock = @yarns.map(yarn => yarn.count)
   background = @background_color()
   fixed = @fixed_colors(start)
