@@ -882,3 +882,16 @@ test "opposite moves on two cross lines are refused" with scenarios {
     "cord.plan:{line}: the second cross starts straight across the disk from the first, and opposite moves belong on one \"cross\" line",
   )
 }
+
+test "full-width, no-break and thin spaces count as plain ones" with scenarios {
+  plan_text = daisy
+    .replace("15 17", "15\u{2009}17")
+    .replace("turn 4", "turn\u{3000}4")
+    .replace("leaf green", "leaf\u{a0}green")
+    .replace("sketch", "sketch\u{a0}")
+    .replace(
+      daisy_rows,
+      "\u{a0}\u{a0}.\u{a0}P\u{a0}P\n\u{3000}\n  \u{3000}P\u{3000}Y\u{3000}P\n\u{202f} .\u{a0}P P\u{3000}\n",
+    )
+  expect_best_setup(plan_text, best_daisy)
+}
