@@ -1,3 +1,4 @@
+import random
 import ./routines { Habits, Routine }
 import ./samples { round_braid, sketch_of }
 
@@ -296,6 +297,34 @@ test "mistakes in the swap" {
 
   // With 3 of R, the colors don't add up to enough either.
   expect error_with("color R 6", "swap R W\ncolor R 3") == `6: no color has the symbol "W"`
+}
+
+// Unicode's space separators.
+const spaces = " \u{a0}\u{1680}\u{2000}\u{2001}\u{2002}\u{2003}\u{2004}\u{2005}\u{2006}\u{2007}\u{2008}\u{2009}\u{200a}\u{202f}\u{205f}\u{3000}"
+
+test "the kind of space never changes the plan, or the mistake that's found in it" (seed: u8) {
+  plain = each(
+    valid,
+    " \n around 6 \nbackground w\nfix R 1 9\nswap R w\n{valid}",
+    with_rows(["  R w . ", " ", "   w w R", " // a comment", "  . . R"]),
+    with_rows([" R w .", "w w R"]),
+    with_rows(["R w .", " w w"]),
+    valid.replace("turn 4", "turn left twice"),
+  )
+  var mixed = "", rng = random.new(seed)
+  kinds = spaces.char_list()
+  for c in plain.chars {
+    mixed.push_char(if c == ' ' { kinds[rng.below(kinds.size)] } else { c })
+  }
+
+  expect error_with(valid, mixed) == error_with(valid, plain)
+  read = parse(plain) catch _ { return }
+  expect parse(mixed) == read
+}
+
+test "a line separator or a character with no width isn't a space" {
+  c = each("\u{b}", "\u{85}", "\u{200b}", "\u{2028}", "\u{2029}")
+  expect error_with("turn 4", "turn{c}4").starts_with("5: expected slots, threads, cross")
 }
 
 test "any word in place of another is read or refused, and never panics" (
