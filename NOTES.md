@@ -24,6 +24,7 @@ None.
 12. In a swapped setup, each thread of the two colors has the other one, and no other thread changes.
 13. A run never changes an ordinary file that has something in it, unless the name that I gave ends in
     `.svg`.
+14. Which kind of space I type never changes the answer.
 
 ## Other rules
 - Turning the starting disk doesn't always give the same cord, rolled or slid along, and then both

@@ -68,6 +68,9 @@ G P Y P G
 | `swap SYMBOL SYMBOL` | Optional. Shows each setup again with these two colors swapped. |
 | `sketch` | The rest of the file is the sketch, with a symbol for each stitch and `.` for any color. |
 
+**Spaces** of every kind count as plain ones, in names and indentation too: no-break, full-width and
+Unicode's other space separators.
+
 **Slots** are counted clockwise from the top of the disk as you hold it. After a `turn`, slot 1 is
 whichever slot is now at the top right, whatever is printed beside it. The `cross`, `slide` and
 `turn` lines repeat in order for the whole cord.
@@ -277,6 +280,7 @@ Proved:
 Only tested:
 - That your moves, `around`, counts, sketch, background, fixes, swap and `--top` reach the proved
   code as you wrote them, and which lines are refused.
+- That the kind of space never changes how a plan is read. [14]
 - That a plan with no sketch shows your own setup, with the background on the threads that aren't
   fixed.
 - The exit codes, and that the sheet is saved under the name that you gave.

@@ -1,5 +1,6 @@
 // Reads a plan: the braider's disk, moves, colors and sketch. README.md describes the format.
 import colors
+import unicode
 import ./braid { Action, BraidError }
 import ./cord { Color, is_within_stock }
 import ./disk { Disk, Move, MoveError, Slot }
@@ -403,6 +404,15 @@ fn Draft.finish(self) -> Plan {
   Plan { start, yarns: @yarns, problem, own_setup, swap }
 }
 
+fn with_plain_spaces(text: Str) -> Text {
+  var plain = ""
+  for c in text.chars {
+    plain.push_char(if unicode.category(c) == :space_separator { ' ' } else { c })
+  }
+
+  plain
+}
+
 pub fn parse(text: Str) -> Plan {
   // The search is given the braider's own threads and counts, and there are enough of them.
   claim if succeeds {
@@ -420,7 +430,7 @@ pub fn parse(text: Str) -> Plan {
   }
 
   var draft = Draft {}
-  for index, line in text.lines() {
+  for index, line in with_plain_spaces(text).lines() {
     (content, _) = line.cut_text("//")
     draft.read_line(index + 1, content) catch e {
       fail PlanError { line: index + 1, message: e.message }
