@@ -164,11 +164,16 @@ test "mistakes in the colors" {
   expect error_with("R 6", "R 3") == "the braid needs 8 threads, but the colors add up to 7"
   expect error_with("R 6", "R -1") == `6: "-1" isn't a number of threads`
   expect error_with("w 4", "R 4") == "7: R already stands for another color"
-  expect error_with("w 4", ". 4") == `7: a color's symbol has to be one letter or digit, not "."`
   expect error_with("ivory", "ecru") == `7: "ecru" isn't a color, such as #c8372d or navy`
   expect error_with("ivory", "#fff0") == "7: a thread's color can't be transparent"
   expect error_with("brick", "\u{1b}[2J")
     == "6: the color's name has a character that can't be printed"
+}
+
+test "a wrong symbol is told which letters and digits will do" {
+  symbol = each(".", "ww", "赤", "É", "７")
+  expect error_with("w 4", "{symbol} 4")
+    == "7: a color's symbol has to be one letter or digit from A to Z, a to z, or 0 to 9, not \"{symbol}\""
 }
 
 test "mistakes in the sketch" {
