@@ -62,7 +62,7 @@ G P Y P G
 | `slide FROM>TO…` | Moves along the rim, which make no stitch. |
 | `turn N` | Turns the disk counterclockwise by N slots, or clockwise if N is negative. |
 | `around N` | Optional. The cord has N stitches around, up to 1,000. The default is half the threads. |
-| `color SYMBOL COUNT COLOR [NAME]` | You have COUNT threads of COLOR, such as `#c8372d` or `navy`. SYMBOL is a letter or a digit. |
+| `color SYMBOL COUNT COLOR [NAME]` | You have COUNT threads of COLOR, such as `#c8372d` or `navy`. SYMBOL is one letter or digit from A to Z, a to z, or 0 to 9. |
 | `background SYMBOL` | Optional. The color for the rest of the cord. |
 | `fix SYMBOL SLOT…` | Optional, and there may be several. The threads that start in these slots get this color. |
 | `swap SYMBOL SYMBOL` | Optional. Shows each setup again with these two colors swapped. |

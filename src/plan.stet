@@ -117,7 +117,9 @@ fn parse_yarn(words: [Str]) -> Yarn {
   }
 
   if symbol.size != 1 or not (symbol[0].is_letter() or symbol[0].is_digit()) {
-    fail Mistake { message: "a color's symbol has to be one letter or digit, not \"{symbol}\"" }
+    fail Mistake {
+      message: "a color's symbol has to be one letter or digit from A to Z, a to z, or 0 to 9, not \"{symbol}\"",
+    }
   }
 
   threads = count.to_int() else fail Mistake { message: "\"{count}\" isn't a number of threads" }
