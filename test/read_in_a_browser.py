@@ -1,0 +1,61 @@
+#!/usr/bin/env python3
+"""Asks a browser where it puts each character of the threads to cut."""
+import json
+import os
+import re
+import shutil
+import subprocess
+import sys
+import unicodedata
+from pathlib import Path
+from urllib.parse import unquote
+
+DAISY = (Path(__file__).parent.parent / "examples" / "daisy.plan").read_text()
+
+# Replaces the page with the middle of each character, for every line that ends with "6 of 6".
+MEASURE = """<script>
+const lines = [...document.querySelectorAll("text")].filter(line => line.textContent.endsWith("6 of 6"));
+document.body.textContent = encodeURIComponent(JSON.stringify(lines.map(line => {
+  let at = 0;
+  return [...line.textContent].map(character => {
+    const box = line.getExtentOfChar(at);
+    at += character.length;
+    return [character, box.x + box.width / 2];
+  });
+})));
+</script>"""
+
+
+def sheet_with_pink_named(name):
+    Path("cord.plan").write_text(DAISY.replace("pink", name), encoding="utf-8")
+    printed = subprocess.check_output([os.environ["PROGRAM"], "cord.plan", "cord.svg", "-n", "1"])
+    assert f"\n  P {name} (6 of 6): 4 5 12 13 16 32\n".encode() in printed
+    return Path("cord.svg").read_text(encoding="utf-8")
+
+
+def measure(browser, sheets):
+    """Returns the characters of each sheet's line for pink, and how far right each one is."""
+    page = Path("page.html").absolute()
+    page.write_text(f'<meta charset="utf-8"><body>{"".join(sheets)}{MEASURE}', encoding="utf-8")
+    shown = subprocess.run(
+        [browser, "--headless", "--no-sandbox", "--disable-gpu", "--disable-background-networking",
+         f"--user-data-dir={page.parent}/profile", "--dump-dom", page.as_uri()],
+        capture_output=True, text=True, check=True, timeout=120).stdout
+    lines = json.loads(unquote(re.search("<body>(.*)</body>", shown)[1]))
+    return [[(c, x) for c, x in line if unicodedata.category(c) != "Cf"] for line in lines]
+
+
+def left_to_right(line):
+    return "".join(c for c, _ in sorted(line, key=lambda placed: placed[1]))
+
+
+browser = shutil.which("chromium") or shutil.which("chromium-browser")
+if not browser:
+    Path(os.environ["SKIP_FILE"]).write_text("Chromium isn't installed")
+    sys.exit()
+
+names = ["ורוד"]
+lines = measure(browser, map(sheet_with_pink_named, names))
+for name, line in zip(names, lines, strict=True):
+    assert "".join(c for c, _ in line) == f"{name}: 6 of 6"
+    assert left_to_right(line).endswith(": 6 of 6"), f"{name!a} shows as {left_to_right(line)!a}"
