@@ -49,13 +49,25 @@ def left_to_right(line):
     return "".join(c for c, _ in sorted(line, key=lambda placed: placed[1]))
 
 
+def characters_of_each_kind():
+    """Returns a visible character of each bidirectional class, and of each right-to-left script."""
+    kinds = {}
+    for c in map(chr, range(sys.maxunicode + 1)):
+        if unicodedata.category(c)[0] in "LNPS":
+            direction = unicodedata.bidirectional(c)
+            script = unicodedata.name(c).split()[0] if direction in ("R", "AL", "AN") else None
+            kinds.setdefault((direction, script), c)
+    return kinds.values()
+
+
 browser = shutil.which("chromium") or shutil.which("chromium-browser")
 if not browser:
     Path(os.environ["SKIP_FILE"]).write_text("Chromium isn't installed")
     sys.exit()
 
-names = ["ורוד"]
+names = ["ורוד", "وردي فاتح", "桃色", "pink"] + [
+    form.format(c) for c in characters_of_each_kind() for form in ["{}", "{} 12", "dark {}!"]]
 lines = measure(browser, map(sheet_with_pink_named, names))
-for name, line in zip(names, lines, strict=True):
-    assert "".join(c for c, _ in line) == f"{name}: 6 of 6"
-    assert left_to_right(line).endswith(": 6 of 6"), f"{name!a} shows as {left_to_right(line)!a}"
+assert ["".join(c for c, _ in line) for line in lines] == [f"{name}: 6 of 6" for name in names]
+scrambled = [shown for shown in map(left_to_right, lines) if not shown.endswith(": 6 of 6")]
+assert not scrambled, f"{len(scrambled)} of {len(names)} are scrambled, such as {scrambled[0]!a}"
