@@ -53,6 +53,8 @@ None.
 - The sketch's rows all have the same width. If a row is wrongly indented, I'm told that before any
   mistake in the sketch's width or symbols.
 - Colors with different symbols count as different, even if they look the same.
+- In the threads to cut, a name in any script stands left of its colon and count, and reads in the
+  direction of its own first letter. The printed text has the name with no marks of direction.
 - Previews have the end that was braided first at the top. They show one stretch of the cord, and a
   stray is counted even if it has no stitch there.
 - A refused plan leaves an existing sheet alone. If the file mustn't be replaced, I'm told that before

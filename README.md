@@ -302,6 +302,8 @@ Only tested:
   nothing is cut off, going by an estimate of the text's width. [7, 10]
 - That each swap is printed and drawn right after its setup, on the same stretch of cord and with no
   marks, or else that the right reason is given. The same program checks those.
+- That the threads to cut show the name, the colon and the count from left to right, in any script.
+  Chromium is asked where it puts each character, if it's installed.
 - That a crash never leaves half an SVG file.
 
 The search is also compared with trying every setup, on small surfaces and the 8-thread round braid,

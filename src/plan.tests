@@ -166,7 +166,7 @@ test "mistakes in the colors" {
   expect error_with("w 4", "R 4") == "7: R already stands for another color"
   expect error_with("ivory", "ecru") == `7: "ecru" isn't a color, such as #c8372d or navy`
   expect error_with("ivory", "#fff0") == "7: a thread's color can't be transparent"
-  expect error_with("brick", "\u{1b}[2J")
+  expect error_with("brick", each("\u{1b}[2J", "\u{202e}", "\u{2069}"))
     == "6: the color's name has a character that can't be printed"
 }
 

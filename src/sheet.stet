@@ -12,6 +12,12 @@ import ./swap { Outcome }
 
 const padding = 20.0
 
+// Without these marks, a name that's written from right to left would pull the colon and the count
+// round to its left. Plain ASCII needs none, and a name can't have such marks of its own.
+fn isolated(name: Str) -> Text {
+  if name.is_ascii() { name } else { "\u{2068}{name}\u{2069}" }
+}
+
 fn swatch(yarn: Yarn, used: Size) -> Figure {
   shade = "{yarn.shade}"
   symbol = "{yarn.symbol}"
@@ -24,7 +30,7 @@ fn swatch(yarn: Yarn, used: Size) -> Figure {
       """,
   }
 
-  row([dot, label("{yarn.name}: {used} of {yarn.count}", 13.0)], 8.0)
+  row([dot, label("{isolated(yarn.name)}: {used} of {yarn.count}", 13.0)], 8.0)
 }
 
 fn threads_to_cut(plan: Plan, setup: [Color]) -> Figure {

@@ -226,7 +226,8 @@ def check_labels(plan, card, disk):
 
 def check_threads_to_cut(plan, card, disk):
     used = Counter(disk.values())
-    assert [text for text in card.itertext() if re.search(r": \d+ of \d+$", text)] == [
+    visible = [re.sub("\u2068(.*)\u2069", r"\1", text) for text in card.itertext()]
+    assert [text for text in visible if re.search(r": \d+ of \d+$", text)] == [
         f"{plan.names[symbol]}: {used[symbol]} of {count}"
         for symbol, count in plan.stock.items() if used[symbol]]
 
