@@ -267,7 +267,7 @@ Proved:
 - No cord in the ranking is another one rolled or slid along, and no allowed setup that makes it
   scores better than the one that's ranked. [6]
 - In a swapped setup, each thread of the two colors has the other one, and no other thread
-  changes. [12]
+  changes. [10]
 - A swapped setup is left out if it breaks a fix, needs more threads than you have, or makes the same
   cord as a ranked setup or your own, and for no other reason. No two swapped setups make the same
   cord. [3, 6]
@@ -275,17 +275,17 @@ Proved:
 - Nothing but the sheet is saved, and only after checking that the plan is accepted and that the
   sheet won't replace it. A run that gets to its end without an error has saved the sheet.
 - Unless the name ends in `.svg`, the sheet is saved only under a free name, or after a look, once the
-  search is over, has found no ordinary file with anything in it. [13]
+  search is over, has found no ordinary file with anything in it. [11]
 
 Only tested:
 - That your moves, `around`, counts, sketch, background, fixes, swap and `--top` reach the proved
   code as you wrote them, and which lines are refused.
-- That the kind of space never changes how a plan is read. [14]
+- That the kind of space never changes how a plan is read. [12]
 - That a plan with no sketch shows your own setup, with the background on the threads that aren't
   fixed.
 - The exit codes, and that the sheet is saved under the name that you gave.
-- That a file which another program or run creates during the save is kept. [13]
-- That the ranking is the same with and without a `swap` line. [11]
+- That a file which another program or run creates during the save is kept. [11]
+- That the ranking is the same with and without a `swap` line. [10]
 - That moves are refused just when one fails in some repeat, a thread never crosses, or opposite moves
   are split as above. About 10,000 short plans on five slots are compared with braiding them, and some
   with very long repeats are tried too. Generated braids are also written one move to a line.
@@ -299,7 +299,7 @@ Only tested:
   as it's drawn, braids it, and compares the result with both previews and the score, for either
   hand. It also checks the disk's numbers and symbols, the counts of threads to cut, which stitches
   are crossed out or ringed, which threads have a padlock, what the heading explains, and that
-  nothing is cut off, going by an estimate of the text's width. [7, 10]
+  nothing is cut off, going by an estimate of the text's width. [7]
 - That each swap is printed and drawn right after its setup, on the same stretch of cord and with no
   marks, or else that the right reason is given. The same program checks those.
 - That the threads to cut show the name, the colon and the count from left to right, in any script.
