@@ -3,21 +3,10 @@ import sim
 import server/scenarios {
   CommandResult, check_all_or_nothing, check_concurrent, read_file, run_command, write_file,
 }
-
-const spiral = """
-  slots 16
-  threads 16 1 4 5 8 9 12 13
-  cross 1>7 9>15
-  slide 16>1 15>16 8>9 7>8
-  turn 4
-  color N 4 navy
-  color W 5 #ffffff snow white
-  sketch
-  N W N W
-   W N W N
-  W N W N
-   N W N W
-  """
+import ./sample_plans {
+  best_daisy, braid_of_16, braid_of_8, daisy, daisy_rows, disk_of_16, disk_of_8, mirrored_moves,
+  navy_and_white, round_moves, small_braid, spiral,
+}
 
 fn with_tool(scene: fn()) {
   scenarios.run(main, autostart: false, files: [("spiral.plan", spiral)], scene)
@@ -105,16 +94,14 @@ fn expect_output(plan_text: Str, top: Int, expected: Str) {
 }
 
 test "the round braid gets one setup, whichever way the disk is turned" with scenarios {
-  rest_of_repeat = each(
-    "slide 32>1 31>32 16>17 15>16\nturn 8",
-    "slide 32>1 31>32 16>17 15>16\nturn -8",
-    "turn -8\ncross 1>15 17>31\nturn -9",
+  moves = each(
+    "{round_moves}\nturn 8",
+    "{round_moves}\nturn -8",
+    "cross 1>15 17>31\nturn -8\ncross 1>15 17>31\nturn -9",
   )
   plan_text = """
-    slots 32
-    threads 32 1 8 9 16 17 24 25
-    cross 1>15 17>31
-    {rest_of_repeat}
+    {disk_of_8}
+    {moves}
     color N 4 navy
     color R 2 red
     color W 4 white
@@ -138,10 +125,8 @@ test "the round braid gets one setup, whichever way the disk is turned" with sce
 
 test "the flowers get one setup, whichever of the next two pairs comes to the top" with scenarios {
   plan_text = """
-    slots 32
-    threads 32 1 4 5 8 9 12 13 16 17 20 21 24 25 28 29
-    cross 1>15 17>31
-    slide 32>1 31>32 16>17 15>16
+    {disk_of_16}
+    {round_moves}
     turn {each(4, -12)}
     color G 10 #2f6b4f leaf green
     color P 6 #f2a7bd pink
@@ -168,10 +153,8 @@ test "the flowers get one setup, whichever of the next two pairs comes to the to
 
 test "mirrored moves make the spiral lean the other way" with scenarios {
   plan_text = """
-    slots 32
-    threads 32 1 8 9 16 17 24 25
-    cross 32>18 16>2
-    slide 1>32 2>1 17>16 18>17
+    {disk_of_8}
+    {mirrored_moves}
     turn -8
     color N 6 navy
     color W 6 white
@@ -194,10 +177,8 @@ test "mirrored moves make the spiral lean the other way" with scenarios {
 
 test "mirrored moves are left-handed, whichever way the disk is turned" with scenarios {
   plan_text = """
-    slots 32
-    threads 32 1 8 9 16 17 24 25
-    cross 32>18 16>2
-    slide 1>32 2>1 17>16 18>17
+    {disk_of_8}
+    {mirrored_moves}
     turn {each(8, -8)}
     color N 4 navy
     color R 2 red
@@ -222,10 +203,8 @@ test "mirrored moves are left-handed, whichever way the disk is turned" with sce
 
 test "the 16-thread round braid can be worked left-handed" with scenarios {
   plan_text = """
-    slots 32
-    threads 32 1 4 5 8 9 12 13 16 17 20 21 24 25 28 29
-    cross 32>18 16>2
-    slide 1>32 2>1 17>16 18>17
+    {disk_of_16}
+    {mirrored_moves}
     turn -4
     color N 10 navy
     color W 10 white
@@ -276,11 +255,7 @@ test "a braid with one spiral can be worked left-handed" with scenarios {
 
 test "one dot on a background takes one thread" with scenarios {
   plan_text = """
-    slots 32
-    threads 32 1 4 5 8 9 12 13 16 17 20 21 24 25 28 29
-    cross 1>15 17>31
-    slide 32>1 31>32 16>17 15>16
-    turn 4
+    {braid_of_16}
     color R 8 red
     color W 16 white
     background W
@@ -328,8 +303,10 @@ test "other colors fill in for a scarce background, and stray" with scenarios {
 
 test "a title counts the strays, in print and on the sheet" with scenarios {
   with_tool(() => {
-    (braid_lines, _) = spiral.cut_text("color")
-    write_file("dot.plan", "{braid_lines}color N 8 navy\ncolor W 8 white\nbackground W\nsketch\nN")
+    write_file(
+      "dot.plan",
+      "{small_braid}\ncolor N 8 navy\ncolor W 8 white\nbackground W\nsketch\nN",
+    )
     printed = run_command("dot.plan out.svg --top 6").stdout
     svg = read_file("out.svg") else panic("nothing was saved")
     for title in [
@@ -344,11 +321,7 @@ test "a title counts the strays, in print and on the sheet" with scenarios {
 
 test "a flower is placed around its fixed center" with scenarios {
   plan_text = """
-    slots 32
-    threads 32 1 4 5 8 9 12 13 16 17 20 21 24 25 28 29
-    cross 1>15 17>31
-    slide 32>1 31>32 16>17 15>16
-    turn 4
+    {braid_of_16}
     color P 6 pink
     color Y 2 yellow
     color G 10 green
@@ -373,11 +346,7 @@ test "a flower is placed around its fixed center" with scenarios {
 
 test "fixes leave fewer cords than were asked for" with scenarios {
   plan_text = """
-    slots 32
-    threads 32 1 8 9 16 17 24 25
-    cross 1>15 17>31
-    slide 32>1 31>32 16>17 15>16
-    turn 8
+    {braid_of_8}
     fix N 1 17 32
     fix W 9 16
     color N 4 navy
@@ -413,10 +382,8 @@ test "fixes leave fewer cords than were asked for" with scenarios {
 
 test "a fixed thread mismatches or strays like any other" with scenarios {
   plan_text = """
-    slots 32
-    threads 32 1 8 9 16 17 24 25
-    cross 32>18 16>2
-    slide 1>32 2>1 17>16 18>17
+    {disk_of_8}
+    {mirrored_moves}
     turn -8
     color R 2 red
     color N 3 navy
@@ -457,11 +424,7 @@ fn expect_refusal(plan_text: Str, message: Str) {
 
 test "fixing more threads than there are exits with 1" with scenarios {
   plan_text = """
-    slots 32
-    threads 32 1 8 9 16 17 24 25
-    cross 1>15 17>31
-    slide 32>1 31>32 16>17 15>16
-    turn 8
+    {braid_of_8}
     color R 2 red
     color W 8 white
     fix R 1 8
@@ -474,11 +437,7 @@ test "fixing more threads than there are exits with 1" with scenarios {
 
 test "with no sketch, the braider's own setup is shown" with scenarios {
   plan_text = """
-    slots 32
-    threads 32 1 4 5 8 9 12 13 16 17 20 21 24 25 28 29
-    cross 1>15 17>31
-    slide 32>1 31>32 16>17 15>16
-    turn 4
+    {braid_of_16}
     color R 4 red
     color K 2 black
     color W 12 white
@@ -501,11 +460,7 @@ test "with no sketch, the braider's own setup is shown" with scenarios {
 
 test "an own setup with too few background threads exits with 1" with scenarios {
   plan_text = """
-    slots 32
-    threads 32 1 4 5 8 9 12 13 16 17 20 21 24 25 28 29
-    cross 1>15 17>31
-    slide 32>1 31>32 16>17 15>16
-    turn 4
+    {braid_of_16}
     color R 8 red
     color W 12 white
     background W
@@ -516,8 +471,7 @@ test "an own setup with too few background threads exits with 1" with scenarios 
 
 test "an own setup's sheet has one card, and nothing about a sketch or a score" with scenarios {
   with_tool(() => {
-    (above_sketch, _) = spiral.cut_text("sketch")
-    write_file("own.plan", "{above_sketch}background W\nfix N 1 4 9")
+    write_file("own.plan", "{small_braid}\n{navy_and_white}\nbackground W\nfix N 1 4 9")
     expect run_command("own.plan out.svg --top 3").exit_code == 0
     svg = read_file("out.svg") else panic("nothing was saved")
     for name in ["setup", "disk", "cord", "unrolled"] { expect svg.count("class=\"{name}\"") == 1 }
@@ -531,11 +485,7 @@ test "an own setup's sheet has one card, and nothing about a sketch or a score" 
 
 test "red dots on white are followed by white dots on red" with scenarios {
   plan_text = """
-    slots 32
-    threads 32 1  4 5  8 9  12 13  16 17  20 21  24 25  28 29
-    cross 1>15 17>31
-    slide 32>1 31>32 16>17 15>16
-    turn 4
+    {braid_of_16}
     color R 16 #c8372d red
     color W 16 #ffffff white
     background W
@@ -562,11 +512,7 @@ test "red dots on white are followed by white dots on red" with scenarios {
 
 test "a swap's title has the symbols as written, and other colors stay" with scenarios {
   plan_text = """
-    slots 32
-    threads 32 1  4 5  8 9  12 13  16 17  20 21  24 25  28 29
-    cross 1>15 17>31
-    slide 32>1 31>32 16>17 15>16
-    turn 4
+    {braid_of_16}
     swap G P
     color P 12 #f2a7bd pink
     color Y 2 #f6c945 yellow
@@ -597,11 +543,7 @@ test "a swap's title has the symbols as written, and other colors stay" with sce
 
 test "each setup is followed by its swap, which doesn't count toward --top" with scenarios {
   plan_text = """
-    slots 32
-    threads 32 1 8 9 16 17 24 25
-    cross 1>15 17>31
-    slide 32>1 31>32 16>17 15>16
-    turn 8
+    {braid_of_8}
     color N 8 navy
     color G 8 gold
     swap N G
@@ -634,11 +576,7 @@ test "each setup is followed by its swap, which doesn't count toward --top" with
 
 test "the braider's own setup can be swapped with a color that it doesn't use" with scenarios {
   plan_text = """
-    slots 32
-    threads 32 1  4 5  8 9  12 13  16 17  20 21  24 25  28 29
-    cross 1>15 17>31
-    slide 32>1 31>32 16>17 15>16
-    turn 4
+    {braid_of_16}
     color K 4 #1d1b1a black
     color W 12 #ffffff white
     color T 14 teal
@@ -669,11 +607,7 @@ test "a wrong swap exits with 1, and names its line" with scenarios {
     ("swap R W\nswap W R", `9: "swap" is given twice`),
   )
   plan_text = """
-    slots 32
-    threads 32 1  4 5  8 9  12 13  16 17  20 21  24 25  28 29
-    cross 1>15 17>31
-    slide 32>1 31>32 16>17 15>16
-    turn 4
+    {braid_of_16}
     color R 16 red
     color W 16 white
     {lines}
@@ -704,9 +638,8 @@ test "a swap is left out if it repeats a cord or needs too many threads" with sc
 }
 
 test "a swap is left out if its cord is ranked, above or below" with scenarios {
-  (braid_lines, _) = spiral.cut_text("color")
   with_tool(() => {
-    write_file("cord.plan", "{braid_lines}color N 7 navy\ncolor W 7 white\nswap N W\nsketch\nN")
+    write_file("cord.plan", "{small_braid}\ncolor N 7 navy\ncolor W 7 white\nswap N W\nsketch\nN")
     lines = run_command("cord.plan out.svg --top 100").stdout
     expect not lines.contains("swapped")
     expect lines.count("it would make the same cord as setup") == lines.count("\nSetup")
@@ -714,7 +647,6 @@ test "a swap is left out if its cord is ranked, above or below" with scenarios {
 }
 
 test "an own setup's swap is left out if it breaks a fix or changes nothing" with scenarios {
-  (above_sketch, _) = spiral.cut_text("sketch")
   (line, reason) = each(
     ("swap W N", "W and N: it would change the fixed thread in slot 4"),
     ("swap W R", "W and R: it would need 5 threads of R, but you have 4"),
@@ -731,7 +663,11 @@ test "an own setup's swap is left out if it breaks a fix or changes nothing" wit
 
     """
   colors = "color R 4 red\ncolor G 8 green"
-  expect_output("{above_sketch}{colors}\nbackground W\nfix N 4 5 9\n{line}", 5, expected)
+  expect_output(
+    "{small_braid}\n{navy_and_white}\n{colors}\nbackground W\nfix N 4 5 9\n{line}",
+    5,
+    expected,
+  )
 }
 
 fn paragraphs_for(plan_file: Str) -> List<Text> {
@@ -749,7 +685,7 @@ test "a swap line adds a paragraph after each setup, and changes no other" (
   fix: ThreeColors?,
 ) with scenarios {
   symbols = ["A", "B", "C"]
-  var plan_text = copy spiral.cut_text("color").0
+  var plan_text = "{small_braid}\n"
   for color, count in counts { plan_text.add("color {symbols[color]} {count} navy\n") }
   if background is some(color) { plan_text.add("background {symbols[color]}\n") }
   if fix is some(color) { plan_text.add("fix {symbols[color]} 4\n") }
@@ -767,34 +703,6 @@ test "a swap line adds a paragraph after each setup, and changes no other" (
     }
   })
 }
-
-const daisy = """
-  slots 32
-  threads 32 1  4 5  8 9  12 13  16 17  20 21  24 25  28 29
-  cross 1>15 17>31
-  slide 32>1 31>32 16>17 15>16
-  turn 4
-  color P 6 #f2a7bd pink
-  color Y 2 #f6c945 yellow
-  color G 10 #2f6b4f leaf green
-  background G
-  fix Y 1
-  sketch
-  . P P
-   P Y P
-  . P P
-
-  """
-
-const best_daisy = """
-  16 threads, 8 stitches around the cord, 7 in the sketch
-
-  Setup 1: 0 mismatches, 0 strays
-    P pink (6 of 6): 4 5 12 13 16 32
-    Y yellow (1 of 2): 1
-    G leaf green (9 of 10): 8 9 17 20 21 24 25 28 29
-
-  """
 
 fn refusal_to_replace(name: Str) -> CommandResult {
   CommandResult {
@@ -860,7 +768,6 @@ test "two runs that save under one new name act as if they took turns" with scen
   with_tool(() => check_concurrent("spiral.plan {name} --top 1", "spiral.plan {name} --top 2"))
 }
 
-const daisy_rows = ". P P\n P Y P\n. P P\n"
 const stagger_rule = "the second, fourth, sixth... rows sit to the right, so this row can't be indented further than the one above or below it"
 
 test "a daisy with the other rows indented is refused" with scenarios {
