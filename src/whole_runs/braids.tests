@@ -1,6 +1,6 @@
 // How the moves decide the cord: its turns, its hand and its spirals.
 import server/scenarios
-import ../main { expect_best_setup, expect_refusal }
+import ../main { expect_best_setup, expect_output, expect_refusal }
 import ../sample_plans { daisy, disk_of_16, disk_of_8, mirrored_moves, round_moves }
 
 test "the round braid gets one setup, whichever way the disk is turned" with scenarios {
@@ -163,10 +163,87 @@ test "a braid with one spiral can be worked left-handed" with scenarios {
   expect_best_setup(plan_text, expected)
 }
 
+test "a braid with three spirals keeps its fixes" with scenarios {
+  plan_text = """
+    slots 24
+    threads 24 1 4 5 8 9
+    threads 12 13 16 17 20 21
+    cross 1>7 17>23 9>15
+    slide 24>1 23>24 8>9 7>8 16>17 15>16
+    turn 4
+    color N 7 navy
+    color W 7 white
+    fix N 1 4 5
+    fix W 9 12
+    sketch
+    N N W N
+     W W N W
+    N N N N
+    """
+  expected = """
+    12 threads, 6 stitches around the cord, 12 in the sketch
+
+    Setup 1: 2 mismatches
+      N navy (7 of 7): 1 4 5 13 16 17 21
+      W white (5 of 7): 8 9 12 20 24
+
+    """
+  expect_best_setup(plan_text, expected)
+}
+
+test "a braid whose crosses are unevenly spaced is searched too" with scenarios {
+  plan_text = """
+    slots 9
+    threads 7 1 2 4 5
+    cross 1>3 5>1
+    slide 3>5
+    cross 2>9 7>2
+    slide 4>7 9>4
+    cross 1>8 2>1
+    slide 8>2
+    around 6
+    color R 2 red
+    color W 3 white
+    color K 1 black
+    fix K 7
+    sketch
+    W W W K
+     R R K W
+    W W K K
+    """
+  expected = """
+    5 threads, 6 stitches around the cord, 12 in the sketch
+
+    Setup 1: 2 mismatches
+      R red (1 of 2): 4
+      W white (3 of 3): 1 2 5
+      K black (1 of 1): 7
+
+    Setup 2: 3 mismatches
+      R red (2 of 2): 4 5
+      W white (2 of 3): 1 2
+      K black (1 of 1): 7
+
+    """
+  expect_output(plan_text, 2, expected)
+}
+
 test "opposite moves on two cross lines are refused" with scenarios {
   (lines, line) = each(("cross 1>15\ncross 17>31", 4), ("cross 1>15\nturn 16\ncross 1>15", 5))
   expect_refusal(
     daisy.replace("cross 1>15 17>31", lines),
     "cord.plan:{line}: the second cross starts straight across the disk from the first, and opposite moves belong on one \"cross\" line",
   )
+}
+
+test "a move that fails is told before a split cross or a wrong sketch" with scenarios {
+  plan_text = """
+    {disk_of_16}
+    {round_moves.replace("1>15 17>31", "1>15\ncross 17>31")}
+    turn 2
+    color R 16 red
+    sketch
+    R Z
+    """
+  expect_refusal(plan_text, "cord.plan:3: in repeat 2, slot 1 has no thread to move")
 }

@@ -4,7 +4,9 @@ import server/scenarios {
   CommandResult, check_all_or_nothing, check_concurrent, read_file, run_command, write_file,
 }
 import ../main { with_tool }
-import ../sample_plans { best_daisy, daisy, spiral }
+import ../sample_plans { best_daisy, braid_of_8, daisy, spiral }
+
+const plain_cord = "{braid_of_8}\ncolor N 8 navy\nbackground N\n"
 
 fn refusal_to_replace(name: Str) -> CommandResult {
   CommandResult {
@@ -14,10 +16,12 @@ fn refusal_to_replace(name: Str) -> CommandResult {
 }
 
 test "the plan is never overwritten" with scenarios {
+  plan_text = each(spiral, plain_cord)
   with_tool(() => {
-    expect run_command("spiral.plan ./spiral.plan")
+    write_file("cord.plan", plan_text)
+    expect run_command("cord.plan ./cord.plan")
       == CommandResult { exit_code: 2, stderr: "cordplan: the SVG file would replace the plan\n" }
-    expect read_file("spiral.plan") == spiral
+    expect read_file("cord.plan") == plan_text
   })
 }
 
@@ -58,9 +62,16 @@ test "a file is replaced just if it's empty or its name ends in .svg" with scena
   })
 }
 
-test "an SVG that can't be saved exits with 3" with scenarios {
+test "an SVG that can't be saved exits with 3, and nothing is printed" with scenarios {
+  plan_text = each(spiral, plain_cord)
   with_tool(() => {
-    expect run_command("spiral.plan missing/out.svg").exit_code == 3
+    write_file("cord.plan", plan_text)
+    expect run_command("cord.plan missing/cord.svg") == CommandResult {
+      exit_code: 3,
+      stderr: "cordplan: \"missing/cord.svg\": no such file or folder\n",
+    }
+
+    expect read_file("cord.plan") == plan_text and read_file("missing/cord.svg") is none
   })
 }
 

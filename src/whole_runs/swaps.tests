@@ -157,6 +157,44 @@ test "a swap is left out if it repeats a cord or needs too many threads" with sc
   expect_output("swap N W\n{spiral}", 2, expected)
 }
 
+test "one setup's swap may be left out, and the next one's shown" with scenarios {
+  plan_text = """
+    {braid_of_8}
+    color N 5 navy
+    color W 4 white
+    color R 1 red
+    fix R 1
+    swap N W
+    sketch
+    W N N N
+     N W N N
+    R N N R
+     W R N N
+    """
+  expected = """
+    8 threads, 4 stitches around the cord, 16 in the sketch
+
+    Setup 1: 1 mismatch
+      N navy (5 of 5): 9 16 17 25 32
+      W white (2 of 4): 8 24
+      R red (1 of 1): 1
+
+    No swap of N and W: it would need 5 threads of W, but you have 4
+
+    Setup 2: 2 mismatches
+      N navy (4 of 5): 9 16 17 25
+      W white (3 of 4): 8 24 32
+      R red (1 of 1): 1
+
+    Setup 2 with N and W swapped
+      N navy (3 of 5): 8 24 32
+      W white (4 of 4): 9 16 17 25
+      R red (1 of 1): 1
+
+    """
+  expect_output(plan_text, 2, expected)
+}
+
 test "a swap is left out if its cord is ranked, above or below" with scenarios {
   with_tool(() => {
     write_file("cord.plan", "{small_braid}\ncolor N 7 navy\ncolor W 7 white\nswap N W\nsketch\nN")
@@ -188,6 +226,51 @@ test "an own setup's swap is left out if it breaks a fix or changes nothing" wit
     5,
     expected,
   )
+}
+
+test "a fix is told before a count, in a plan with Windows line ends" with scenarios {
+  plan_text = """
+    {braid_of_16}
+    color N 8 navy blue
+    color K 0 black
+    color W 16 #ffffff
+    background W
+    fix N 17 4 // two dots
+    swap W N
+
+    """
+  expected = """
+    16 threads, 8 stitches around the cord
+
+    Your setup
+      N blue (2 of 8): 4 17
+      W #ffffff (14 of 16): 1 5 8 9 12 13 16 20 21 24 25 28 29 32
+
+    No swap of W and N: it would change the fixed thread in slot 4
+
+    """
+  expect_output(plan_text.replace("\n", "\r\n"), 5, expected)
+}
+
+test "swapping two unused colors gives a plain cord again" with scenarios {
+  plan_text = """
+    {braid_of_8}
+    color N 8 navy
+    color R 2 red
+    color G 2 gold
+    background N
+    swap R G
+    """
+  expected = """
+    8 threads, 4 stitches around the cord
+
+    Your setup
+      N navy (8 of 8): 1 8 9 16 17 24 25 32
+
+    No swap of R and G: it would make the same cord as your setup
+
+    """
+  expect_output(plan_text, 5, expected)
 }
 
 fn paragraphs_for(plan_file: Str) -> List<Text> {
