@@ -1,4 +1,4 @@
-type Small = Size where it <= 4
+type ZeroToFour = Size where it <= 4
 
 fn try_every_choice(costs: [List<Size>], stock: [Size]) -> Int? {
   if costs.is_empty() { return 0 }
@@ -21,7 +21,10 @@ test "there's no answer with too few threads" {
   expect least_cost([[0, 0], [0, 0]], [1, 0]) is none
 }
 
-test "the least cost is the least of every choice" (rows: [[Small; 4]; 6], counts: [Small; 4]) {
+test "the least cost is the least of every choice" (
+  rows: [[ZeroToFour; 4]; 6],
+  counts: [ZeroToFour; 4],
+) {
   costs = rows.map(row => row.map(cost => Size(cost)))
   stock = counts.map(count => Size(count))
   expect least_cost(costs, stock) == try_every_choice(costs, stock)

@@ -16,15 +16,27 @@ const valid = """
   wwR
   """
 
-// The failure of the valid plan once a part of it has been replaced.
-fn error_with(part: Str, replacement: Str) -> Text {
-  expect valid.contains(part)
-  _ = parse(valid.replace(part, replacement)) catch e {
+const sketch_lines = "sketch\nR w .\nwwR"
+
+fn with_rows(rows: [Text]) -> Text { valid.replace(sketch_lines, "sketch\n{rows.join("\n")}") }
+
+// The mistake that's told for this plan, after its line if it has one.
+fn error_of(text: Str) -> Text {
+  _ = parse(text) catch e {
     return if e.line is some(line) { "{line}: {e.message}" } else { e.message }
   }
 
   "no error"
 }
+
+// The mistake in the valid plan once a part of it has been replaced.
+fn error_with(part: Str, replacement: Str) -> Text {
+  expect valid.contains(part)
+  error_of(valid.replace(part, replacement))
+}
+
+// The mistake in the valid plan with these lines from line 9 on, just above its sketch.
+fn error_adding(lines: Str) -> Text { error_with("sketch", "{lines}\nsketch") }
 
 test "a plan gives the braid, the stock and the sketch" {
   read = parse(each(valid, "\u{feff}" + valid.replace("\n", "\r\n")))
@@ -49,7 +61,7 @@ test "mistakes in the disk" {
   expect error_with("13 16", "13 13") == "2: slot 13 would hold two threads"
   expect error_with("13 16", "13 17") == "2: the disk has no slot 17"
   expect error_with("13 16", "13 0") == `2: "0" isn't a slot number`
-  expect error_with(valid, "") == `there's no "slots" line`
+  expect error_of("") == `there's no "slots" line`
 }
 
 test "mistakes in the moves" {
@@ -141,7 +153,7 @@ test "single moves are refused just if the second starts opposite the first" (
   ((first, _), (second, line)) = (made[0], made[1])
   text = plan_for(start, actions)
   if rim.size % 2 == 0 and second == (first + rim.size / 2) % rim.size {
-    expect error_with(valid, text).starts_with("{line}: the second cross starts straight across")
+    expect error_of(text).starts_with("{line}: the second cross starts straight across")
   } else {
     expect parse(text).problem.surface == braid.trace(start, actions, none)
   }
@@ -149,14 +161,14 @@ test "single moves are refused just if the second starts opposite the first" (
 
 test "the second cross may be the first one's line again, in the next repeat" {
   text = "slots 8\nthreads 1\ncross 1>5\nturn {each(4, -4, 12)}\ncolor R 1 red\nbackground R"
-  expect error_with(valid, text).starts_with("3: the second cross starts straight across")
+  expect error_of(text).starts_with("3: the second cross starts straight across")
 }
 
 test "a move that fails, or a thread that never crosses, is told before a split cross" {
   split = valid.replace("1>7 9>15", "1>7\ncross 9>15")
-  expect error_with(valid, split.replace("turn 4", "turn 2"))
+  expect error_of(split.replace("turn 4", "turn 2"))
     == "3: in repeat 2, slot 1 has no thread to move"
-  expect error_with(valid, split.replace("turn 4", "turn 8"))
+  expect error_of(split.replace("turn 4", "turn 8"))
     == "the thread in slot 4 never crosses, so it isn't braided in"
 }
 
@@ -185,10 +197,6 @@ test "mistakes in the sketch" {
   expect error_with("R w .\nwwR", "") == "the sketch has no rows"
 }
 
-const sketch_lines = "sketch\nR w .\nwwR"
-
-fn with_rows(rows: [Text]) -> Text { valid.replace(sketch_lines, "sketch\n{rows.join("\n")}") }
-
 test "a staggered sketch is refused, or else read as the shape that it has on the page" {
   (height, shifted_rows, margin) = (each(1..=6), each(0, 1), each(0..3))
   indents = List.filled_by(height, row => margin + if row % 2 == shifted_rows { 1 } else { 0 })
@@ -211,7 +219,7 @@ test "indentation is refused at the first odd row that's right of a neighbor, or
   text = with_rows(indents.map(indent => "{space.repeat(indent)}R w .{between}"))
   for row in 0..height by 2 {
     if [row - 1, row + 1].any(other => indents.get(other) is some(less) and less < indents[row]) {
-      error = error_with(valid, text)
+      error = error_of(text)
       expect error.starts_with("{10 + row * (1 + between.count("\n"))}: the second, fourth, sixth")
       expect error.contains("row of dots") == (row == 0)
       return
@@ -249,9 +257,6 @@ test "a background may stand anywhere above the sketch" {
   next = each("slots", "turn", "color w", "sketch")
   expect parse(valid.replace(next, "background w\n{next}")).problem.sketch.background == 1
 }
-
-// The failure of the valid plan with these lines from line 9 on, just above its sketch.
-fn error_adding(lines: Str) -> Text { error_with("sketch", "{lines}\nsketch") }
 
 test "mistakes in the background" {
   symbol = each("W", "ww", ".")
@@ -322,7 +327,7 @@ test "the kind of space never changes the plan, or the mistake that's found in i
     mixed.push_char(if c == ' ' { kinds[rng.below(kinds.size)] } else { c })
   }
 
-  expect error_with(valid, mixed) == error_with(valid, plain)
+  expect error_of(mixed) == error_of(plain)
   read = parse(plain) catch _ { return }
   expect parse(mixed) == read
 }

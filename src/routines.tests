@@ -5,16 +5,16 @@ import ./disk { Disk, Move, Slot }
 import ./samples { disk_with }
 
 type OneToFour = Size where 1 <= it <= 4
-type Small = Size where it < 6
+type ZeroToFive = Size where it < 6
 type Passes = List<Pass> where 1 <= it.size <= 4
 
 // The rim has a sector for each move of a cross, and a lane is the same slot in every sector. A
 // pass crosses one lane's threads into lane 0, `jump` sectors further on, and slides them back to
 // their lane.
-pub data Pass { lane: Small, jump: Small }
+pub data Pass { lane: ZeroToFive, jump: ZeroToFive }
 
 // If it `drifts`, each repeat leaves the threads one real slot further counterclockwise.
-pub data Routine { sector_count: OneToFour, spare_lanes: Small, passes: Passes, drifts: Bool }
+pub data Routine { sector_count: OneToFour, spare_lanes: ZeroToFive, passes: Passes, drifts: Bool }
 
 // What a braider may do differently while the same threads move between the same real slots.
 pub data Habits {

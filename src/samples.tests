@@ -5,6 +5,9 @@ import ./ranking { Problem }
 import ./sketch { Cell, Sketch }
 import ./surface { Surface }
 
+// For generated tests: any one of the first three colors.
+pub type ThreeColors = Size where it < 3
+
 pub fn disk_with(slot_count: Size, slots: [Slot]) -> Disk {
   var loaded = Disk.empty(slot_count)
   for slot in slots { loaded.add_thread(slot) }

@@ -1,6 +1,6 @@
 import ./disk { Thread }
 import ./ranking { Entry }
-import ./samples { problem_of, round_braid, sketch_of }
+import ./samples { ThreeColors, problem_of, round_braid, sketch_of }
 import ./sketch { Cell, Sketch }
 import ./surface { Hand, Surface }
 
@@ -119,7 +119,6 @@ fn expect_same_as_model(problem: Problem, wanted: Size) {
 }
 
 type OneOrTwo = Size where 1 <= it <= 2
-type ThreeColors = Size where it < 3
 type FourThreads = Size where it < 4
 type Wanted = Size where 1 <= it <= 20
 type StepCount = Size where 1 <= it <= 4

@@ -2,6 +2,7 @@
 import server/scenarios { run_command, write_file }
 import ../main { expect_output, expect_refusal, with_tool }
 import ../sample_plans { braid_of_16, braid_of_8, navy_and_white, small_braid, spiral }
+import ../samples { ThreeColors }
 
 test "red dots on white are followed by white dots on red" with scenarios {
   plan_text = """
@@ -278,7 +279,6 @@ fn paragraphs_for(plan_file: Str) -> List<Text> {
   printed.trim().split_text("\n\n").map(part => copy part)
 }
 
-type ThreeColors = Size where it < 3
 type ThreeToEight = Size where 3 <= it <= 8
 
 test "a swap line adds a paragraph after each setup, and changes no other" (
