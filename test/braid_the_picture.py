@@ -244,11 +244,22 @@ def translation(element):
     return [float(value) for value in re.findall(r"[-\d.]+", element.get("transform", "0 0"))]
 
 
+def split_at_border(plan, stitches):
+    """Returns a scored picture's stitches as two lists: the whole surface, and the bordered ones.
+
+    The bordered ones are drawn last, over the surface. There's one for each of the sketch's colored
+    cells, in the same order.
+    """
+    first_bordered = len(stitches) - len(plan.sketched())
+    assert first_bordered >= 0
+    return stitches[:first_bordered], stitches[first_bordered:]
+
+
 def check_crosses(plan, unrolled):
     """A cross lies on each bordered stitch that differs from the sketch, and on no other."""
     crosses = [translation(cross) for cross in named(unrolled, "mismatch")]
-    cells = plan.sketched()
-    for stitch, (_, _, symbol) in zip(named(unrolled, "stitch")[-len(cells):], cells):
+    _, bordered = split_at_border(plan, named(unrolled, "stitch"))
+    for stitch, (_, _, symbol) in zip(bordered, plan.sketched()):
         is_crossed = any(math.dist(middle(stitch), cross) < 0.5 for cross in crosses)
         assert is_crossed == (plan.symbols[stitch.get("fill")] != symbol)
 
@@ -261,7 +272,8 @@ def check_rings(plan, unrolled, disk, stray_count):
     assert sum(ringed) == len(rings)
     stitches = plan.locate(flat_marks(plan, unrolled))
     for slots in plan.placements(stitches):
-        strays = plan.strays(disk, slots[-len(plan.sketched()):])
+        _, covered = split_at_border(plan, slots)
+        strays = plan.strays(disk, covered)
         if ([disk[slot] for slot in slots] == [color for _, _, color in stitches]
                 and len(strays) == stray_count and ringed == [slot in strays for slot in slots]):
             return
@@ -324,9 +336,10 @@ def check_nothing_is_cut_off(plan, sheet):
     check_inside(sheet.getroot(), extremes(sheet.getroot()))
     for card in named(sheet, "setup"):
         check_inside(card.find("{*}rect"), extremes(card))
-    bordered = [named(card, "unrolled")[0] for card in named(sheet, "setup") if not is_swapped(card)]
-    for picture in named(sheet, "sketch") + bordered:
-        for stitch in named(picture, "stitch")[::-1][:len(plan.sketched())]:
+    scored = [named(card, "unrolled")[0] for card in named(sheet, "setup") if not is_swapped(card)]
+    for picture in named(sheet, "sketch") + scored:
+        _, bordered = split_at_border(plan, named(picture, "stitch"))
+        for stitch in bordered:
             check_inside(picture, corners(stitch))
 
 
@@ -358,22 +371,27 @@ def reasons_to_leave_out(plan, disk, originals):
 
 def check_same_stretch(plan, card, above, trade):
     """Both previews have the stitches of the card above, in the other colors, and nothing else."""
-    for name, marked_count in ("cord", 0), ("unrolled", len(plan.sketched())):
+    for name in "cord", "unrolled":
         [picture], [original] = named(card, name), named(above, name)
         stitches = [(x, y, trade.get(color, color)) for x, y, color in marks(plan, original)]
-        assert list(marks(plan, picture)) == stitches[:len(stitches) - marked_count]
+        if name == "unrolled":
+            stitches, _ = split_at_border(plan, stitches)
+        assert list(marks(plan, picture)) == stitches
         assert picture.attrib == original.attrib
     [unrolled] = named(card, "unrolled")
     assert list(unrolled) == named(unrolled, "stitch")
 
 
 def check_swaps(plan, cards, paragraphs):
-    """Each setup is followed by its swap if that keeps the rules, and otherwise by the reason."""
+    """Each setup is followed by its swap if that keeps the rules, and otherwise by the reason.
+
+    Returns the outcomes that were seen: "shown", or the first word of a reason.
+    """
     first, second = plan.swap
     trade = {first: second, second: first}
     originals = {paragraph.splitlines()[0].split(":")[0]: printed_disk(paragraph)
                  for paragraph in paragraphs[::2]}
-    cards = iter(cards)
+    cards, outcomes = iter(cards), set()
     for (name, original), paragraph in zip(originals.items(), paragraphs[1::2], strict=True):
         above = next(cards)
         disk = {slot: trade.get(symbol, symbol) for slot, symbol in original.items()}
@@ -386,6 +404,7 @@ def check_swaps(plan, cards, paragraphs):
             assert printed_disk(paragraph) == disk
             check_same_stretch(plan, next(cards), above, trade)
             outcomes.add("shown")
+    return outcomes
 
 
 def printed_disk(paragraph):
@@ -406,79 +425,117 @@ def mirrored(text):
     return "\n".join(lines)
 
 
-def check(path):
-    plan = Plan(path.read_text())
-    printed = subprocess.check_output([os.environ["PROGRAM"], path, "out.svg", "-n", "12"], text=True)
-    sheet = ElementTree.parse("out.svg")
-    cards, paragraphs = named(sheet, "setup"), printed.split("\n\n")[1:]
-    setup_count = len(paragraphs)
-    if plan.swap:
-        check_swaps(plan, cards, paragraphs)
-        setup_count //= 2
-        paragraphs = [paragraph for paragraph in paragraphs if not paragraph.startswith("No swap")]
-    assert len(cards) == len(paragraphs)
-    check_nothing_is_cut_off(plan, sheet)
-    check_legend(plan, sheet)
+def check_setup_count(plan, paragraphs):
+    """A search shows several setups, and a plan with no sketch just its own."""
+    setup_count = len(paragraphs) // 2 if plan.swap else len(paragraphs)
+    assert setup_count > 1 if plan.rows else setup_count == 1
+
+
+def check_sketch(plan, sheet, svg):
+    """The sheet shows the sketch as it's written, and with no sketch, says nothing of scores."""
     if plan.rows:
-        assert setup_count > 1
         [sketch] = named(sheet, "sketch")
         assert differences_from_sketch(plan, flat_marks(plan, sketch)) == 0
     else:
-        assert setup_count == 1
-        assert not re.search("sketch|mismatch|stray", Path("out.svg").read_text())
-    for card, paragraph in zip(cards, paragraphs):
-        title = paragraph.splitlines()[0]
-        disk = load_disk(plan, card)
-        assert sorted(disk) == sorted(plan.threads)
-        assert not Counter(disk.values()) - plan.stock
-        assert disk == printed_disk(paragraph)
-        check_labels(plan, card, disk)
-        check_padlocks(plan, card, disk)
-        check_threads_to_cut(plan, card, disk)
-
-        steps = plan.braid(disk)
-        [cord], [unrolled] = named(card, "cord"), named(card, "unrolled")
-        for seen in round_marks(plan, cord), flat_marks(plan, unrolled):
-            assert len(seen) >= 10
-            assert plan.differences(steps, plan.locate(seen)) == 0
-
-        assert title in card.itertext()
-        if not plan.rows or is_swapped(card):
-            continue
-        score, stray_count = plan.score(disk)
-        numbers = [int(number) for number in re.findall(r"\d+", title)[1:]]
-        assert numbers == ([score, stray_count] if plan.background else [score])
-        assert len(named(card, "mismatch")) == score
-        bordered = flat_marks(plan, unrolled)[-len(plan.sketched()):]
-        assert differences_from_sketch(plan, bordered) == score
-        check_crosses(plan, unrolled)
-        check_rings(plan, unrolled, disk, stray_count)
+        assert not re.search("sketch|mismatch|stray", svg)
 
 
-examples = sorted((Path(__file__).parent.parent / "examples").glob("*.plan"))
-plans = {path.stem: path.read_text() for path in examples}
-plans["irregular"] = IRREGULAR
-plans["three-spirals"] = THREE_SPIRALS
-plans["flowers-turned-back"] = plans["flowers"].replace("turn 4", "turn -12")
-plans["long-spiral"] = plans["spiral"] + "N W N W\n W N W N\nW N W N\n N W N W\n" * 5
-plans["japanese"] = plans["flowers"].replace("leaf green", "オリムパス刺繍糸エメラルドグリーン")
-plans["irregular-background"] = "background C" + IRREGULAR.split("sketch")[0] + "sketch\nA . B\n"
-plans["irregular-fixed"] = "fix B 7\n" + plans["irregular-background"]
-plans["irregular-own"] = "fix A 7 2\nfix C 1 4 5" + IRREGULAR.split("sketch")[0]
-plans["three-spirals-background"] = "background B\nfix A 36 5" + THREE_SPIRALS
-plans["plain"] = plans["dot"].split("\nsketch")[0]
-plans["spiral-swap"] = "swap W N\n" + plans["spiral"]
-plans["dot-swap"] = "swap R W\n" + plans["dot"]
-plans["daisy-swap"] = "swap G P\n" + plans["daisy"].replace("color P 6", "color P 9")
-plans["irregular-swap"] = "swap A B" + IRREGULAR
-plans["irregular-fixed-swap"] = "swap C B\n" + plans["irregular-fixed"]
-plans["three-spirals-swap"] = "swap B C\nfix A 36 5" + THREE_SPIRALS
-plans["own-swap"] = "swap W T\ncolor T 14 #008080 teal\n" + plans["own"]
-plans["own-fixed-swap"] = "swap R W\n" + plans["own"]
-plans |= {f"{name}-mirrored": mirrored(text) for name, text in plans.items()}
-outcomes = set()
-for name, text in plans.items():
-    print(name)
+def check_disk(plan, card, disk):
+    """The disk has the plan's threads, keeps to its counts and fixes, and is labeled to match."""
+    assert sorted(disk) == sorted(plan.threads)
+    assert not Counter(disk.values()) - plan.stock
+    check_labels(plan, card, disk)
+    check_padlocks(plan, card, disk)
+    check_threads_to_cut(plan, card, disk)
+
+
+def check_previews(plan, card, disk):
+    """Braiding the disk gives the stitches of both previews."""
+    steps = plan.braid(disk)
+    [cord], [unrolled] = named(card, "cord"), named(card, "unrolled")
+    for seen in round_marks(plan, cord), flat_marks(plan, unrolled):
+        assert len(seen) >= 10
+        assert plan.differences(steps, plan.locate(seen)) == 0
+
+
+def check_score(plan, card, disk, title):
+    """The title has the disk's score, and the unrolled cord's marks agree with it."""
+    mismatch_count, stray_count = plan.score(disk)
+    numbers = [int(number) for number in re.findall(r"\d+", title)[1:]]
+    assert numbers == ([mismatch_count, stray_count] if plan.background else [mismatch_count])
+    assert len(named(card, "mismatch")) == mismatch_count
+    [unrolled] = named(card, "unrolled")
+    _, bordered = split_at_border(plan, flat_marks(plan, unrolled))
+    assert differences_from_sketch(plan, bordered) == mismatch_count
+    check_crosses(plan, unrolled)
+    check_rings(plan, unrolled, disk, stray_count)
+
+
+def check_card(plan, card, paragraph):
+    title, disk = paragraph.splitlines()[0], load_disk(plan, card)
+    assert title in card.itertext()
+    assert disk == printed_disk(paragraph)
+    check_disk(plan, card, disk)
+    check_previews(plan, card, disk)
+    if plan.rows and not is_swapped(card):
+        check_score(plan, card, disk, title)
+
+
+def check_sheet(plan, sheet, svg, paragraphs):
+    check_nothing_is_cut_off(plan, sheet)
+    check_legend(plan, sheet)
+    check_sketch(plan, sheet, svg)
+    shown = [paragraph for paragraph in paragraphs
+             if not (plan.swap and paragraph.startswith("No swap"))]
+    for card, paragraph in zip(named(sheet, "setup"), shown, strict=True):
+        check_card(plan, card, paragraph)
+
+
+def run_program(name, text):
+    """Returns the paragraphs that are printed after the summary, and the sheet's text."""
     Path(f"{name}.plan").write_text(text)
-    check(Path(f"{name}.plan"))
-assert outcomes == {"shown", "change", "need", "make"}, "some outcome of a swap wasn't tried"
+    command = [os.environ["PROGRAM"], f"{name}.plan", "out.svg", "-n", "12"]
+    printed = subprocess.check_output(command, text=True)
+    return printed.split("\n\n")[1:], Path("out.svg").read_text()
+
+
+def plans_to_try():
+    examples = sorted((Path(__file__).parent.parent / "examples").glob("*.plan"))
+    plans = {path.stem: path.read_text() for path in examples}
+    plans["irregular"] = IRREGULAR
+    plans["three-spirals"] = THREE_SPIRALS
+    plans["flowers-turned-back"] = plans["flowers"].replace("turn 4", "turn -12")
+    plans["long-spiral"] = plans["spiral"] + "N W N W\n W N W N\nW N W N\n N W N W\n" * 5
+    plans["japanese"] = plans["flowers"].replace("leaf green", "オリムパス刺繍糸エメラルドグリーン")
+    plans["irregular-background"] = "background C" + IRREGULAR.split("sketch")[0] + "sketch\nA . B\n"
+    plans["irregular-fixed"] = "fix B 7\n" + plans["irregular-background"]
+    plans["irregular-own"] = "fix A 7 2\nfix C 1 4 5" + IRREGULAR.split("sketch")[0]
+    plans["three-spirals-background"] = "background B\nfix A 36 5" + THREE_SPIRALS
+    plans["plain"] = plans["dot"].split("\nsketch")[0]
+    plans["spiral-swap"] = "swap W N\n" + plans["spiral"]
+    plans["dot-swap"] = "swap R W\n" + plans["dot"]
+    plans["daisy-swap"] = "swap G P\n" + plans["daisy"].replace("color P 6", "color P 9")
+    plans["irregular-swap"] = "swap A B" + IRREGULAR
+    plans["irregular-fixed-swap"] = "swap C B\n" + plans["irregular-fixed"]
+    plans["three-spirals-swap"] = "swap B C\nfix A 36 5" + THREE_SPIRALS
+    plans["own-swap"] = "swap W T\ncolor T 14 #008080 teal\n" + plans["own"]
+    plans["own-fixed-swap"] = "swap R W\n" + plans["own"]
+    return plans | {f"{name}-mirrored": mirrored(text) for name, text in plans.items()}
+
+
+def main():
+    outcomes = set()
+    for name, text in plans_to_try().items():
+        print(name)
+        plan = Plan(text)
+        paragraphs, svg = run_program(name, text)
+        sheet = ElementTree.ElementTree(ElementTree.fromstring(svg))
+        check_setup_count(plan, paragraphs)
+        check_sheet(plan, sheet, svg, paragraphs)
+        if plan.swap:
+            outcomes |= check_swaps(plan, named(sheet, "setup"), paragraphs)
+    assert outcomes == {"shown", "change", "need", "make"}, "some outcome of a swap wasn't tried"
+
+
+if __name__ == "__main__":
+    main()
