@@ -137,9 +137,12 @@ class Plan:
             for k in range(len(steps)) for j in range(self.spirals))
 
     def is_same_cord(self, disk, other):
-        stitches = [(step, spiral, color) for step, colors in enumerate(self.braid(other))
-                    for spiral, color in enumerate(colors)]
-        return self.differences(self.braid(disk), stitches) == 0
+        """Says whether one cord can be rolled and slid to match the other, however long they are."""
+        steps, other_steps = self.braid(disk), self.braid(other)
+        common_repeat = math.lcm(len(steps), len(other_steps))
+        stitches = [(step, spiral, color) for step in range(common_repeat)
+                    for spiral, color in enumerate(other_steps[step % len(other_steps)])]
+        return self.differences(steps, stitches) == 0
 
     def placements(self, stitches):
         """Yields the starting slots of the threads that make these stitches, at each alignment."""
@@ -491,6 +494,16 @@ def check_sheet(plan, sheet, svg, paragraphs):
         check_card(plan, card, paragraph)
 
 
+def check_telling_cords_apart():
+    """Tests this script's own is_same_cord, on cords whose repeats differ in length."""
+    plan = Plan(IRREGULAR)
+    plain = dict.fromkeys(plan.threads, "A")
+    dotted = plain | {5: "B"}
+    assert len(plan.braid(plain)) < len(plan.braid(dotted))
+    assert plan.is_same_cord(dotted, dotted)
+    assert not plan.is_same_cord(plain, dotted) and not plan.is_same_cord(dotted, plain)
+
+
 def run_program(name, text):
     """Returns the paragraphs that are printed after the summary, and the sheet's text."""
     Path(f"{name}.plan").write_text(text)
@@ -524,6 +537,7 @@ def plans_to_try():
 
 
 def main():
+    check_telling_cords_apart()
     outcomes = set()
     for name, text in plans_to_try().items():
         print(name)
