@@ -8,8 +8,8 @@ import math { pi, tau }
 import ./cord { Color, color_at }
 import ./figure { Figure, ink_on, number }
 import ./plan { Plan }
-import ./sketch { Cell }
-import ./surface { Hand, Place }
+import ./sketch { Cell, Sketch }
+import ./surface { Hand, Place, Surface }
 
 const pixels_per_stitch = 22.0
 const min_length = 14.0
@@ -35,57 +35,41 @@ pub data View { setup: [Color], origin: Place, is_scored: Bool }
 data Point { x: F64, y: F64 }
 data Stitch { place: Place, shade: colors.Color }
 
-// The part of the unrolled surface that's shown.
-data Window { hand: Hand, steps_per_row: F64, left: F64, top: F64, width: F64, length: F64 }
+// A stitch is a hexagon, and each corner lies midway between it and two of its neighbors. Corners
+// are given in thirds of the way to the next stitch in the row, and to the one below and behind.
+const hexagon = [(2.0, 1.0), (1.0, 2.0), (-1.0, 1.0), (-2.0, -1.0), (-1.0, -2.0), (1.0, -1.0)]
+
+// Where each stitch lies once the whole surface is unrolled.
+data Layout { hand: Hand, steps_per_row: F64 }
+
+fn Layout.new(surface: Surface) -> Layout {
+  Layout { hand: surface.hand, steps_per_row: F64(surface.steps_per_row) }
+}
 
 // Each step goes one stitch around the cord and part of a row down it, and the twist then pulls it
 // back by half a stitch for each row.
-fn Window.point(self, step: F64, spiral: F64) -> Point {
+fn Layout.point(self, step: F64, spiral: F64) -> Point {
   down = step / @steps_per_row
   around = step + spiral * @steps_per_row - down / 2.0
-  Point { x: F64(@hand.sign) * around - @left, y: down - @top }
+  Point { x: F64(@hand.sign) * around, y: down }
 }
 
-fn Window.center(self, place: Place) -> Point { @point(F64(place.step), F64(place.spiral)) }
+fn Layout.corner(self, place: Place, thirds: (F64, F64)) -> Point {
+  (along, down) = thirds
+  @point(F64(place.step) + (along + down * @steps_per_row) / 3.0, F64(place.spiral) - down / 3.0)
+}
 
-// A stitch is a hexagon, and each corner lies midway between it and two of its neighbors. Corners
-// are given in thirds of the way to the next stitch in the row, and to the one below and behind.
+// The part of the unrolled surface that's shown. Its points are measured from its own top left.
+data Window { layout: Layout, left: F64, top: F64, width: F64, length: F64 }
+
+fn Window.inside(self, point: Point) -> Point { Point { x: point.x - @left, y: point.y - @top } }
+
+fn Window.center(self, place: Place) -> Point {
+  @inside(@layout.point(F64(place.step), F64(place.spiral)))
+}
+
 fn Window.corners(self, place: Place) -> List<Point> {
-  [(2.0, 1.0), (1.0, 2.0), (-1.0, 1.0), (-2.0, -1.0), (-1.0, -2.0), (1.0, -1.0)].map(
-    ((along, down)) => {
-      @point(
-        F64(place.step) + (along + down * @steps_per_row) / 3.0,
-        F64(place.spiral) - down / 3.0,
-      )
-    }
-  )
-}
-
-// The window that shows the sketch with a little room around it.
-fn Window.of_sketch(plan: Plan) -> Window {
-  surface = plan.problem.surface
-  sketch = plan.problem.sketch
-  plane = Window {
-    hand: surface.hand,
-    steps_per_row: F64(surface.steps_per_row),
-    left: 0.0,
-    top: 0.0,
-    width: 0.0,
-    length: 0.0,
-  }
-
-  var low = Point { x: 0.0, y: 0.0 }, high = Point { x: 0.0, y: 0.0 }
-  for row in 0..sketch.height {
-    for column in [0, sketch.width - 1] {
-      for corner in plane.corners(surface.offset(corner_of_sketch, row, column)) {
-        low = Point { x: min(low.x, corner.x), y: min(low.y, corner.y) }
-        high = Point { x: max(high.x, corner.x), y: max(high.y, corner.y) }
-      }
-    }
-  }
-
-  tight = Window { ..plane, left: low.x, top: low.y, width: high.x - low.x, length: high.y - low.y }
-  tight.resized(tight.width + 0.5, tight.length + 0.5)
+  hexagon.map(thirds => @inside(@layout.corner(place, thirds)))
 }
 
 // Keeps the same point in the middle.
@@ -97,6 +81,31 @@ fn Window.resized(self, width: F64, length: F64) -> Window {
     width,
     length,
   }
+}
+
+// The window that shows the sketch with a little room around it.
+fn Window.of_sketch(surface: Surface, sketch: Sketch) -> Window {
+  layout = Layout(surface)
+  var low = Point { x: 0.0, y: 0.0 }, high = Point { x: 0.0, y: 0.0 }
+  for row in 0..sketch.height {
+    for column in [0, sketch.width - 1] {
+      for thirds in hexagon {
+        corner = layout.corner(surface.offset(corner_of_sketch, row, column), thirds)
+        low = Point { x: min(low.x, corner.x), y: min(low.y, corner.y) }
+        high = Point { x: max(high.x, corner.x), y: max(high.y, corner.y) }
+      }
+    }
+  }
+
+  tight = Window { layout, left: low.x, top: low.y, width: high.x - low.x, length: high.y - low.y }
+  tight.resized(tight.width + 0.5, tight.length + 0.5)
+}
+
+// The stretch of cord that both previews show, with the sketch in the middle. They differ only in
+// their width, which `width_for` chooses from the width that the sketch needs.
+fn Window.of_cord(plan: Plan, width_for: fn(F64) -> F64) -> Window {
+  least = Window.of_sketch(plan.problem.surface, plan.problem.sketch)
+  least.resized(width_for(least.width), max(least.length, min_length))
 }
 
 fn View.on_cord(self, place: Place) -> Place {
@@ -115,15 +124,15 @@ fn round_up(value: F64) -> Int {
 // The stitches that may reach into the window. None reaches more than half a stitch to the side of
 // its center, or more than one up or down.
 fn Window.stitches(self, plan: Plan, view: View) -> List<Stitch> {
+  Layout { hand, steps_per_row } = @layout
+  first_step = round_up((@top - 1.0) * steps_per_row)
+  end_step = round_up((@top + @length + 1.0) * steps_per_row)
   var stitches = List<Stitch>()
-  for step in round_up((@top - 1.0) * @steps_per_row)..round_up(
-    (@top + @length + 1.0) * @steps_per_row
-  ) {
+  for step in first_step..end_step {
     x = @center(Place { step, spiral: 0 }).x
-    for rightward in round_up((-0.5 - x) / @steps_per_row)..round_up(
-      (@width + 0.5 - x) / @steps_per_row
-    ) {
-      stitches.push(stitch_at(plan, view, Place { step, spiral: @hand.sign * rightward }))
+    leftmost = round_up((-0.5 - x) / steps_per_row)
+    for rightward in leftmost..round_up((@width + 0.5 - x) / steps_per_row) {
+      stitches.push(stitch_at(plan, view, Place { step, spiral: hand.sign * rightward }))
     }
   }
 
@@ -151,8 +160,7 @@ fn frame(name: Str, width: F64, length: F64, shapes: [Html]) -> Figure {
 // The half of the cord that faces the viewer, with the sketch in front.
 pub fn round(plan: Plan, view: View) -> Figure {
   around = F64(plan.problem.surface.around())
-  least = Window.of_sketch(plan)
-  window = least.resized(around / 2.0, max(least.length, min_length))
+  window = Window.of_cord(plan, _ => around / 2.0)
 
   // A cord with very few stitches around would be too thin to see.
   radius = max(around / tau, 0.8)
@@ -226,8 +234,7 @@ fn place_of(plan: Plan, cell: Cell) -> Place { cell.place(plan.problem.surface, 
 // mismatch and a ring on each stitch of a stray.
 pub fn unrolled(plan: Plan, view: View) -> Figure {
   around = F64(plan.problem.surface.around())
-  least = Window.of_sketch(plan)
-  window = least.resized(max(least.width, around), max(least.length, min_length))
+  window = Window.of_cord(plan, sketch_width => max(sketch_width, around))
   cells = plan.problem.sketch.cells
 
   stitches = window.stitches(plan, view)
@@ -255,7 +262,7 @@ pub fn unrolled(plan: Plan, view: View) -> Figure {
 
 // The sketch by itself, leaning as it would on the cord.
 pub fn wanted(plan: Plan) -> Figure {
-  window = Window.of_sketch(plan)
+  window = Window.of_sketch(plan.problem.surface, plan.problem.sketch)
   stitches = plan.problem.sketch.cells.map(cell => {
     Stitch { place: place_of(plan, cell), shade: plan.yarns[cell.color].shade }
   })
