@@ -25,6 +25,12 @@ pub spec fn keeps_fixes(setup: [Color], fixed: [Color?]) -> Bool {
   every thread, color in fixed { color is none or setup.get(thread) == color }
 }
 
+// Each thread has one color, the setup needs no more threads of a color than the braider has, and
+// it keeps her fixes.
+pub spec fn is_allowed(surface: Surface, stock: [Size], fixed: [Color?], setup: [Color]) -> Bool {
+  setup.size == surface.thread_count and is_within_stock(setup, stock) and keeps_fixes(setup, fixed)
+}
+
 // `spare` is what's left of the stock once these colors are used.
 pub spec fn leaves(stock: [Size], used: [Color], spare: [Size]) -> Bool {
   spare.size == stock.size

@@ -29,8 +29,9 @@ pub const gradients: Html = """
   </defs>
   """
 
-// A setup's cord, seen with the sketch's top left corner on the stitch at `origin`.
-pub data View { setup: [Color], origin: Place, is_scored: Bool }
+// A setup's cord, seen with the sketch's top left corner on the stitch at `origin`. A plan with no
+// sketch has that stitch in the middle.
+pub data View { setup: [Color], origin: Place, scored_against: read Sketch? }
 
 data Point { x: F64, y: F64 }
 data Stitch { place: Place, shade: colors.Color }
@@ -104,7 +105,18 @@ fn Window.of_sketch(surface: Surface, sketch: Sketch) -> Window {
 // The stretch of cord that both previews show, with the sketch in the middle. They differ only in
 // their width, which `width_for` chooses from the width that the sketch needs.
 fn Window.of_cord(plan: Plan, width_for: fn(F64) -> F64) -> Window {
-  least = Window.of_sketch(plan.problem.surface, plan.problem.sketch)
+  sketch = plan.sketch() else {
+    width = width_for(0.0)
+    return Window {
+      layout: Layout(plan.surface),
+      left: -width / 2.0,
+      top: -min_length / 2.0,
+      width,
+      length: min_length,
+    }
+  }
+
+  least = Window.of_sketch(plan.surface, sketch)
   least.resized(width_for(least.width), max(least.length, min_length))
 }
 
@@ -113,7 +125,7 @@ fn View.on_cord(self, place: Place) -> Place {
 }
 
 fn stitch_at(plan: Plan, view: View, place: Place) -> Stitch {
-  color = color_at(plan.problem.surface, view.setup, view.on_cord(place))
+  color = color_at(plan.surface, view.setup, view.on_cord(place))
   Stitch { place, shade: plan.yarns[color].shade }
 }
 
@@ -159,7 +171,7 @@ fn frame(name: Str, width: F64, length: F64, shapes: [Html]) -> Figure {
 
 // The half of the cord that faces the viewer, with the sketch in front.
 pub fn round(plan: Plan, view: View) -> Figure {
-  around = F64(plan.problem.surface.around())
+  around = F64(plan.surface.around())
   window = Window.of_cord(plan, _ => around / 2.0)
 
   // A cord with very few stitches around would be too thin to see.
@@ -228,42 +240,40 @@ fn Window.ring(self, stitch: Stitch) -> Html {
     """
 }
 
-fn place_of(plan: Plan, cell: Cell) -> Place { cell.place(plan.problem.surface, corner_of_sketch) }
+fn place_of(plan: Plan, cell: Cell) -> Place { cell.place(plan.surface, corner_of_sketch) }
 
-// The whole surface laid flat. If it's scored, it has a border around the sketch, a cross on each
-// mismatch and a ring on each stitch of a stray.
+// A border around the sketch, a cross on each mismatch, and a ring on each of `stitches` that a
+// stray makes.
+fn Window.marks(self, plan: Plan, view: View, sketch: Sketch, stitches: [Stitch]) -> List<Html> {
+  var shapes = @bordered(sketch.cells.map(cell => stitch_at(plan, view, place_of(plan, cell))))
+  for cell in sketch.cells {
+    if cell.is_mismatched(plan.surface, view.setup, view.origin) {
+      shapes.push(@cross_out(stitch_at(plan, view, place_of(plan, cell))))
+    }
+  }
+
+  strays = sketch.strays(plan.surface, view.setup, view.origin)
+  for stitch in stitches {
+    if strays.has(plan.surface.thread_at(view.on_cord(stitch.place))) { shapes.push(@ring(stitch)) }
+  }
+
+  shapes
+}
+
+// The whole surface laid flat, with marks if it's scored.
 pub fn unrolled(plan: Plan, view: View) -> Figure {
-  around = F64(plan.problem.surface.around())
+  around = F64(plan.surface.around())
   window = Window.of_cord(plan, sketch_width => max(sketch_width, around))
-  cells = plan.problem.sketch.cells
-
   stitches = window.stitches(plan, view)
   var shapes = stitches.map(stitch => window.flat_stitch(stitch))
-  if not view.is_scored {
-    return frame("unrolled", window.width, window.length, shapes)
-  }
-
-  shapes += window.bordered(cells.map(cell => stitch_at(plan, view, place_of(plan, cell))))
-  for cell in cells {
-    if cell.is_mismatched(plan.problem.surface, view.setup, view.origin) {
-      shapes.push(window.cross_out(stitch_at(plan, view, place_of(plan, cell))))
-    }
-  }
-
-  strays = plan.problem.sketch.strays(plan.problem.surface, view.setup, view.origin)
-  for stitch in stitches {
-    if strays.has(plan.problem.surface.thread_at(view.on_cord(stitch.place))) {
-      shapes.push(window.ring(stitch))
-    }
-  }
-
+  if view.scored_against is some(sketch) { shapes += window.marks(plan, view, sketch, stitches) }
   frame("unrolled", window.width, window.length, shapes)
 }
 
 // The sketch by itself, leaning as it would on the cord.
-pub fn wanted(plan: Plan) -> Figure {
-  window = Window.of_sketch(plan.problem.surface, plan.problem.sketch)
-  stitches = plan.problem.sketch.cells.map(cell => {
+pub fn wanted(plan: Plan, sketch: Sketch) -> Figure {
+  window = Window.of_sketch(plan.surface, sketch)
+  stitches = sketch.cells.map(cell => {
     Stitch { place: place_of(plan, cell), shade: plan.yarns[cell.color].shade }
   })
 

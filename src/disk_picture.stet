@@ -65,7 +65,7 @@ pub fn draw(plan: Plan, setup: [Color]) -> Figure {
   for slot in 0..start.slot_count { parts.push(rim.draw_slot(slot, start.slots.has(slot))) }
   for thread, slot in start.slots { parts.push(rim.draw_thread(slot, plan.yarns[setup[thread]])) }
   for thread, slot in start.slots {
-    if plan.problem.fixed[thread] is not none { parts.push(rim.draw_padlock(slot)) }
+    if plan.fixed[thread] is not none { parts.push(rim.draw_padlock(slot)) }
   }
 
   center = rim.radius + margin

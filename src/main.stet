@@ -48,14 +48,12 @@ claim before report.text(wanted, entries, _) { is_ranking_for(wanted, entries) }
 claim before sheet.svg(wanted, entries, _) { is_ranking_for(wanted, entries) }
 
 spec fn is_ranking_for(wanted: Plan, entries: [Entry]) -> Bool {
-  (any plan.parse(_) returned parsed { identical(parsed, wanted) })
-    and if wanted.own_setup is not none {
-      entries.is_empty()
-    } else {
-      any search.best_setups(_, _) returned best {
-        identical(best.problem, wanted.problem) and best.entries == entries
-      }
+  (any plan.parse(_) returned parsed { identical(parsed, wanted) }) and match wanted.goal {
+    :own_setup(_) => entries.is_empty()
+    :sketch(sketch) => any search.best_setups(_, _) returned best {
+      identical(best.problem, wanted.problem(sketch)) and best.entries == entries
     }
+  }
 }
 
 // So are the swaps for that plan and that ranking.
@@ -128,8 +126,8 @@ fn run(options: Options) {
   check_replaceable(svg_path)
 
   wanted = plan.parse(text) catch e { fail Failure.bad_plan(locate(path, e)) }
-  entries: List<Entry> = if wanted.own_setup is none {
-    search.best_setups(wanted.problem, options.top).entries
+  entries: List<Entry> = if wanted.goal is :sketch(sketch) {
+    search.best_setups(wanted.problem(sketch), options.top).entries
   } else {
     []
   }

@@ -2,7 +2,7 @@
 import colors
 import unicode
 import ./braid { Action, BraidError }
-import ./cord { Color, is_within_stock }
+import ./cord { Color, is_allowed, is_within_stock }
 import ./disk { Disk, Move, MoveError, Slot }
 import ./ranking { Problem }
 import ./sketch { Cell, Sketch }
@@ -17,14 +17,39 @@ pub data Yarn { symbol: Char, count: Size, shade: colors.Color, name: Text }
 // Two colors that trade places, in the order that the braider wrote them.
 pub data Swap { first: Color, second: Color }
 
-// A plan with no "sketch" line has its `own_setup`, which is shown in place of a search. Its
-// problem's sketch has no rows and no background, so nothing mismatches or strays.
+// The braider wants either the setups that come closest to a sketch, or the cord of her own.
+pub type Goal = sketch(Sketch) | own_setup(List<Color>)
+
 pub data Plan {
   start: Disk,
+  surface: Surface,
   yarns: List<Yarn>,
-  problem: Problem,
-  own_setup: List<Color>?,
+  fixed: List<Color?>,  // the color that she has chosen for each thread, if any
+  goal: Goal,
   swap: Swap?,
+} where fixed.size == surface.thread_count
+
+pub fn Plan.sketch(self) -> read Sketch? {
+  if @goal is :sketch(sketch) { sketch } else { none }
+}
+
+// Only a search on a background has strays.
+pub fn Plan.counts_strays(self) -> Bool {
+  @goal is :sketch(sketch) and sketch.background is not none
+}
+
+// The number of threads that the braider has of each color.
+pub fn Plan.stock(self) -> List<Size> { @yarns.map(yarn => yarn.count) }
+
+pub spec fn Plan.allows(self, setup: [Color]) -> Bool {
+  is_allowed(@surface, @yarns.map(yarn => yarn.count), @fixed, setup)
+}
+
+pub fn Plan.problem(self, sketch: Sketch) -> Problem {
+  claim identical(result.surface, @surface) and identical(result.sketch, sketch)
+  claim result.stock == @yarns.map(yarn => yarn.count) and result.fixed == @fixed
+
+  Problem { surface: @surface, sketch, stock: @stock(), fixed: @fixed }
 }
 
 pub data PlanError { line: Int?, message: Text }
@@ -299,20 +324,15 @@ fn Draft.fixed_colors(self, start: Disk) -> List<Color?> {
   fixed
 }
 
-// Returns none if there's a sketch to search for.
-fn Draft.own_setup(self, start: Disk, fixed: [Color?], background: Color?) -> List<Color>? {
+fn Draft.own_setup(self, start: Disk, fixed: [Color?], background: Color?) -> List<Color> {
   proved require fits_stock(fixed, @yarns)
-  claim if succeeds { (result is none) == (@rows is not none) }
-  claim if succeeds and result is some(setup) {
-    setup.size == fixed.size
-      and every thread, chosen in fixed { setup[thread] == (chosen else background) }
+  claim if succeeds {
+    result.size == fixed.size
+      and every thread, chosen in fixed { result[thread] == (chosen else background) }
   }
 
-  claim if succeeds and result is some(setup) {
-    is_within_stock(setup, @yarns.map(yarn => yarn.count))
-  }
+  claim if succeeds { is_within_stock(result, @yarns.map(yarn => yarn.count)) }
 
-  if @rows is not none { return none }
   var setup = List<Color>()
   for thread, chosen in fixed {
     color = (chosen else background) else fail PlanError {
@@ -345,8 +365,7 @@ fn check_stagger(rows: [Numbered<Row>]) {
   }
 }
 
-fn Draft.sketch(self, surface: Surface, background: Color?) -> Sketch {
-  rows = @rows else return Sketch { height: 0, width: 0, cells: [] }
+fn Draft.sketch(self, rows: [Numbered<Row>], surface: Surface, background: Color?) -> Sketch {
   first = rows.first() else fail PlanError { line: none, message: "the sketch has no rows" }
   check_stagger(rows)
   width = first.value.symbols.size
@@ -377,6 +396,16 @@ fn Draft.sketch(self, surface: Surface, background: Color?) -> Sketch {
   Sketch { height: rows.size, width, cells, background }
 }
 
+fn Draft.check_total(self, needed: Size) {
+  total = @yarns.map(yarn => yarn.count).sum()
+  if total < needed {
+    fail PlanError {
+      line: none,
+      message: "the braid needs {needed.with_noun("thread", "threads")}, but the colors add up to {total}",
+    }
+  }
+}
+
 fn Draft.finish(self) -> Plan {
   start = @start else fail PlanError { line: none, message: "there's no \"slots\" line" }
   actions = @actions.map(action => action.value)
@@ -388,22 +417,20 @@ fn Draft.finish(self) -> Plan {
     }
   }
 
-  stock = @yarns.map(yarn => yarn.count)
   background = @background_color()
   fixed = @fixed_colors(start)
   swap = @swapped_colors()
-  own_setup = @own_setup(start, fixed, background)
-
-  // This comes after the counts above, whose errors can name a line.
-  if stock.sum() < start.thread_count() {
-    fail PlanError {
-      line: none,
-      message: "the braid needs {start.thread_count().with_noun("thread", "threads")}, but the colors add up to {stock.sum()}",
-    }
+  goal: Goal = if @rows is some(rows) {
+    // This comes after the counts above, whose errors can name a line.
+    @check_total(start.thread_count())
+    :sketch(@sketch(rows, surface, background))
+  } else {
+    setup = @own_setup(start, fixed, background)
+    proof cord.total_is_enough(setup, @yarns.map(yarn => yarn.count))
+    :own_setup(setup)
   }
 
-  problem = Problem { sketch: @sketch(surface, background), surface, stock, fixed }
-  Plan { start, yarns: @yarns, problem, own_setup, swap }
+  Plan { start, surface, yarns: @yarns, fixed, goal, swap }
 }
 
 fn with_plain_spaces(text: Str) -> Text {
@@ -416,15 +443,14 @@ fn with_plain_spaces(text: Str) -> Text {
 }
 
 pub fn parse(text: Str) -> Plan {
-  // The search is given the braider's own threads and counts, and there are enough of them.
+  // The surface has the braider's own threads, and she has enough to load them all.
   claim if succeeds {
-    result.problem.surface.thread_count == result.start.slots.size
-      and result.problem.stock == result.yarns.map(yarn => yarn.count)
-      and result.problem.stock.sum() >= result.start.slots.size
+    result.surface.thread_count == result.start.slots.size
+      and result.stock().sum() >= result.start.slots.size
   }
 
   // Her own setup keeps her fixes, and keeps to her counts.
-  claim if succeeds and result.own_setup is some(setup) { result.problem.allows(setup) }
+  claim if succeeds and result.goal is :own_setup(setup) { result.allows(setup) }
 
   // The colors to swap are two of hers.
   claim if succeeds and result.swap is some(swap) {

@@ -20,6 +20,8 @@ const sketch_lines = "sketch\nR w .\nwwR"
 
 fn with_rows(rows: [Text]) -> Text { valid.replace(sketch_lines, "sketch\n{rows.join("\n")}") }
 
+fn sketch_in(read: Plan) -> Sketch { read.sketch() else panic("the plan has no sketch") }
+
 // The mistake that's told for this plan, after its line if it has one.
 fn error_of(text: Str) -> Text {
   _ = parse(text) catch e {
@@ -40,15 +42,15 @@ fn error_adding(lines: Str) -> Text { error_with("sketch", "{lines}\nsketch") }
 
 test "a plan gives the braid, the stock and the sketch" {
   read = parse(each(valid, "\u{feff}" + valid.replace("\n", "\r\n")))
-  expect read.problem.surface.steps == round_braid(8).steps
-  expect read.problem.stock == [6, 4]
-  expect read.problem.sketch == sketch_of(["01.", "110"])
+  expect read.surface.steps == round_braid(8).steps
+  expect read.stock() == [6, 4]
+  expect read.goal == :sketch(sketch_of(["01.", "110"]))
   expect read.yarns.map(yarn => "{yarn.symbol} {yarn.shade} {yarn.name}")
     == ["R #c8372d brick red", "w #fffff0 ivory"]
 }
 
 test "the stitches around the cord can be given" {
-  expect parse("around 6\n" + valid).problem.surface.around() == 6
+  expect parse("around 6\n" + valid).surface.around() == 6
   expect error_with("turn 4", "turn 4\naround 5")
     == `6: "around" has to be a multiple of 2, the number of moves in a "cross"`
 }
@@ -125,7 +127,7 @@ test "a braid of opposite moves is never taken for one with a single spiral" (
 ) {
   pairs = Routine { ..routine, sector_count: 2 }
   (start, actions) = (pairs.start(), pairs.actions(habits))
-  expect parse(plan_for(start, actions)).problem.surface.spiral_count == 2
+  expect parse(plan_for(start, actions)).surface.spiral_count == 2
   expect parse(
     plan_for(start, one_to_a_line(actions, start.slot_count, distance))
   ) fails PlanError { .. }
@@ -155,7 +157,7 @@ test "single moves are refused just if the second starts opposite the first" (
   if rim.size % 2 == 0 and second == (first + rim.size / 2) % rim.size {
     expect error_of(text).starts_with("{line}: the second cross starts straight across")
   } else {
-    expect parse(text).problem.surface == braid.trace(start, actions, none)
+    expect parse(text).surface == braid.trace(start, actions, none)
   }
 }
 
@@ -206,7 +208,7 @@ test "a staggered sketch is refused, or else read as the shape that it has on th
   }
 
   // Both are counted in half stitches from the first stitch.
-  for cell in read.problem.sketch.cells {
+  for cell in sketch_in(read).cells {
     expect 2 * cell.column + cell.row % 2 == 2 * cell.column + indents[cell.row] - indents[0]
   }
 }
@@ -235,8 +237,8 @@ test "with no sketch, the setup is the fixed threads and the background" {
     "background R\nfix R 1\nfix w 4 16",
     "fix w 4 16\nfix R 1 5 8 9 12 13",
   )
-  expect parse(valid.replace(sketch_lines, lines)).own_setup == [0, 1, 0, 0, 0, 0, 0, 1]
-  expect parse("{lines}\n{valid}").own_setup is none
+  expect parse(valid.replace(sketch_lines, lines)).goal == :own_setup([0, 1, 0, 0, 0, 0, 0, 1])
+  expect parse("{lines}\n{valid}").goal is :sketch(_)
   expect error_with(sketch_lines, "{lines}\nsketch") == "the sketch has no rows"
 }
 
@@ -253,9 +255,9 @@ test "too few background threads are a mistake only with no sketch, and fixed on
 }
 
 test "a background may stand anywhere above the sketch" {
-  expect parse(valid).problem.sketch.background is none
+  expect sketch_in(parse(valid)).background is none
   next = each("slots", "turn", "color w", "sketch")
-  expect parse(valid.replace(next, "background w\n{next}")).problem.sketch.background == 1
+  expect sketch_in(parse(valid.replace(next, "background w\n{next}"))).background == 1
 }
 
 test "mistakes in the background" {
@@ -269,7 +271,7 @@ test "mistakes in the background" {
 test "fixes may stand anywhere above the sketch, and go by slot" {
   next = each("slots", "threads", "color R", "sketch")
   text = valid.replace("threads 1 4", "threads 4 1").replace(next, "fix w 16 1\nfix R 9\n{next}")
-  expect parse(text).problem.fixed == [none, 1, none, none, 0, none, none, 1]
+  expect parse(text).fixed == [none, 1, none, none, 0, none, none, 1]
 }
 
 test "mistakes in the fixes" {

@@ -1,5 +1,5 @@
 // The list of setups that the braider is shown. Its rules hold however the setups were found.
-import ./cord { Color, is_same_cord, is_within_stock, keeps_fixes, looks_the_same }
+import ./cord { Color, is_allowed, is_same_cord, looks_the_same }
 import ./sketch { Fit, Sketch }
 import ./surface { Surface }
 
@@ -10,12 +10,8 @@ pub data Problem {
   fixed: List<Color?>,  // the color that she has chosen for each thread, if any
 } where fixed.size == surface.thread_count
 
-// Each thread has one color, the setup needs no more threads of a color than the braider has, and
-// it keeps her fixes.
 pub spec fn Problem.allows(self, setup: [Color]) -> Bool {
-  setup.size == @surface.thread_count
-    and is_within_stock(setup, @stock)
-    and keeps_fixes(setup, @fixed)
+  is_allowed(@surface, @stock, @fixed, setup)
 }
 
 pub data Entry { setup: List<Color>, fit: Fit }

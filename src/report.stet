@@ -8,7 +8,7 @@ pub const own_title = "Your setup"
 
 pub fn title(plan: Plan, rank: Int, entry: Entry) -> Text {
   start = "Setup {rank}: {entry.fit.mismatches.with_noun("mismatch", "mismatches")}"
-  if plan.problem.sketch.background is none { return start }
+  if not plan.counts_strays() { return start }
   "{start}, {entry.fit.strays.with_noun("stray", "strays")}"
 }
 
@@ -16,7 +16,7 @@ pub fn title(plan: Plan, rank: Int, entry: Entry) -> Text {
 pub fn swap_title(plan: Plan, index: Size, outcome: Outcome) -> Text {
   pair = plan.swap else panic("only a plan with a swap has outcomes")
   symbols = "{plan.yarns[pair.first].symbol} and {plan.yarns[pair.second].symbol}"
-  is_own = plan.own_setup is not none
+  is_own = plan.goal is :own_setup(_)
   :left_out(obstacle) = outcome else {
     name = if is_own { copy own_title } else { "Setup {index + 1}" }
     return "{name} with {symbols} swapped"
@@ -37,10 +37,10 @@ pub fn swap_title(plan: Plan, index: Size, outcome: Outcome) -> Text {
 
 pub fn summary(plan: Plan) -> Text {
   threads = plan.start.thread_count().with_noun("thread", "threads")
-  around = plan.problem.surface.around().with_noun("stitch", "stitches")
+  around = plan.surface.around().with_noun("stitch", "stitches")
   start = "{threads}, {around} around the cord"
-  if plan.own_setup is not none { return start }
-  "{start}, {plan.problem.sketch.cells.size} in the sketch"
+  sketch = plan.sketch() else return start
+  "{start}, {sketch.cells.size} in the sketch"
 }
 
 fn slots_with(plan: Plan, setup: [Color], color: Color) -> List<Int> {
@@ -78,7 +78,7 @@ fn swap_paragraph(plan: Plan, swaps: [Outcome], index: Size) -> Text {
 
 pub fn text(plan: Plan, entries: [Entry], swaps: [Outcome]) -> Text {
   var output = "{summary(plan)}\n"
-  if plan.own_setup is some(setup) {
+  if plan.goal is :own_setup(setup) {
     output.add(paragraph(plan, own_title, setup))
     output.add(swap_paragraph(plan, swaps, 0))
   }

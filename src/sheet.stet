@@ -60,7 +60,7 @@ fn with_swap(plan: Plan, title: Str, view: View, swaps: [Outcome], index: Size) 
   swap_title = report.swap_title(plan, index, swaps[index])
   match swaps[index] {
     :shown(setup) => {
-      swapped = View { setup, origin: view.origin, is_scored: false }
+      swapped = View { setup, origin: view.origin, scored_against: none }
       [original, card_contents(plan, swap_title, swapped)]
     }
     :left_out(_) => [column([original, label(swap_title, 13.0)], 10.0)]
@@ -83,11 +83,11 @@ fn card(contents: Figure, inner_width: F64) -> Figure {
 // Explains each mark that this plan's pictures can have.
 fn legend(plan: Plan) -> List<Text> {
   var lines = List<Text>()
-  if plan.own_setup is none {
+  if plan.goal is :sketch(_) {
     lines.push(
       "On each unrolled cord, the border shows where the sketch fits best, and × marks a mismatch."
     )
-    if plan.problem.sketch.background is not none {
+    if plan.counts_strays() {
       lines.push(
         "A small ring marks each stitch of a stray: a thread that isn't the background color,"
       )
@@ -99,7 +99,7 @@ fn legend(plan: Plan) -> List<Text> {
     }
   }
 
-  if plan.problem.fixed.any(color => color is not none) {
+  if plan.fixed.any(color => color is not none) {
     lines.push("On each disk, a padlock marks a thread whose color you fixed.")
   }
 
@@ -113,19 +113,19 @@ fn heading(plan: Plan) -> Figure {
   ]
   lines += legend(plan).map(line => label(line, 13.0))
   words = column(lines, 6.0)
-  if plan.own_setup is not none { return words }
-  row([cord_picture.wanted(plan).captioned("sketch"), words], 30.0)
+  sketch = plan.sketch() else return words
+  row([cord_picture.wanted(plan, sketch).captioned("sketch"), words], 30.0)
 }
 
 pub fn svg(plan: Plan, entries: [Entry], swaps: [Outcome]) -> Text {
   var contents = List<Figure>()
-  if plan.own_setup is some(setup) {
-    view = View { setup, origin: Place { step: 0, spiral: 0 }, is_scored: false }
+  if plan.goal is :own_setup(setup) {
+    view = View { setup, origin: Place { step: 0, spiral: 0 }, scored_against: none }
     contents.append(with_swap(plan, report.own_title, view, swaps, 0))
   }
 
   for index, entry in entries {
-    view = View { setup: entry.setup, origin: entry.fit.origin, is_scored: true }
+    view = View { setup: entry.setup, origin: entry.fit.origin, scored_against: plan.sketch() }
     contents.append(with_swap(plan, report.title(plan, index + 1, entry), view, swaps, index))
   }
 

@@ -5,7 +5,7 @@ part proofs/swap
 import ./cord { Color, is_same_cord, looks_the_same }
 import ./disk { Thread }
 import ./plan { Plan, Swap }
-import ./ranking { Entry, Problem }
+import ./ranking { Entry }
 import ./surface { Surface }
 
 // Why a swapped setup is left out.
@@ -25,9 +25,9 @@ spec fn is_swap_of(swap: Swap, original: [Color], setup: [Color]) -> Bool {
   }
 }
 
-spec fn may_be_shown(problem: Problem, originals: [List<Color>], setup: [Color]) -> Bool {
-  problem.allows(setup)
-    and every original in originals { not looks_the_same(problem.surface, original, setup) }
+spec fn may_be_shown(plan: Plan, originals: [List<Color>], setup: [Color]) -> Bool {
+  plan.allows(setup)
+    and every original in originals { not looks_the_same(plan.surface, original, setup) }
 }
 
 spec fn are_different_cords(surface: Surface, setups: [List<Color>]) -> Bool {
@@ -50,76 +50,71 @@ fn swapped(swap: Swap, setup: [Color]) -> List<Color> {
   })
 }
 
-fn find_obstacle(problem: Problem, originals: [List<Color>], setup: [Color]) -> Obstacle? {
-  proved require setup.size == problem.surface.thread_count
-  proved require every color in setup { color < problem.stock.size }
-  claim (result is none) == may_be_shown(problem, originals, setup)
+fn find_obstacle(plan: Plan, originals: [List<Color>], setup: [Color]) -> Obstacle? {
+  proved require setup.size == plan.surface.thread_count
+  proved require every color in setup { color < plan.yarns.size }
+  claim (result is none) == may_be_shown(plan, originals, setup)
 
-  for thread, chosen in problem.fixed {
+  for thread, chosen in plan.fixed {
     if chosen is some(color) and setup[thread] != color { return :fixed(thread) }
   }
 
-  for color, count in problem.stock {
+  for color, yarn in plan.yarns {
     needed = setup.count(used => used == color)
-    if needed > count { return :too_few(color, needed) }
+    if needed > yarn.count { return :too_few(color, needed) }
   }
 
-  :same_cord(try originals.find_where(other => is_same_cord(problem.surface, other, setup)))
+  :same_cord(try originals.find_where(other => is_same_cord(plan.surface, other, setup)))
 }
 
-fn outcome_for(
-  swap: Swap,
-  problem: Problem,
-  originals: [List<Color>],
-  original: [Color],
-) -> Outcome {
-  proved require swap.first < problem.stock.size, swap.second < problem.stock.size
-  proved require problem.allows(original)
-  claim is_outcome_for(swap, problem, originals, original, result)
+fn outcome_for(swap: Swap, plan: Plan, originals: [List<Color>], original: [Color]) -> Outcome {
+  proved require swap.first < plan.yarns.size, swap.second < plan.yarns.size
+  proved require plan.allows(original)
+  claim is_outcome_for(swap, plan, originals, original, result)
 
   setup = swapped(swap, original)
-  if find_obstacle(problem, originals, setup) is some(obstacle) { return :left_out(obstacle) }
+  if find_obstacle(plan, originals, setup) is some(obstacle) { return :left_out(obstacle) }
   :shown(setup)
 }
 
 // The swapped setup is shown just if it may be.
 spec fn is_outcome_for(
   swap: Swap,
-  problem: Problem,
+  plan: Plan,
   originals: [List<Color>],
   original: [Color],
   outcome: Outcome,
 ) -> Bool {
   match outcome {
-    :shown(setup) => is_swap_of(swap, original, setup) and may_be_shown(problem, originals, setup)
+    :shown(setup) => is_swap_of(swap, original, setup) and may_be_shown(plan, originals, setup)
     :left_out(_) => every setup: List<Color> {
-      not (is_swap_of(swap, original, setup) and may_be_shown(problem, originals, setup))
+      not (is_swap_of(swap, original, setup) and may_be_shown(plan, originals, setup))
     }
   }
 }
 
 fn original_setups(plan: Plan, entries: [Entry]) -> List<List<Color>> {
-  claim if plan.own_setup is some(own) {
+  claim if plan.goal is :own_setup(own) {
     result.size == 1 and result[0] == own
   } else {
     result.size == entries.size and every index, entry in entries { result[index] == entry.setup }
   }
 
-  if plan.own_setup is some(own) { [own] } else { entries.map(entry => entry.setup) }
+  if plan.goal is :own_setup(own) { [own] } else { entries.map(entry => entry.setup) }
 }
 
 // Has one outcome for each setup that's shown, in order, or is empty if the plan has no swap.
 pub fn outcomes(plan: Plan, entries: [Entry]) -> List<Outcome> {
   proved require if plan.swap is some(swap) {
-    swap.first < plan.problem.stock.size and swap.second < plan.problem.stock.size
+    swap.first < plan.yarns.size and swap.second < plan.yarns.size
   }
 
-  proved require every setup in original_setups(plan, entries) { plan.problem.allows(setup) }
-  proved require are_different_cords(plan.problem.surface, original_setups(plan, entries))
+  proved require every setup in original_setups(plan, entries) { plan.allows(setup) }
+  proved require are_different_cords(plan.surface, original_setups(plan, entries))
   claim if plan.swap is some(swap) {
     originals = original_setups(plan, entries)
     result.size == originals.size and every index, outcome in result {
-      is_outcome_for(swap, plan.problem, originals, originals[index], outcome)
+      is_outcome_for(swap, plan, originals, originals[index], outcome)
     }
   }
 
@@ -127,23 +122,23 @@ pub fn outcomes(plan: Plan, entries: [Entry]) -> List<Outcome> {
   claim every a in 0..result.size {
     every b in 0..result.size {
       if a != b and result[a] is :shown(first) and result[b] is :shown(second) {
-        not looks_the_same(plan.problem.surface, first, second)
+        not looks_the_same(plan.surface, first, second)
       }
     }
   }
 
   swap = plan.swap else return []
   originals = original_setups(plan, entries)
-  found = originals.map(original => outcome_for(swap, plan.problem, originals, original))
+  found = originals.map(original => outcome_for(swap, plan, originals, original))
   prove every a in 0..found.size {
     every b in 0..found.size {
       if a != b and found[a] is :shown(first) and found[b] is :shown(second) {
-        not looks_the_same(plan.problem.surface, first, second)
+        not looks_the_same(plan.surface, first, second)
       }
     }
   } by {
     if found[a] is :shown(first) and found[b] is :shown(second) {
-      sameness_survives_swap(plan.problem.surface, swap, originals[a], originals[b], first, second)
+      sameness_survives_swap(plan.surface, swap, originals[a], originals[b], first, second)
     }
   }
 

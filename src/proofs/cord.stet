@@ -318,3 +318,14 @@ pub proof fn shifted_setup_looks_the_same(
   sameness_is_mutual(surface, setup, shifted)
   sameness_carries_over(surface, other, setup, shifted)
 }
+
+// A braider who has enough of each color has enough threads in all.
+pub proof fn total_is_enough(setup: [Color], stock: [Size]) {
+  require is_within_stock(setup, stock)
+  decreases setup.size
+  claim setup.size <= stock.sum()
+
+  if setup.last() is some(last) {
+    total_is_enough(setup[..setup.size - 1], stock.with_item_at(last, stock[last] - 1))
+  }
+}
