@@ -2,12 +2,11 @@
 import cli
 import io
 import system
+import ./lineup { Listing }
 import ./plan { Plan, PlanError }
-import ./ranking { Entry }
 import ./report
 import ./search
 import ./sheet
-import ./swap { Outcome }
 
 type Top = Int where it >= 1
 
@@ -33,7 +32,7 @@ spec fn is_for_accepted_plan(target: Path) -> Bool {
 // A file is replaced only if its name ends in .svg, or it had nothing to lose once the sheet was
 // ready. An earlier look won't do, since the search can take minutes.
 claim before io.save(target) {
-  target.display().lower_ascii().ends_with(".svg") or after sheet.svg(_, _, _) returned _ {
+  target.display().lower_ascii().ends_with(".svg") or after sheet.svg(_, _) returned _ {
     any io.stat(path) returned found {
       path == target and if found is some(file) { file.kind != :file or file.size == 0 }
     }
@@ -42,28 +41,15 @@ claim before io.save(target) {
 
 claim never uses files except [files.read, io.save, io.save_new]
 
-// What's printed and drawn is the plan just as it was read, and the search's ranking for it. A
-// plan that has its own setup has no ranking.
-claim before report.text(wanted, entries, _) { is_ranking_for(wanted, entries) }
-claim before sheet.svg(wanted, entries, _) { is_ranking_for(wanted, entries) }
+// What's printed and drawn is the plan just as it was read, and the lineup for that plan.
+claim before report.text(wanted, listings) { is_lineup_for(wanted, listings) }
+claim before sheet.svg(wanted, listings) { is_lineup_for(wanted, listings) }
 
-spec fn is_ranking_for(wanted: Plan, entries: [Entry]) -> Bool {
-  (any plan.parse(_) returned parsed { identical(parsed, wanted) }) and match wanted.goal {
-    :own_setup(_) => entries.is_empty()
-    :sketch(sketch) => any search.best_setups(_, _) returned best {
-      identical(best.problem, wanted.problem(sketch)) and best.entries == entries
+spec fn is_lineup_for(wanted: Plan, listings: [Listing]) -> Bool {
+  (any plan.parse(_) returned parsed { identical(parsed, wanted) })
+    and any lineup.for_plan(given, _) returned found {
+      identical(given, wanted) and found == listings
     }
-  }
-}
-
-// So are the swaps for that plan and that ranking.
-claim before report.text(wanted, entries, swaps) { are_swaps_for(wanted, entries, swaps) }
-claim before sheet.svg(wanted, entries, swaps) { are_swaps_for(wanted, entries, swaps) }
-
-spec fn are_swaps_for(wanted: Plan, entries: [Entry], swaps: [Outcome]) -> Bool {
-  any swap.outcomes(given, ranked) returned found {
-    identical(given, wanted) and ranked == entries and found == swaps
-  }
 }
 
 // A Text is the message for the user.
@@ -109,7 +95,7 @@ fn save_sheet(path: Path, svg: Str) {
 }
 
 spec fn is_sheet(contents: [u8]) -> Bool {
-  any sheet.svg(_, _, _) returned svg { contents == svg.bytes }
+  any sheet.svg(_, _) returned svg { contents == svg.bytes }
 }
 
 fn run(options: Options) {
@@ -126,18 +112,12 @@ fn run(options: Options) {
   check_replaceable(svg_path)
 
   wanted = plan.parse(text) catch e { fail Failure.bad_plan(locate(path, e)) }
-  entries: List<Entry> = if wanted.goal is :sketch(sketch) {
-    search.best_setups(wanted.problem(sketch), options.top).entries
-  } else {
-    []
-  }
-
-  swaps = swap.outcomes(wanted, entries)
-  save_sheet(svg_path, sheet.svg(wanted, entries, swaps)) catch io.Error(e) {
+  listings = lineup.for_plan(wanted, options.top)
+  save_sheet(svg_path, sheet.svg(wanted, listings)) catch io.Error(e) {
     fail Failure.write_failed("{e}")
   }
 
-  io.with_stdout(add => add(report.text(wanted, entries, swaps))) catch e {
+  io.with_stdout(add => add(report.text(wanted, listings))) catch e {
     fail Failure.write_failed("the output is incomplete: {e}")
   }
 }

@@ -1,34 +1,34 @@
 // The ranking, or the braider's own setup, in words.
 import ./cord { Color }
+import ./lineup { Listing, Standing, Swapped }
 import ./plan { Plan, slot_number }
-import ./ranking { Entry }
-import ./swap { Outcome }
 
-pub const own_title = "Your setup"
-
-pub fn title(plan: Plan, rank: Int, entry: Entry) -> Text {
-  start = "Setup {rank}: {entry.fit.mismatches.with_noun("mismatch", "mismatches")}"
-  if not plan.counts_strays() { return start }
-  "{start}, {entry.fit.strays.with_noun("stray", "strays")}"
+fn name(standing: Standing) -> Text {
+  match standing {
+    :own => "Your setup"
+    :ranked(rank, _) => "Setup {rank}"
+  }
 }
 
-// The title of the swapped setup that follows the one at `index`, or else why it's left out.
-pub fn swap_title(plan: Plan, index: Size, outcome: Outcome) -> Text {
-  pair = plan.swap else panic("only a plan with a swap has outcomes")
-  symbols = "{plan.yarns[pair.first].symbol} and {plan.yarns[pair.second].symbol}"
-  is_own = plan.goal is :own_setup(_)
-  :left_out(obstacle) = outcome else {
-    name = if is_own { copy own_title } else { "Setup {index + 1}" }
-    return "{name} with {symbols} swapped"
-  }
+pub fn title(plan: Plan, standing: Standing) -> Text {
+  :ranked(_, fit) = standing else return name(standing)
+  start = "{name(standing)}: {fit.mismatches.with_noun("mismatch", "mismatches")}"
+  if not plan.counts_strays() { return start }
+  "{start}, {fit.strays.with_noun("stray", "strays")}"
+}
 
+// The title of a swapped setup, or else why it's left out. `standing` is that of its original.
+pub fn swap_title(plan: Plan, standing: Standing, swapped: Swapped) -> Text {
+  Swapped { pair, outcome } = swapped
+  symbols = "{plan.yarns[pair.first].symbol} and {plan.yarns[pair.second].symbol}"
+  :left_out(obstacle) = outcome else return "{name(standing)} with {symbols} swapped"
   reason = match obstacle {
     :fixed(thread) => "change the fixed thread in slot {slot_number(plan.start.slots[thread])}"
     :too_few(color, needed) => {
       yarn = plan.yarns[color]
       "need {needed.with_noun("thread", "threads")} of {yarn.symbol}, but you have {yarn.count}"
     }
-    :same_cord(_) if is_own => "make the same cord as your setup"
+    :same_cord(_) if standing is :own => "make the same cord as your setup"
     :same_cord(other) => "make the same cord as setup {other + 1}"
   }
 
@@ -70,22 +70,18 @@ fn paragraph(plan: Plan, heading: Str, setup: [Color]) -> Text {
   output
 }
 
-fn swap_paragraph(plan: Plan, swaps: [Outcome], index: Size) -> Text {
-  if plan.swap is none { return "" }
-  heading = swap_title(plan, index, swaps[index])
-  if swaps[index] is :shown(setup) { paragraph(plan, heading, setup) } else { "\n{heading}\n" }
+fn swap_paragraph(plan: Plan, standing: Standing, swapped: Swapped) -> Text {
+  heading = swap_title(plan, standing, swapped)
+  if swapped.outcome is :shown(setup) { paragraph(plan, heading, setup) } else { "\n{heading}\n" }
 }
 
-pub fn text(plan: Plan, entries: [Entry], swaps: [Outcome]) -> Text {
+pub fn text(plan: Plan, listings: [Listing]) -> Text {
   var output = "{summary(plan)}\n"
-  if plan.goal is :own_setup(setup) {
-    output.add(paragraph(plan, own_title, setup))
-    output.add(swap_paragraph(plan, swaps, 0))
-  }
-
-  for index, entry in entries {
-    output.add(paragraph(plan, title(plan, index + 1, entry), entry.setup))
-    output.add(swap_paragraph(plan, swaps, index))
+  for listing in listings {
+    output.add(paragraph(plan, title(plan, listing.standing), listing.setup))
+    if listing.swapped is some(swapped) {
+      output.add(swap_paragraph(plan, listing.standing, swapped))
+    }
   }
 
   output

@@ -4,11 +4,10 @@ import ./cord { Color }
 import ./cord_picture { View }
 import ./disk_picture
 import ./figure { Figure, column, ink_on, label, number, row }
+import ./lineup { Listing }
 import ./plan { Plan, Yarn }
-import ./ranking { Entry }
 import ./report
 import ./surface { Place }
-import ./swap { Outcome }
 
 const padding = 20.0
 
@@ -53,15 +52,25 @@ fn card_contents(plan: Plan, title: Str, view: View) -> Figure {
   column([label(title, 18.0, "bold"), row(pictures, 30.0)], 10.0)
 }
 
-// A setup's card and its swap's. If the swap is left out, the one card ends with the reason.
-fn with_swap(plan: Plan, title: Str, view: View, swaps: [Outcome], index: Size) -> List<Figure> {
-  original = card_contents(plan, title, view)
-  if plan.swap is none { return [original] }
-  swap_title = report.swap_title(plan, index, swaps[index])
-  match swaps[index] {
+fn view_of(plan: Plan, listing: Listing) -> View {
+  setup = listing.setup
+  match listing.standing {
+    :own => View { setup, origin: Place { step: 0, spiral: 0 }, scored_against: none }
+    :ranked(_, fit) => View { setup, origin: fit.origin, scored_against: plan.sketch() }
+  }
+}
+
+// What's on a setup's card, and on its swap's. If the swap is left out, the one card ends with the
+// reason.
+fn contents_for(plan: Plan, listing: Listing) -> List<Figure> {
+  view = view_of(plan, listing)
+  original = card_contents(plan, report.title(plan, listing.standing), view)
+  swapped = listing.swapped else return [original]
+  swap_title = report.swap_title(plan, listing.standing, swapped)
+  match swapped.outcome {
     :shown(setup) => {
-      swapped = View { setup, origin: view.origin, scored_against: none }
-      [original, card_contents(plan, swap_title, swapped)]
+      same_stretch = View { setup, origin: view.origin, scored_against: none }
+      [original, card_contents(plan, swap_title, same_stretch)]
     }
     :left_out(_) => [column([original, label(swap_title, 13.0)], 10.0)]
   }
@@ -117,18 +126,8 @@ fn heading(plan: Plan) -> Figure {
   row([cord_picture.wanted(plan, sketch).captioned("sketch"), words], 30.0)
 }
 
-pub fn svg(plan: Plan, entries: [Entry], swaps: [Outcome]) -> Text {
-  var contents = List<Figure>()
-  if plan.goal is :own_setup(setup) {
-    view = View { setup, origin: Place { step: 0, spiral: 0 }, scored_against: none }
-    contents.append(with_swap(plan, report.own_title, view, swaps, 0))
-  }
-
-  for index, entry in entries {
-    view = View { setup: entry.setup, origin: entry.fit.origin, scored_against: plan.sketch() }
-    contents.append(with_swap(plan, report.title(plan, index + 1, entry), view, swaps, index))
-  }
-
+pub fn svg(plan: Plan, listings: [Listing]) -> Text {
+  contents = listings.flat_map(listing => contents_for(plan, listing))
   var card_width = 0.0
   for each in contents { card_width = max(card_width, each.width) }
   page = column([heading(plan)] + contents.map(each => card(each, card_width)), padding)

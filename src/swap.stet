@@ -5,7 +5,6 @@ part proofs/swap
 import ./cord { Color, is_same_cord, looks_the_same }
 import ./disk { Thread }
 import ./plan { Plan, Swap }
-import ./ranking { Entry }
 import ./surface { Surface }
 
 // Why a swapped setup is left out.
@@ -78,7 +77,7 @@ fn outcome_for(swap: Swap, plan: Plan, originals: [List<Color>], original: [Colo
 }
 
 // The swapped setup is shown just if it may be.
-spec fn is_outcome_for(
+pub spec fn is_outcome_for(
   swap: Swap,
   plan: Plan,
   originals: [List<Color>],
@@ -93,29 +92,13 @@ spec fn is_outcome_for(
   }
 }
 
-fn original_setups(plan: Plan, entries: [Entry]) -> List<List<Color>> {
-  claim if plan.goal is :own_setup(own) {
-    result.size == 1 and result[0] == own
-  } else {
-    result.size == entries.size and every index, entry in entries { result[index] == entry.setup }
-  }
-
-  if plan.goal is :own_setup(own) { [own] } else { entries.map(entry => entry.setup) }
-}
-
-// Has one outcome for each setup that's shown, in order, or is empty if the plan has no swap.
-pub fn outcomes(plan: Plan, entries: [Entry]) -> List<Outcome> {
-  proved require if plan.swap is some(swap) {
-    swap.first < plan.yarns.size and swap.second < plan.yarns.size
-  }
-
-  proved require every setup in original_setups(plan, entries) { plan.allows(setup) }
-  proved require are_different_cords(plan.surface, original_setups(plan, entries))
-  claim if plan.swap is some(swap) {
-    originals = original_setups(plan, entries)
-    result.size == originals.size and every index, outcome in result {
-      is_outcome_for(swap, plan, originals, originals[index], outcome)
-    }
+// Has one outcome for each of the setups that are shown unswapped, in order.
+pub fn outcomes(swap: Swap, plan: Plan, originals: [List<Color>]) -> List<Outcome> {
+  proved require swap.first < plan.yarns.size, swap.second < plan.yarns.size
+  proved require every setup in originals { plan.allows(setup) }
+  proved require are_different_cords(plan.surface, originals)
+  claim result.size == originals.size and every index, outcome in result {
+    is_outcome_for(swap, plan, originals, originals[index], outcome)
   }
 
   // No two swapped setups make the same cord either.
@@ -127,8 +110,6 @@ pub fn outcomes(plan: Plan, entries: [Entry]) -> List<Outcome> {
     }
   }
 
-  swap = plan.swap else return []
-  originals = original_setups(plan, entries)
   found = originals.map(original => outcome_for(swap, plan, originals, original))
   prove every a in 0..found.size {
     every b in 0..found.size {
