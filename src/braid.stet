@@ -18,6 +18,7 @@ pub type BraidError =
   | no_stitches
   | never_crosses(Slot)
   | uneven_around(spiral_count: Size)
+  | split_cross(action: Size)
 
 // How far a braider has got: each thread's slot as she holds the disk, all of her turns added up,
 // and the number of crosses that she has made.
@@ -226,7 +227,7 @@ pub fn trace(start: Disk, actions: [Action], around: Count?) -> Surface {
 // Two opposite moves that are written as two crosses would be traced as one spiral. So if every
 // cross has one move, and the second that's made starts straight across the real disk from the
 // first, this returns the second one's position. It may be made in the next repeat.
-pub fn find_split_cross(start: Disk, actions: [Action]) -> Int? {
+fn find_split_cross(start: Disk, actions: [Action]) -> Size? {
   if actions.any(action => action is :cross(moves) and moves.size != 1) { return none }
   var disk = copy start, first_start: Slot? = none
   for _repeat in 1..=2 {
@@ -243,4 +244,12 @@ pub fn find_split_cross(start: Disk, actions: [Action]) -> Int? {
   }
 
   none
+}
+
+// Traces a plan's moves, and refuses them if they hold any mistake. A split cross is told last,
+// since it's only a likely mistake, where moves that can't be traced are a sure one.
+pub fn checked_surface(start: Disk, actions: [Action], around: Count?) -> Surface {
+  surface = trace(start, actions, around)
+  if find_split_cross(start, actions) is some(action) { fail BraidError.split_cross(action) }
+  surface
 }

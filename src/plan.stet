@@ -251,6 +251,10 @@ fn Draft.explain(self, error: BraidError) -> PlanError {
       line: none,
       message: "the thread in slot {slot_number(slot)} never crosses, so it isn't braided in",
     }
+    :split_cross(action) => PlanError {
+      line: @actions[action].line,
+      message: "the second cross starts straight across the disk from the first, and opposite moves belong on one \"cross\" line",
+    }
     :uneven_around(count) => PlanError {
       line: @around?.line,
       message: "\"around\" has to be a multiple of {count}, the number of moves in a \"cross\"",
@@ -409,14 +413,7 @@ fn Draft.check_total(self, needed: Size) {
 fn Draft.finish(self) -> Plan {
   start = @start else fail PlanError { line: none, message: "there's no \"slots\" line" }
   actions = @actions.map(action => action.value)
-  surface = braid.trace(start, actions, @around?.value) catch e { fail @explain(e) }
-  if braid.find_split_cross(start, actions) is some(action) {
-    fail PlanError {
-      line: @actions[action].line,
-      message: "the second cross starts straight across the disk from the first, and opposite moves belong on one \"cross\" line",
-    }
-  }
-
+  surface = braid.checked_surface(start, actions, @around?.value) catch e { fail @explain(e) }
   background = @background_color()
   fixed = @fixed_colors(start)
   swap = @swapped_colors()
