@@ -184,6 +184,13 @@ test "mistakes in the colors" {
     == "6: the color's name has a character that can't be printed"
 }
 
+test "a count that isn't a number is told before a wrong color, and one out of range after it" {
+  expect error_with("4 ivory", "x ecru") == `7: "x" isn't a number of threads`
+  count = each("-1", "99999999999999999")
+  expect error_with("4 ivory", "{count} ecru") == `7: "ecru" isn't a color, such as #c8372d or navy`
+  expect error_with("4 ivory", "{count} ivory") == "7: \"{count}\" isn't a number of threads"
+}
+
 test "a wrong symbol is told which letters and digits will do" {
   symbol = each(".", "ww", "赤", "É", "７")
   expect error_with("w 4", "{symbol} 4")
@@ -309,6 +316,29 @@ test "mistakes in the swap" {
 
   // With 3 of R, the colors don't add up to enough either.
   expect error_with("color R 6", "swap R W\ncolor R 3") == `6: no color has the symbol "W"`
+}
+
+test "of several mistakes, the one that's told goes by its kind and not by its line" {
+  // Each mistake is a part of the valid plan, what replaces it, and the words that tell it.
+  in_order = [
+    ("ivory", "ecru", "isn't a color"),
+    ("1>7", "1>8", "would hold two threads"),
+    ("slots", "background B\nslots", `the symbol "B"`),
+    ("slots", "fix F 1\nslots", `the symbol "F"`),
+    ("slots", "swap S R\nslots", `the symbol "S"`),
+    ("R 6", "R 3", "the colors add up to 7"),
+    ("R w .", " R w .", "can't be indented"),
+    ("R w .", "R w . R R", "the sketch is 5 stitches wide"),
+    ("wwR", "wwZ", `the symbol "Z"`),
+  ]
+  first = each(0..in_order.size)
+  var text = copy valid
+  for (part, replacement, _) in reverse in_order[first..] {
+    expect text.contains(part)
+    text = text.replace(part, replacement)
+  }
+
+  expect error_of(text).contains(in_order[first].2)
 }
 
 // Unicode's space separators.
