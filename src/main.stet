@@ -3,7 +3,8 @@ import cli
 import io
 import system
 import ./lineup { Listing }
-import ./plan { Plan, PlanError }
+import ./plan { Plan }
+import ./reading/mistakes { PlanError }
 import ./report
 import ./search
 import ./sheet
@@ -62,9 +63,9 @@ type Failure =
 
 fn locate(path: Path, error: PlanError) -> Text {
   if error.line is some(line) {
-    "{path}:{line}: {error.message}"
+    "{path}:{line}: {error.mistake.message()}"
   } else {
-    "{path}: {error.message}"
+    "{path}: {error.mistake.message()}"
   }
 }
 

@@ -3,8 +3,9 @@ import colors
 import unicode
 import ./braid { Action, BraidError }
 import ./cord { Color, is_allowed, is_within_stock }
-import ./disk { Disk, Move, MoveError, Slot }
+import ./disk { Disk, Move, Slot }
 import ./ranking { Problem }
+import ./reading/mistakes { Mistake, PlanError }
 import ./sketch { Cell, Sketch }
 import ./surface { Count, Surface }
 
@@ -13,6 +14,19 @@ const max_drawn = 1000
 
 // One of the braider's colors. `symbol` stands for it in the sketch.
 pub data Yarn { symbol: Char, count: Size, shade: colors.Color, name: Text }
+
+// A setup needs more threads of a color than the braider has.
+pub data Shortage { symbol: Char, needed: Size, count: Size }
+
+// Returns none if there's enough of this color.
+pub fn Yarn.shortage(self, needed: Size) -> Shortage? {
+  if needed > @count { Shortage { symbol: @symbol, needed, count: @count } } else { none }
+}
+
+// As in "5 threads of R, but you have 4".
+pub fn Shortage.describe(self) -> Text {
+  "{@needed.with_noun("thread", "threads")} of {@symbol}, but you have {@count}"
+}
 
 // Two colors that trade places, in the order that the braider wrote them.
 pub data Swap { first: Color, second: Color }
@@ -52,11 +66,6 @@ pub fn Plan.problem(self, sketch: Sketch) -> Problem {
   Problem { surface: @surface, sketch, stock: @stock(), fixed: @fixed }
 }
 
-pub data PlanError { line: Int?, message: Text }
-
-// A mistake on the line that's being read.
-data Mistake { message: Text }
-
 data Numbered<T> { line: Int, value: T }
 
 // The color and the threads may be given on later lines, so they're looked up at the end.
@@ -85,17 +94,13 @@ fn parse_slot(word: Str) -> Slot {
     return slot
   }
 
-  fail Mistake { message: "\"{word}\" isn't a slot number" }
+  fail Mistake.not_a_slot(word)
 }
 
 fn parse_moves(words: [Str]) -> List<Move> {
-  if words.is_empty() {
-    fail Mistake { message: "expected at least one move, such as 1>15" }
-  }
-
+  if words.is_empty() { fail Mistake.no_moves }
   words.map(word => {
-    (from, some(to)) = word.cut('>')
-      else fail Mistake { message: "\"{word}\" isn't a move, such as 1>15" }
+    (from, some(to)) = word.cut('>') else fail Mistake.not_a_move(word)
     Move { from: parse_slot(from), to: parse_slot(to) }
   })
 }
@@ -105,66 +110,52 @@ fn parse_drawn_count(words: [Str]) -> Count {
     return number
   }
 
-  fail Mistake { message: "expected one number from 1 to {max_drawn}" }
+  fail Mistake.not_from_one_to(max_drawn)
 }
 
 fn parse_turn(words: [Str]) -> Int {
   if words is [word] and word.to_int() is some(distance) { return distance }
-  fail Mistake { message: "expected the number of slots to turn by" }
+  fail Mistake.not_a_turn
 }
 
 fn parse_background(words: [Str]) -> Text {
   if words is [symbol] { return symbol }
-  fail Mistake { message: "expected one color's symbol, as in: background W" }
+  fail Mistake.not_one_symbol
 }
 
 fn parse_fix(words: [Str]) -> Fix {
-  [symbol, _, ..] = words else fail Mistake {
-    message: "expected a color's symbol and at least one slot, as in: fix R 1 17",
-  }
-
+  [symbol, _, ..] = words else fail Mistake.incomplete_fix
   Fix { symbol, slots: words[1..].map(word => parse_slot(word)) }
 }
 
 fn parse_swap(words: [Str]) -> (Text, Text) {
-  [first, second] = words
-    else fail Mistake { message: "expected two colors' symbols, as in: swap R W" }
-  if first == second {
-    fail Mistake { message: "\"{first}\" can't be swapped with itself" }
-  }
-
+  [first, second] = words else fail Mistake.not_two_symbols
+  if first == second { fail Mistake.swapped_with_itself(first) }
   (first, second)
 }
 
+fn parse_symbol(word: Str) -> Char {
+  if word.size == 1 and (word[0].is_letter() or word[0].is_digit()) { return Char(word[0]) }
+  fail Mistake.not_a_symbol(word)
+}
+
+fn parse_shade(word: Str) -> colors.Color {
+  shade = colors.parse(word) else fail Mistake.not_a_shade(word)
+  if shade.alpha() != 255 { fail Mistake.transparent_shade }
+  shade
+}
+
 fn parse_yarn(words: [Str]) -> Yarn {
-  [symbol, count, shade, ..] = words else fail Mistake {
-    message: "expected a letter, a count and a color, as in: color R 8 #c8372d red",
-  }
+  [symbol_word, count_word, shade_word, ..] = words else fail Mistake.incomplete_color
+  symbol = parse_symbol(symbol_word)
+  number = count_word.to_int() else fail Mistake.not_a_count(count_word)
+  shade = parse_shade(shade_word)
+  name = if words.size > 3 { words[3..].join(" ") } else { copy shade_word }
+  if name.char_list().any(c => c.is_unsafe_to_print()) { fail Mistake.unprintable_name }
 
-  if symbol.size != 1 or not (symbol[0].is_letter() or symbol[0].is_digit()) {
-    fail Mistake {
-      message: "a color's symbol has to be one letter or digit from A to Z, a to z, or 0 to 9, not \"{symbol}\"",
-    }
-  }
-
-  threads = count.to_int() else fail Mistake { message: "\"{count}\" isn't a number of threads" }
-  color = colors.parse(shade)
-    else fail Mistake { message: "\"{shade}\" isn't a color, such as #c8372d or navy" }
-  if color.alpha() != 255 {
-    fail Mistake { message: "a thread's color can't be transparent" }
-  }
-
-  name = if words.size > 3 { words[3..].join(" ") } else { copy shade }
-  if name.char_list().any(c => c.is_unsafe_to_print()) {
-    fail Mistake { message: "the color's name has a character that can't be printed" }
-  }
-
-  Yarn {
-    symbol: Char(symbol[0]),
-    count: Size.of(threads) else fail Mistake { message: "\"{count}\" isn't a number of threads" },
-    shade: color,
-    name,
-  }
+  // A number that's out of range, such as -1, is told only after a wrong shade or name.
+  count = Size.of(number) else fail Mistake.not_a_count(count_word)
+  Yarn { symbol, count, shade, name }
 }
 
 fn parse_row(text: Str) -> Row {
@@ -175,27 +166,16 @@ fn parse_row(text: Str) -> Row {
   }
 }
 
-fn describe(error: MoveError) -> Text {
-  match error {
-    :no_thread(slot) => "slot {slot_number(slot)} has no thread to move"
-    :taken(slot) => "slot {slot_number(slot)} would hold two threads"
-    :no_such_slot(slot) => "the disk has no slot {slot_number(slot)}"
-  }
-}
-
 fn Draft.add_threads(edit self, words: [Str]) {
-  edit start = @start else fail Mistake { message: "\"slots\" has to come before \"threads\"" }
+  edit start = @start else fail Mistake.threads_before_slots
   for word in words {
     slot = parse_slot(word)
-    start.add_thread(slot) catch e { fail Mistake { message: describe(e) } }
+    start.add_thread(slot) catch e { fail Mistake.bad_thread(e) }
   }
 }
 
 fn Draft.add_yarn(edit self, take yarn: Yarn) {
-  if @yarns.any(other => other.symbol == yarn.symbol) {
-    fail Mistake { message: "{yarn.symbol} already stands for another color" }
-  }
-
+  if @yarns.any(other => other.symbol == yarn.symbol) { fail Mistake.symbol_taken(yarn.symbol) }
   @yarns.push(yarn)
 }
 
@@ -216,9 +196,7 @@ fn Draft.read_line(edit self, line: Int, text: Str) {
       value: parse_background(rest),
     }
     "swap" if @swap is none => @swap = Numbered { line, value: parse_swap(rest) }
-    "slots" | "around" | "background" | "swap" => fail Mistake {
-      message: "\"{keyword}\" is given twice",
-    }
+    "slots" | "around" | "background" | "swap" => fail Mistake.given_twice(keyword)
     "threads" => @add_threads(rest)
     "cross" => @actions.push(Numbered { line, value: :cross(parse_moves(rest)) })
     "slide" => @actions.push(Numbered { line, value: :slide(parse_moves(rest)) })
@@ -226,45 +204,27 @@ fn Draft.read_line(edit self, line: Int, text: Str) {
     "color" => @add_yarn(parse_yarn(rest))
     "fix" => @fixes.push(Numbered { line, value: parse_fix(rest) })
     "sketch" if rest.is_empty() => @rows = []
-    "sketch" => fail Mistake { message: "the sketch's rows go on the lines below \"sketch\"" }
-    else => fail Mistake {
-      message: "expected slots, threads, cross, slide, turn, around, color, background, fix, swap or sketch, not \"{keyword}\"",
-    }
+    "sketch" => fail Mistake.words_after_sketch
+    else => fail Mistake.unknown_keyword(keyword)
   }
 }
 
-fn Draft.explain(self, error: BraidError) -> PlanError {
-  match error {
-    :bad_move(action, repeat, reason) => PlanError {
-      line: @actions[action].line,
-      message: "in repeat {repeat}, {describe(reason)}",
-    }
-    :uneven_cross(action, count) => PlanError {
-      line: @actions[action].line,
-      message: "every \"cross\" needs as many moves as the first, which has {count}",
-    }
-    :no_stitches => PlanError {
-      line: none,
-      message: "there's no \"cross\" line, so no stitch is made",
-    }
-    :never_crosses(slot) => PlanError {
-      line: none,
-      message: "the thread in slot {slot_number(slot)} never crosses, so it isn't braided in",
-    }
-    :split_cross(action) => PlanError {
-      line: @actions[action].line,
-      message: "the second cross starts straight across the disk from the first, and opposite moves belong on one \"cross\" line",
-    }
-    :uneven_around(count) => PlanError {
-      line: @around?.line,
-      message: "\"around\" has to be a multiple of {count}, the number of moves in a \"cross\"",
-    }
+fn Draft.locate(self, error: BraidError) -> PlanError {
+  (line, mistake): (Int?, Mistake) = match error {
+    :bad_move(action, repeat, reason) => (@actions[action].line, :bad_move(repeat, reason))
+    :uneven_cross(action, count) => (@actions[action].line, :uneven_cross(count))
+    :no_stitches => (none, :no_stitches)
+    :never_crosses(slot) => (none, :never_crosses(slot))
+    :uneven_around(count) => (@around?.line, :uneven_around(count))
+    :split_cross(action) => (@actions[action].line, :split_cross)
   }
+
+  PlanError { line, mistake }
 }
 
 fn Draft.color_for(self, symbol: Str, line: Int) -> Color {
   @yarns.find_where(yarn => "{yarn.symbol}" == symbol)
-    else fail PlanError { line, message: "no color has the symbol \"{symbol}\"" }
+    else fail PlanError { line, mistake: :unknown_symbol(symbol) }
 }
 
 fn Draft.background_color(self) -> Color? {
@@ -275,17 +235,6 @@ fn Draft.background_color(self) -> Color? {
 fn Draft.swapped_colors(self) -> Swap? {
   Numbered { line, value: (first, second) } = try @swap
   Swap { first: @color_for(first, line), second: @color_for(second, line) }
-}
-
-// `needer` begins the message, and includes its verb.
-fn Draft.check_count(self, color: Color, needed: Int, line: Int?, needer: Str) {
-  yarn = @yarns[color]
-  if needed > yarn.count {
-    fail PlanError {
-      line,
-      message: "{needer} {needed.with_noun("thread", "threads")} of {yarn.symbol}, but you have {yarn.count}",
-    }
-  }
 }
 
 spec fn fits_stock(fixed: [Color?], yarns: [Yarn]) -> Bool {
@@ -313,16 +262,14 @@ fn Draft.fixed_colors(self, start: Disk) -> List<Color?> {
         other == color or fixed.count(each => each == other) <= yarn.count
       }
 
-      thread = start.slots.find(slot)
-        else fail PlanError { line, message: "slot {slot_number(slot)} has no thread at the start" }
-      if fixed[thread] is not none {
-        fail PlanError { line, message: "slot {slot_number(slot)} is already fixed" }
-      }
-
+      thread = start.slots.find(slot) else fail PlanError { line, mistake: :nothing_to_fix(slot) }
+      if fixed[thread] is not none { fail PlanError { line, mistake: :fixed_twice(slot) } }
       fixed[thread] = color
     }
 
-    @check_count(color, fixed.count(each => each == color), line, "the fixes need")
+    if @yarns[color].shortage(fixed.count(each => each == color)) is some(shortage) {
+      fail PlanError { line, mistake: :too_few_for_fixes(shortage) }
+    }
   }
 
   fixed
@@ -339,16 +286,14 @@ fn Draft.own_setup(self, start: Disk, fixed: [Color?], background: Color?) -> Li
 
   var setup = List<Color>()
   for thread, chosen in fixed {
-    color = (chosen else background) else fail PlanError {
-      line: none,
-      message: "there's no sketch, and the thread in slot {slot_number(start.slots[thread])} has no color: \"fix\" or \"background\" would also do",
-    }
-
+    color = (chosen else background)
+      else fail PlanError { line: none, mistake: :thread_without_color(start.slots[thread]) }
     setup.push(color)
   }
 
-  if background is some(color) {
-    @check_count(color, setup.count(used => used == color), @background?.line, "your setup needs")
+  if background is some(color)
+      and @yarns[color].shortage(setup.count(used => used == color)) is some(shortage) {
+    fail PlanError { line: @background?.line, mistake: :too_few_for_own_setup(shortage) }
   }
 
   setup
@@ -360,37 +305,27 @@ fn check_stagger(rows: [Numbered<Row>]) {
     Numbered { line, value: row } = rows[index]
     neighbors = [rows.get(index - 1), rows.get(index + 1)]
     if neighbors.any(neighbor => neighbor is some(other) and row.indent > other.value.indent) {
-      advice = if index == 0 { ". A row of dots above it will do" } else { "" }
       fail PlanError {
         line,
-        message: "the second, fourth, sixth... rows sit to the right, so this row can't be indented further than the one above or below it{advice}",
+        mistake: if index == 0 { :first_row_indented } else { :later_row_indented },
       }
     }
   }
 }
 
 fn Draft.sketch(self, rows: [Numbered<Row>], surface: Surface, background: Color?) -> Sketch {
-  first = rows.first() else fail PlanError { line: none, message: "the sketch has no rows" }
+  first = rows.first() else fail PlanError { line: none, mistake: :no_rows }
   check_stagger(rows)
   width = first.value.symbols.size
 
   // A wider sketch would wrap onto itself, and count some stitches twice.
   if width > surface.around() {
-    fail PlanError {
-      line: first.line,
-      message: "the sketch is {width} stitches wide, but the cord has only {surface.around()} around",
-    }
+    fail PlanError { line: first.line, mistake: :too_wide(width, surface.around()) }
   }
 
   var cells = List<Cell>()
   for row, Numbered { line, value: Row { symbols, .. } } in rows {
-    if symbols.size != width {
-      fail PlanError {
-        line,
-        message: "every row has to be as wide as the first, which has {width.with_noun("stitch", "stitches")}",
-      }
-    }
-
+    if symbols.size != width { fail PlanError { line, mistake: :uneven_row(width) } }
     for column, symbol in symbols {
       if symbol == '.' { continue }
       cells.push(Cell { row, column, color: @color_for("{symbol}", line) })
@@ -403,17 +338,14 @@ fn Draft.sketch(self, rows: [Numbered<Row>], surface: Surface, background: Color
 fn Draft.check_total(self, needed: Size) {
   total = @yarns.map(yarn => yarn.count).sum()
   if total < needed {
-    fail PlanError {
-      line: none,
-      message: "the braid needs {needed.with_noun("thread", "threads")}, but the colors add up to {total}",
-    }
+    fail PlanError { line: none, mistake: :too_few_in_all(needed, total) }
   }
 }
 
 fn Draft.finish(self) -> Plan {
-  start = @start else fail PlanError { line: none, message: "there's no \"slots\" line" }
+  start = @start else fail PlanError { line: none, mistake: :no_slots_line }
   actions = @actions.map(action => action.value)
-  surface = braid.checked_surface(start, actions, @around?.value) catch e { fail @explain(e) }
+  surface = braid.checked_surface(start, actions, @around?.value) catch e { fail @locate(e) }
   background = @background_color()
   fixed = @fixed_colors(start)
   swap = @swapped_colors()
@@ -457,8 +389,8 @@ pub fn parse(text: Str) -> Plan {
   var draft = Draft {}
   for index, line in with_plain_spaces(text).lines() {
     (content, _) = line.cut_text("//")
-    draft.read_line(index + 1, content) catch e {
-      fail PlanError { line: index + 1, message: e.message }
+    draft.read_line(index + 1, content) catch mistake {
+      fail PlanError { line: index + 1, mistake }
     }
   }
 

@@ -25,7 +25,7 @@ fn sketch_in(read: Plan) -> Sketch { read.sketch() else panic("the plan has no s
 // The mistake that's told for this plan, after its line if it has one.
 fn error_of(text: Str) -> Text {
   _ = parse(text) catch e {
-    return if e.line is some(line) { "{line}: {e.message}" } else { e.message }
+    return if e.line is some(line) { "{line}: {e.mistake.message()}" } else { e.mistake.message() }
   }
 
   "no error"
@@ -383,7 +383,7 @@ test "any word in place of another is read or refused, and never panics" (
   var words = plan_text.replace("\n", " \n ").split(' ').map(word => copy word)
   words[Int(position) % words.size] = each(text, "{number}", "1>{number}")
   _ = parse(words.join(" ")) catch e {
-    expect not e.message.is_empty()
+    expect not e.mistake.message().is_empty()
     return
   }
 }

@@ -24,10 +24,7 @@ pub fn swap_title(plan: Plan, standing: Standing, swapped: Swapped) -> Text {
   :left_out(obstacle) = outcome else return "{name(standing)} with {symbols} swapped"
   reason = match obstacle {
     :fixed(thread) => "change the fixed thread in slot {slot_number(plan.start.slots[thread])}"
-    :too_few(color, needed) => {
-      yarn = plan.yarns[color]
-      "need {needed.with_noun("thread", "threads")} of {yarn.symbol}, but you have {yarn.count}"
-    }
+    :too_few(shortage) => "need {shortage.describe()}"
     :same_cord(_) if standing is :own => "make the same cord as your setup"
     :same_cord(other) => "make the same cord as setup {other + 1}"
   }

@@ -4,13 +4,13 @@ part proofs/swap
 
 import ./cord { Color, is_same_cord, looks_the_same }
 import ./disk { Thread }
-import ./plan { Plan, Swap }
+import ./plan { Plan, Shortage, Swap }
 import ./surface { Surface }
 
 // Why a swapped setup is left out.
 pub type Obstacle =
   | fixed(Thread)
-  | too_few(color: Color, needed: Size)
+  | too_few(Shortage)
   | same_cord(index: Size)  // as this one of the setups that aren't swapped
 
 pub type Outcome = shown(List<Color>) | left_out(Obstacle)
@@ -60,7 +60,7 @@ fn find_obstacle(plan: Plan, originals: [List<Color>], setup: [Color]) -> Obstac
 
   for color, yarn in plan.yarns {
     needed = setup.count(used => used == color)
-    if needed > yarn.count { return :too_few(color, needed) }
+    if yarn.shortage(needed) is some(shortage) { return :too_few(shortage) }
   }
 
   :same_cord(try originals.find_where(other => is_same_cord(plan.surface, other, setup)))
