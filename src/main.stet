@@ -4,6 +4,7 @@ import io
 import system
 import ./lineup { Listing }
 import ./plan { Plan }
+import ./reading
 import ./reading/mistakes { PlanError }
 import ./report
 import ./search
@@ -27,7 +28,7 @@ claim before io.save_new(target) { is_for_accepted_plan(target) }
 spec fn is_for_accepted_plan(target: Path) -> Bool {
   last io.read_text(source) returned text
     and io.is_same_file(source, target) returned false
-    and plan.parse(text) returned _
+    and reading.parse(text) returned _
 }
 
 // A file is replaced only if its name ends in .svg, or it had nothing to lose once the sheet was
@@ -47,7 +48,7 @@ claim before report.text(wanted, listings) { is_lineup_for(wanted, listings) }
 claim before sheet.svg(wanted, listings) { is_lineup_for(wanted, listings) }
 
 spec fn is_lineup_for(wanted: Plan, listings: [Listing]) -> Bool {
-  (any plan.parse(_) returned parsed { identical(parsed, wanted) })
+  (any reading.parse(_) returned parsed { identical(parsed, wanted) })
     and any lineup.for_plan(given, _) returned found {
       identical(given, wanted) and found == listings
     }
@@ -112,7 +113,7 @@ fn run(options: Options) {
   if would_replace_plan { fail Failure.same_file }
   check_replaceable(svg_path)
 
-  wanted = plan.parse(text) catch e { fail Failure.bad_plan(locate(path, e)) }
+  wanted = reading.parse(text) catch e { fail Failure.bad_plan(locate(path, e)) }
   listings = lineup.for_plan(wanted, options.top)
   save_sheet(svg_path, sheet.svg(wanted, listings)) catch io.Error(e) {
     fail Failure.write_failed("{e}")

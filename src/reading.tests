@@ -1,4 +1,6 @@
 import random
+import ./braid { Action }
+import ./disk { Move }
 import ./routines { Habits, Routine }
 import ./samples { round_braid, sketch_of }
 
