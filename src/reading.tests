@@ -1,8 +1,10 @@
 import random
 import ./braid { Action }
-import ./disk { Move }
+import ./disk { Disk, Move }
+import ./plan { Swap }
 import ./routines { Habits, Routine }
 import ./samples { round_braid, sketch_of }
+import ./sketch { Sketch }
 
 const valid = """
   slots 16  // a small disk
