@@ -55,12 +55,7 @@ spec fn is_lineup_for(wanted: Plan, listings: [Listing]) -> Bool {
 }
 
 // A Text is the message for the user.
-type Failure =
-  | bad_plan(Text)
-  | read_failed(Text)
-  | same_file
-  | would_lose(Text)
-  | write_failed(Text)
+type Failure = bad_plan(Text) | read_failed(Text) | must_not_replace(Text) | write_failed(Text)
 
 fn locate(path: Path, error: PlanError) -> Text {
   if error.line is some(line) {
@@ -74,24 +69,36 @@ fn has_svg_name(path: Path) -> Bool { path.display().lower_ascii().ends_with(".s
 
 fn check_replaceable(path: Path) {
   if has_svg_name(path) { return }
-  found = io.stat(path) catch e { fail Failure.write_failed("{e}") }
-  if found is some(file) and file.kind == :file and file.size != 0 {
-    fail Failure.would_lose(
+  if io.stat(path) is some(file) and file.kind == :file and file.size != 0 {
+    fail Failure.must_not_replace(
       "{path} wasn't replaced, since it isn't empty and its name doesn't end in .svg"
     )
   }
 }
 
-// Something else may have written the file during the search, so it's checked again. A free name is
-// taken in one step, since even then another program could get there first.
-fn save_sheet(path: Path, svg: Str) {
-  if not has_svg_name(path) and not io.exists(path) {
-    {
-      io.save_new(path, svg)
-      return
-    } catch io.Error { reason: :exists, .. } {}
+// Refuses a wrong target at once, and not after a long search.
+fn check_target(plan_path: Path, svg_path: Path) {
+  if io.is_same_file(plan_path, svg_path) {
+    fail Failure.must_not_replace("the SVG file would replace the plan")
   }
 
+  check_replaceable(svg_path)
+}
+
+// Returns false, with nothing saved, if the name is taken, even by a program that only got there
+// during this call.
+fn save_if_free(path: Path, svg: Str) -> Bool {
+  if io.exists(path) { return false }
+  io.save_new(path, svg) catch io.Error { reason: :exists, .. } { return false }
+  true
+}
+
+fn save_sheet(path: Path, svg: Str) {
+  if not has_svg_name(path) and save_if_free(path, svg) { return }
+
+  // Something else may have written the file during the search, so it's checked again. A dangling
+  // link comes this way too: its name is taken, but it leads to nothing that could be lost. The
+  // save then creates the file that it leads to, and the link stays.
   check_replaceable(path)
   io.save(path, svg)
 }
@@ -106,14 +113,11 @@ fn run(options: Options) {
   claim before io.save_new(_, contents) { is_sheet(contents) }
   claim if succeeds { io.save returned _ or io.save_new returned _ }
 
-  path = options.plan.path()
-  text = io.read_text(path) catch e { fail Failure.read_failed("{e}") }
-  svg_path = options.svg.path()
-  would_replace_plan = io.is_same_file(path, svg_path) catch e { fail Failure.write_failed("{e}") }
-  if would_replace_plan { fail Failure.same_file }
-  check_replaceable(svg_path)
+  (plan_path, svg_path) = (options.plan.path(), options.svg.path())
+  text = io.read_text(plan_path) catch e { fail Failure.read_failed("{e}") }
+  check_target(plan_path, svg_path) catch io.Error(e) { fail Failure.write_failed("{e}") }
 
-  wanted = reading.parse(text) catch e { fail Failure.bad_plan(locate(path, e)) }
+  wanted = reading.parse(text) catch e { fail Failure.bad_plan(locate(plan_path, e)) }
   listings = lineup.for_plan(wanted, options.top)
   save_sheet(svg_path, sheet.svg(wanted, listings)) catch io.Error(e) {
     fail Failure.write_failed("{e}")
@@ -133,8 +137,7 @@ fn main() -> u8 {
   run(options) catch failure {
     return match failure {
       :bad_plan(message) => report_error(1, message)
-      :read_failed(message) | :would_lose(message) => report_error(2, message)
-      :same_file => report_error(2, "the SVG file would replace the plan")
+      :read_failed(message) | :must_not_replace(message) => report_error(2, message)
       :write_failed(message) => report_error(3, message)
     }
   }
