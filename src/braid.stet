@@ -1,9 +1,9 @@
 // Follows the threads through a repeating sequence of moves, to find the cord's surface.
 part proofs/braid
 
-import ./disk { Disk, Move, MoveError, Slot }
+import ./disk { Disk, Move, MoveError, Slot, SlotCount }
 import ./remainders
-import ./spirals { Cycle, Stitch }
+import ./spirals { Cycle, Crossing }
 import ./surface { Count, Surface }
 
 pub type Action =
@@ -30,7 +30,7 @@ spec fn after_moves(slots: [Slot], moves: [Move]) -> List<Slot> {
     .map(slot => if slot == last.from { last.to } else { slot })
 }
 
-spec fn Progress.after(self, action: Action, slot_count: Count) -> Progress {
+spec fn Progress.after(self, action: Action, slot_count: SlotCount) -> Progress {
   match action {
     :cross(moves) => Progress { ..self, slots: after_moves(@slots, moves), step: @step + 1 }
     :slide(moves) => Progress { ..self, slots: after_moves(@slots, moves) }
@@ -63,23 +63,23 @@ spec fn progress(start: Disk, actions: [Action], done: Int) -> Progress {
   before.after(action, start.slot_count)
 }
 
-// Each stitch has the thread that its move picks up, and once it's moved on by `drift`, that move's
-// real slots.
+// Each crossing has the thread that its move picks up, and once it's moved on by `drift`, that
+// move's real slots.
 spec fn Progress.makes(
   self,
   moves: [Move],
-  slot_count: Count,
-  cross: [Stitch],
+  slot_count: SlotCount,
+  cross: [Crossing],
   drift: Int,
 ) -> Bool {
-  cross.size == moves.size and every index, stitch in cross {
-    after_moves(@slots, moves[..index]).get(stitch.thread) == moves[index].from
-      and stitch.start == (moves[index].from + @turned - drift).floor_mod(slot_count)
-      and stitch.end == (moves[index].to + @turned - drift).floor_mod(slot_count)
+  cross.size == moves.size and every index, crossing in cross {
+    after_moves(@slots, moves[..index]).get(crossing.thread) == moves[index].from
+      and crossing.start == (moves[index].from + @turned - drift).floor_mod(slot_count)
+      and crossing.end == (moves[index].to + @turned - drift).floor_mod(slot_count)
   }
 }
 
-// If the next action is a cross, the cycle has its stitches.
+// If the next action is a cross, the cycle has its crossings.
 spec fn foresees(cycle: Cycle, start: Disk, actions: [Action], done: Int) -> Bool {
   opaque
 
@@ -117,7 +117,7 @@ fn count_spirals(actions: [Action]) -> Count {
   Count.of(spiral_count else 0) else fail BraidError.no_stitches
 }
 
-fn make_moves(edit disk: Disk, moves: [Move]) -> List<Stitch> {
+fn make_moves(edit disk: Disk, moves: [Move]) -> List<Crossing> {
   spec before = Progress { slots: old disk.slots, turned: old disk.turned, step: 0 }
   claim disk.slot_count == old disk.slot_count and disk.turned == old disk.turned
   claim if succeeds {
@@ -125,19 +125,23 @@ fn make_moves(edit disk: Disk, moves: [Move]) -> List<Stitch> {
       and before.makes(moves, disk.slot_count, result, 0)
   }
 
-  var stitches = List<Stitch>()
+  var crossings = List<Crossing>()
   for done, move in moves {
     invariant disk.slots == after_moves(before.slots, moves[..done])
 
     thread = disk.move(move)
-    stitches.push(Stitch { thread, start: disk.real_slot(move.from), end: disk.real_slot(move.to) })
+    crossings.push(Crossing {
+      thread,
+      start: disk.real_slot(move.from),
+      end: disk.real_slot(move.to),
+    })
   }
 
-  stitches
+  crossings
 }
 
-// Returns the stitches, if the action makes any.
-fn perform(edit disk: Disk, action: Action) -> List<Stitch>? {
+// Returns the crossings, if the action is a cross.
+fn perform(edit disk: Disk, action: Action) -> List<Crossing>? {
   claim if succeeds { is_performed(old disk, action, disk, result) }
 
   match action {
@@ -149,9 +153,9 @@ fn perform(edit disk: Disk, action: Action) -> List<Stitch>? {
   none
 }
 
-fn check_every_thread_crosses(start: Disk, crosses: [List<Stitch>]) {
+fn check_every_thread_crosses(start: Disk, crosses: [List<Crossing>]) {
   for thread, slot in start.slots {
-    if not crosses.any(cross => cross.any(stitch => stitch.thread == thread)) {
+    if not crosses.any(cross => cross.any(crossing => crossing.thread == thread)) {
       fail BraidError.never_crosses(slot)
     }
   }
@@ -164,7 +168,7 @@ fn follow_threads(start: Disk, actions: [Action]) -> Cycle {
     is_cycle_of(result, start, actions) and have_sizes_of(result.crosses, actions)
   }
 
-  var disk = copy start, crosses = List<List<Stitch>>(), repeat = 1
+  var disk = copy start, crosses = List<List<Crossing>>(), repeat = 1
   loop {
     for index, action in actions {
       // The disk and the crosses are those of a braider who has done this many actions.
@@ -176,7 +180,7 @@ fn follow_threads(start: Disk, actions: [Action]) -> Cycle {
       }
 
       proof one_more_is_done(start, actions, repeat - 1, index, before, crosses, disk, crossed)
-      if crossed is some(stitches) { crosses.push(stitches) }
+      if crossed is some(crossings) { crosses.push(crossings) }
     }
 
     // After a repeat for each slot, every thread has been home, and so has made all of its moves.

@@ -2,14 +2,14 @@
 import markup
 import math { tau }
 import ./cord { Color }
-import ./disk { Slot }
+import ./disk { Slot, SlotCount }
 import ./figure { Figure, ink_on, number }
 import ./plan { Plan, Yarn, slot_number }
 
 const slot_spacing = 23.0
 const margin = 34.0  // room for the slot numbers
 
-data Rim { slot_count: Size, radius: F64 }
+data Rim { slot_count: SlotCount, radius: F64 }
 
 // The top of the disk is between the last slot and the first, as on a shop-bought disk.
 fn Rim.point(self, slot: Slot, beyond: F64) -> (Text, Text) {

@@ -1,6 +1,6 @@
 import random
 import ./braid { Action }
-import ./disk { Disk, Move }
+import ./disk { Disk, Move, SlotCount }
 import ./plan { Swap }
 import ./routines { Habits, Routine }
 import ./samples { round_braid, sketch_of }
@@ -101,7 +101,7 @@ fn plan_for(start: Disk, actions: [Action]) -> Text {
 
 // The same moves between the same real slots, with a cross for each. The disk is turned by
 // `distance` for all but the first move of a cross, and then turned back.
-fn one_to_a_line(actions: [Action], slot_count: Size, distance: Int) -> List<Action> {
+fn one_to_a_line(actions: [Action], slot_count: SlotCount, distance: Int) -> List<Action> {
   var split = List<Action>()
   for action in actions {
     if action is :cross(moves) {

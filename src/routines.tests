@@ -1,7 +1,7 @@
 // Generated braids whose crosses are evenly spaced, and different ways to work each of them.
 import random
 import ./braid { Action }
-import ./disk { Disk, Move, Slot }
+import ./disk { Disk, Move, Slot, SlotCount }
 import ./samples { disk_with }
 
 type OneToFour = Size where 1 <= it <= 4
@@ -24,7 +24,7 @@ pub data Habits {
 }
 
 fn Routine.sector_size(self) -> Size { @spare_lanes + 2 }
-fn Routine.slot_count(self) -> Size { @sector_count * @sector_size() }
+fn Routine.slot_count(self) -> SlotCount { @sector_count * @sector_size() }
 
 fn Routine.drift(self) -> Int {
   if @drifts { -1 } else { 0 }

@@ -1,6 +1,6 @@
 // Braids that the tests of several modules use.
 import ./braid { Action }
-import ./disk { Disk, Move, Slot }
+import ./disk { Disk, Move, Slot, SlotCount }
 import ./ranking { Problem }
 import ./sketch { Cell, Sketch }
 import ./surface { Surface }
@@ -8,7 +8,7 @@ import ./surface { Surface }
 // For generated tests: any one of the first three colors.
 pub type ThreeColors = Size where it < 3
 
-pub fn disk_with(slot_count: Size, slots: [Slot]) -> Disk {
+pub fn disk_with(slot_count: SlotCount, slots: [Slot]) -> Disk {
   var loaded = Disk.empty(slot_count)
   for slot in slots { loaded.add_thread(slot) }
   loaded

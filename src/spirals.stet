@@ -1,61 +1,62 @@
 // Finds a cord's hand, and each stitch's spiral, by where the moves start on the real disk.
 part proofs/spirals, proofs/like_cycles
 
-import ./disk { Thread }
+import ./disk { SlotCount, Thread }
 import ./remainders
-import ./surface { Count, Hand }
+import ./surface { Hand }
 
-// `start` and `end` are the slots of the real disk that the thread moved between.
-pub data Stitch { thread: Thread, start: Int, end: Int }
+// One move of a cross, as it was made. `start` and `end` are the slots of the real disk that the
+// thread moved between.
+pub data Crossing { thread: Thread, start: Int, end: Int }
 
 // The crosses that are made until every thread is back in its own slot, as the braider holds the
 // disk. By then she has turned it by `turned` slots, so the next cycle's moves start that much
 // further clockwise.
-pub data Cycle { slot_count: Count, crosses: List<List<Stitch>>, turned: Int }
+pub data Cycle { slot_count: SlotCount, crosses: List<List<Crossing>>, turned: Int }
   where crosses.size > 0 and every cross in crosses {
-    cross.size > 0 and every stitch in cross { 0 <= stitch.start < slot_count }
+    cross.size > 0 and every crossing in cross { 0 <= crossing.start < slot_count }
   }
 
 // The cross that's made at any step of the endless cord.
-pub spec fn Cycle.cross(self, step: Int) -> [Stitch] { @crosses[step.floor_mod(@crosses.size)] }
+pub spec fn Cycle.cross(self, step: Int) -> [Crossing] { @crosses[step.floor_mod(@crosses.size)] }
 
 // How much further round the real disk it's made than it was in the first cycle.
 pub spec fn Cycle.drift(self, step: Int) -> Int { step / @crosses.size * @turned }
 
 // Where its moves start on the real disk, give or take whole turns.
 spec fn Cycle.starts(self, step: Int) -> List<Int> {
-  @cross(step).map(stitch => stitch.start + @drift(step))
+  @cross(step).map(crossing => crossing.start + @drift(step))
 }
 
 // How far it is along the rim, going clockwise for the right hand and counterclockwise for the
 // left.
-spec fn along(slot_count: Count, way: Hand, from: Int, to: Int) -> Int {
+spec fn along(slot_count: SlotCount, way: Hand, from: Int, to: Int) -> Int {
   if way == :right { (to - from).floor_mod(slot_count) } else { (from - to).floor_mod(slot_count) }
 }
 
-fn distance(slot_count: Count, way: Hand, from: Int, to: Int) -> Int {
+fn distance(slot_count: SlotCount, way: Hand, from: Int, to: Int) -> Int {
   claim result == along(slot_count, way, from, to)
 
   (way.sign * (to - from)).floor_mod(slot_count)
 }
 
-fn starts_of(cross: [Stitch]) -> List<Int> { cross.map(stitch => stitch.start) }
+fn starts_of(cross: [Crossing]) -> List<Int> { cross.map(crossing => crossing.start) }
 
 // If the rim is cut into an equal sector for each start, no two starts are in one slot, and any two
 // are a whole number of sectors apart.
-spec fn is_even(slot_count: Count, starts: [Int]) -> Bool {
+spec fn is_even(slot_count: SlotCount, starts: [Int]) -> Bool {
   starts.all_distinct(start => start) and every a in starts {
     every b in starts { are_sectors_apart(slot_count, starts.size, a, b) }
   }
 }
 
-spec fn are_sectors_apart(slot_count: Count, sector_count: Int, a: Int, b: Int) -> Bool {
+spec fn are_sectors_apart(slot_count: SlotCount, sector_count: Int, a: Int, b: Int) -> Bool {
   opaque
 
   (a * sector_count - b * sector_count).floor_mod(slot_count) == 0
 }
 
-fn is_evenly_spaced(slot_count: Count, starts: [Int]) -> Bool {
+fn is_evenly_spaced(slot_count: SlotCount, starts: [Int]) -> Bool {
   claim if every start in starts { 0 <= start < slot_count } {
     result == is_even(slot_count, starts)
   }
@@ -67,12 +68,12 @@ fn is_evenly_spaced(slot_count: Count, starts: [Int]) -> Bool {
   }
 }
 
-fn least_distance(slot_count: Count, way: Hand, from: Int, slots: [Int]) -> Int {
+fn least_distance(slot_count: SlotCount, way: Hand, from: Int, slots: [Int]) -> Int {
   slots.map(slot => distance(slot_count, way, from, slot)).min() else panic("a cross has moves")
 }
 
 // Going this way reaches one of the slots sooner than going the other way reaches any.
-spec fn is_shorter(slot_count: Count, way: Hand, from: Int, slots: [Int]) -> Bool {
+spec fn is_shorter(slot_count: SlotCount, way: Hand, from: Int, slots: [Int]) -> Bool {
   any ahead in slots {
     every behind in slots {
       along(slot_count, way, from, ahead) < along(slot_count, way, behind, from)
@@ -81,7 +82,7 @@ spec fn is_shorter(slot_count: Count, way: Hand, from: Int, slots: [Int]) -> Boo
 }
 
 // The way to the nearest of the slots, or none if both ways are equally near.
-fn shorter_way(slot_count: Count, from: Int, slots: [Int]) -> Hand? {
+fn shorter_way(slot_count: SlotCount, from: Int, slots: [Int]) -> Hand? {
   claim (result == :right) == is_shorter(slot_count, :right, from, slots)
   claim (result == :left) == is_shorter(slot_count, :left, from, slots)
 
@@ -92,13 +93,13 @@ fn shorter_way(slot_count: Count, from: Int, slots: [Int]) -> Hand? {
 }
 
 // How far apart two slots are, by the shorter way around.
-spec fn gap(slot_count: Count, a: Int, b: Int) -> Int {
+spec fn gap(slot_count: SlotCount, a: Int, b: Int) -> Int {
   min((a - b).floor_mod(slot_count), (b - a).floor_mod(slot_count))
 }
 
 // Ranks slots by how near they are to one that's `offset` slots behind them. Of two that are
 // equally near, the one that lies the hand's way comes first.
-spec fn remoteness(slot_count: Count, hand: Hand, offset: Int) -> Int {
+spec fn remoteness(slot_count: SlotCount, hand: Hand, offset: Int) -> Int {
   opaque
 
   ahead = along(slot_count, hand, 0, offset)
@@ -106,14 +107,20 @@ spec fn remoteness(slot_count: Count, hand: Hand, offset: Int) -> Int {
   if ahead <= behind { 2 * ahead } else { 2 * behind + 1 }
 }
 
-spec fn is_nearest(slot_count: Count, hand: Hand, from: Int, starts: [Int], chosen: Int) -> Bool {
+spec fn is_nearest(
+  slot_count: SlotCount,
+  hand: Hand,
+  from: Int,
+  starts: [Int],
+  chosen: Int,
+) -> Bool {
   starts.has(chosen) and every start in starts {
     remoteness(slot_count, hand, chosen - from) <= remoteness(slot_count, hand, start - from)
   }
 }
 
 // The start that's nearest to `from` along the rim. A tie goes the hand's way.
-fn nearest(slot_count: Count, hand: Hand, from: Int, starts: [Int]) -> Int {
+fn nearest(slot_count: SlotCount, hand: Hand, from: Int, starts: [Int]) -> Int {
   claim is_nearest(slot_count, hand, from, starts, result)
   claim every start in starts {
     gap(slot_count, from, result) <= gap(slot_count, from, start)
@@ -171,10 +178,10 @@ spec fn Cycle.lead(self, hand: Hand, step: Int) -> Int {
 // Each spiral has the thread whose move starts that many sectors on from the first spiral's, going
 // the hand's way.
 spec fn is_in_order(
-  slot_count: Count,
+  slot_count: SlotCount,
   hand: Hand,
   lead: Int,
-  cross: [Stitch],
+  cross: [Crossing],
   starts: [Int],
   threads: [Thread],
 ) -> Bool {
@@ -198,18 +205,23 @@ pub spec fn Cycle.makes(self, hand: Hand, steps: [List<Thread>]) -> Bool {
 }
 
 pub spec fn Cycle.is_even(self) -> Bool {
-  every cross in @crosses { is_even(@slot_count, cross.map(stitch => stitch.start)) }
+  every cross in @crosses { is_even(@slot_count, cross.map(crossing => crossing.start)) }
 }
 
-fn threads_in_order(slot_count: Count, hand: Hand, lead: Int, cross: [Stitch]) -> List<Thread> {
-  spec starts = cross.map(stitch => stitch.start)
+fn threads_in_order(
+  slot_count: SlotCount,
+  hand: Hand,
+  lead: Int,
+  cross: [Crossing],
+) -> List<Thread> {
+  spec starts = cross.map(crossing => crossing.start)
   proved require is_even(slot_count, starts) and starts.has(lead)
   proved require every start in starts { 0 <= start < slot_count }
   claim is_in_order(slot_count, hand, lead, cross, starts, result)
 
-  in_order = cross.sorted_by(stitch => distance(slot_count, hand, lead, stitch.start))
+  in_order = cross.sorted_by(crossing => distance(slot_count, hand, lead, crossing.start))
   proof sorted_by_sectors(slot_count, hand, lead, in_order)
-  in_order.map(stitch => stitch.thread)
+  in_order.map(crossing => crossing.thread)
 }
 
 // The thread on each spiral at each step, until the pattern repeats. That can take several cycles,
@@ -258,7 +270,7 @@ pub spec fn Cycle.is_arranged_as(self, hand: Hand, steps: [List<Thread>]) -> Boo
   if @is_even() {
     hand == (@first_way() else :right) and @makes(hand, steps)
   } else {
-    hand == :right and steps == @crosses.map(cross => cross.map(stitch => stitch.thread))
+    hand == :right and steps == @crosses.map(cross => cross.map(crossing => crossing.thread))
   }
 }
 
@@ -270,7 +282,7 @@ pub fn Cycle.arrange(self) -> (Hand, List<List<Thread>>) {
   claim result.1[0].size == @crosses[0].size
 
   if not @crosses.all(cross => is_evenly_spaced(@slot_count, starts_of(cross))) {
-    return (:right, @crosses.map(cross => cross.map(stitch => stitch.thread)))
+    return (:right, @crosses.map(cross => cross.map(crossing => crossing.thread)))
   }
 
   hand = @hand()
@@ -278,7 +290,7 @@ pub fn Cycle.arrange(self) -> (Hand, List<List<Thread>>) {
 }
 
 // Whether these are the same real slot, or with `is_mirrored`, each other's mirror image.
-spec fn corresponds(slot_count: Count, a: Int, b: Int, is_mirrored: Bool) -> Bool {
+spec fn corresponds(slot_count: SlotCount, a: Int, b: Int, is_mirrored: Bool) -> Bool {
   opaque
 
   (a - if is_mirrored { -1 - b } else { b }).floor_mod(slot_count) == 0
@@ -293,11 +305,12 @@ spec fn Cycle.moves_like(self, other: Cycle, is_mirrored: Bool) -> Bool {
 }
 
 spec fn Cycle.crosses_like(self, other: Cycle, step: Int, is_mirrored: Bool) -> Bool {
-  @cross(step).map(stitch => stitch.thread) == other.cross(step).map(stitch => stitch.thread)
+  @cross(step).map(crossing => crossing.thread)
+      == other.cross(step).map(crossing => crossing.thread)
     and all_correspond(@slot_count, @starts(step), other.starts(step), is_mirrored)
 }
 
-spec fn all_correspond(slot_count: Count, a: [Int], b: [Int], is_mirrored: Bool) -> Bool {
+spec fn all_correspond(slot_count: SlotCount, a: [Int], b: [Int], is_mirrored: Bool) -> Bool {
   a.size == b.size
     and every index in 0..a.size { corresponds(slot_count, a[index], b[index], is_mirrored) }
 }

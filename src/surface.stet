@@ -181,7 +181,9 @@ pub spec fn Surface.is_symmetry(self, steps: Int, spirals: Int) -> Bool {
   }
 }
 
-// One thread can stand in for another only if they have the same tag, or neither has one.
+// A thread's tag is the color that the braider has fixed for it, if any. One thread can stand in
+// for another only if they have the same tag, or neither has one, since otherwise that could break
+// a fix.
 pub type Tag = Size?
 
 pub spec fn Surface.keeps_tags(self, tags: [Tag], steps: Int, spirals: Int) -> Bool {

@@ -1,7 +1,7 @@
 // Why following the threads until they're home is enough to know every cross of the cord.
 part of braid
 
-spec fn is_performed(before: Disk, action: Action, after: Disk, crossed: List<Stitch>?) -> Bool {
+spec fn is_performed(before: Disk, action: Action, after: Disk, crossed: List<Crossing>?) -> Bool {
   now = Progress { slots: before.slots, turned: before.turned, step: 0 }
   next = now.after(action, before.slot_count)
   after.slot_count == before.slot_count
@@ -14,13 +14,13 @@ spec fn is_performed(before: Disk, action: Action, after: Disk, crossed: List<St
     }
 }
 
-spec fn have_sizes_of(crosses: [List<Stitch>], actions: [Action]) -> Bool {
+spec fn have_sizes_of(crosses: [List<Crossing>], actions: [Action]) -> Bool {
   every cross in crosses {
     any action in actions { action is :cross(moves) and moves.size == cross.size }
   }
 }
 
-spec fn is_recorded(start: Disk, actions: [Action], done: Int, crosses: [List<Stitch>]) -> Bool {
+spec fn is_recorded(start: Disk, actions: [Action], done: Int, crosses: [List<Crossing>]) -> Bool {
   opaque
 
   some(:cross(moves)) = next_action(actions, done) else return true
@@ -33,7 +33,7 @@ spec fn has_followed(
   actions: [Action],
   done: Int,
   disk: Disk,
-  crosses: [List<Stitch>],
+  crosses: [List<Crossing>],
 ) -> Bool {
   opaque
 
@@ -50,8 +50,8 @@ proof fn makes_the_same(
   a: Progress,
   b: Progress,
   moves: [Move],
-  slot_count: Count,
-  cross: [Stitch],
+  slot_count: SlotCount,
+  cross: [Crossing],
   drift_a: Int,
   drift_b: Int,
 ) {
@@ -79,9 +79,9 @@ proof fn one_more_is_done(
   repeats: Int,
   index: Int,
   before: Disk,
-  crosses: [List<Stitch>],
+  crosses: [List<Crossing>],
   after: Disk,
-  crossed: List<Stitch>?,
+  crossed: List<Crossing>?,
 ) {
   spec done = repeats * actions.size + index
 

@@ -6,7 +6,7 @@ spec fn image(way: Hand, is_mirrored: Bool) -> Hand {
 }
 
 proof fn distances_correspond(
-  slot_count: Count,
+  slot_count: SlotCount,
   way: Hand,
   from_a: Int,
   from_b: Int,
@@ -27,7 +27,7 @@ proof fn distances_correspond(
 }
 
 proof fn all_distances_correspond(
-  slot_count: Count,
+  slot_count: SlotCount,
   way: Hand,
   from_a: Int,
   from_b: Int,

@@ -1,7 +1,7 @@
 // Lemmas about where moves start on the real disk.
 part of spirals
 
-proof fn even_means_equal_gaps(slot_count: Count, sorted: [Int]) {
+proof fn even_means_equal_gaps(slot_count: SlotCount, sorted: [Int]) {
   require every index in 1..sorted.size { sorted[index - 1] <= sorted[index] }
 
   spec has_equal_gaps = every index in 1..sorted.size {
@@ -31,7 +31,14 @@ proof fn even_means_equal_gaps(slot_count: Count, sorted: [Int]) {
   }
 }
 
-proof fn along_keeps_sectors(slot_count: Count, hand: Hand, from: Int, count: Int, a: Int, b: Int) {
+proof fn along_keeps_sectors(
+  slot_count: SlotCount,
+  hand: Hand,
+  from: Int,
+  count: Int,
+  a: Int,
+  b: Int,
+) {
   require 0 <= from < slot_count, 0 <= a < slot_count, 0 <= b < slot_count
   require a != b,
     are_sectors_apart(slot_count, count, a, b),
@@ -42,10 +49,10 @@ proof fn along_keeps_sectors(slot_count: Count, hand: Hand, from: Int, count: In
   claim to_a != to_b and (to_a * count - to_b * count).floor_mod(slot_count) == 0
 }
 
-proof fn sorted_by_sectors(slot_count: Count, hand: Hand, lead: Int, cross: [Stitch]) {
-  require any stitch in cross { stitch.start == lead }
-  require every stitch in cross { 0 <= stitch.start < slot_count }
-  require cross.all_distinct(stitch => stitch.start)
+proof fn sorted_by_sectors(slot_count: SlotCount, hand: Hand, lead: Int, cross: [Crossing]) {
+  require any crossing in cross { crossing.start == lead }
+  require every crossing in cross { 0 <= crossing.start < slot_count }
+  require cross.all_distinct(crossing => crossing.start)
   require every a in cross {
     every b in cross { are_sectors_apart(slot_count, cross.size, a.start, b.start) }
   }
@@ -57,11 +64,11 @@ proof fn sorted_by_sectors(slot_count: Count, hand: Hand, lead: Int, cross: [Sti
     }
   }
 
-  claim every spiral, stitch in cross {
-    along(slot_count, hand, lead, stitch.start) * cross.size == spiral * slot_count
+  claim every spiral, crossing in cross {
+    along(slot_count, hand, lead, crossing.start) * cross.size == spiral * slot_count
   }
 
-  scaled = cross.map(stitch => along(slot_count, hand, lead, stitch.start) * cross.size)
+  scaled = cross.map(crossing => along(slot_count, hand, lead, crossing.start) * cross.size)
   prove every at in 1..cross.size {
     scaled[at] > scaled[at - 1] and (scaled[at] - scaled[at - 1]).floor_mod(slot_count) == 0
   } by {
@@ -79,7 +86,8 @@ pub proof fn Cycle.crosses_repeat(self, cycles: Int, step: Int) {
   claim @cross(later) == @cross(step) and @drift(later) == @drift(step) + cycles * @turned
   claim @starts(later) == @starts(step).map(start => start + cycles * @turned)
   claim if step < @crosses.size {
-    @cross(step) == @crosses[step] and @starts(step) == @crosses[step].map(stitch => stitch.start)
+    @cross(step) == @crosses[step]
+      and @starts(step) == @crosses[step].map(crossing => crossing.start)
   }
 
   remainders.whole_laps(cycles, @crosses.size, step)
@@ -89,7 +97,7 @@ proof fn Cycle.first_lead(self, hand: Hand) {
   claim @lead(hand, -1) == @crosses[0][0].start and @lead(hand, 0) == @crosses[0][0].start
 }
 
-proof fn some_start_is_nearest(slot_count: Count, hand: Hand, from: Int, starts: [Int]) {
+proof fn some_start_is_nearest(slot_count: SlotCount, hand: Hand, from: Int, starts: [Int]) {
   require starts.size > 0
   claim any start in starts { is_nearest(slot_count, hand, from, starts, start) }
 
@@ -117,7 +125,13 @@ proof fn Cycle.next_lead(self, hand: Hand, cycles: Int, index: Int, from: Int, c
   spec step = cycles * @crosses.size + index
 
   require from + cycles * @turned == @lead(hand, step - 1)
-  require is_nearest(@slot_count, hand, from, @crosses[index].map(stitch => stitch.start), chosen)
+  require is_nearest(
+    @slot_count,
+    hand,
+    from,
+    @crosses[index].map(crossing => crossing.start),
+    chosen,
+  )
 
   claim chosen + cycles * @turned == @lead(hand, step)
 
@@ -136,7 +150,7 @@ proof fn Cycle.next_step(self, hand: Hand, cycles: Int, index: Int, lead: Int, t
     hand,
     lead,
     @crosses[index],
-    @crosses[index].map(stitch => stitch.start),
+    @crosses[index].map(crossing => crossing.start),
     threads,
   )
 
