@@ -6,7 +6,7 @@ import colors
 import markup
 import math { pi, tau }
 import ./cord { Color, color_at }
-import ./figure { Figure, ink_on, number }
+import ./figure { Figure, dark_ink, ink_on, number }
 import ./plan { Plan }
 import ./sketch { Cell, Sketch }
 import ./surface { Hand, Place, Surface }
@@ -210,7 +210,7 @@ fn Window.flat_stitch(self, stitch: Stitch) -> Html {
 // stitches themselves cover every part of it that isn't on the outside.
 fn Window.bordered(self, stitches: [Stitch]) -> List<Html> {
   var shapes = List<Html>()
-  for (ink, width) in [("#ffffff", 8), ("#26221d", 4)] {
+  for (ink, width) in [("#ffffff", 8), (dark_ink, 4)] {
     for stitch in stitches {
       points = outline(@corners(stitch.place))
       shapes.push("""

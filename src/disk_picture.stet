@@ -3,7 +3,7 @@ import markup
 import math { tau }
 import ./cord { Color }
 import ./disk { Slot, SlotCount }
-import ./figure { Figure, ink_on, number }
+import ./figure { Figure, dark_ink, ink_on, number }
 import ./plan { Plan, Yarn, slot_number }
 
 const slot_spacing = 23.0
@@ -21,7 +21,7 @@ fn Rim.draw_slot(self, slot: Slot, is_used: Bool) -> Html {
   (inner_x, inner_y) = @point(slot, -14.0)
   (x, y) = @point(slot, 0.0)
   (label_x, label_y) = @point(slot, 22.0)
-  (ink, weight) = if is_used { ("#26221d", "bold") } else { ("#948b7d", "normal") }
+  (ink, weight) = if is_used { (dark_ink, "bold") } else { ("#948b7d", "normal") }
   """
     <line x1="{inner_x}" y1="{inner_y}" x2="{x}" y2="{y}" stroke="#a89d8a" stroke-width="1.5"/>
     <text x="{label_x}" y="{label_y}" dy="4" fill="{ink}" font-weight="{weight}">{slot_number(slot)}</text>
@@ -34,7 +34,7 @@ fn Rim.draw_thread(self, slot: Slot, yarn: Yarn) -> Html {
   shade = "{yarn.shade}"
   symbol = "{yarn.symbol}"
   """
-    <line x2="{x}" y2="{y}" stroke="#26221d" stroke-opacity="0.4" stroke-width="5.5"/>
+    <line x2="{x}" y2="{y}" stroke="{dark_ink}" stroke-opacity="0.4" stroke-width="5.5"/>
     <line x2="{x}" y2="{y}" stroke="{shade}" stroke-width="4"/>
     <circle class="thread" cx="{x}" cy="{y}" r="10" fill="{shade}" stroke="#4a443b"/>
     <text x="{x}" y="{y}" dy="4" fill="{ink_on(yarn.shade)}" font-weight="bold">{symbol}</text>
@@ -46,9 +46,9 @@ fn Rim.draw_thread(self, slot: Slot, yarn: Yarn) -> Html {
 fn Rim.draw_padlock(self, slot: Slot) -> Html {
   (x, y) = @point(slot, -21.0)
   """
-    <g class="fixed" transform="translate({x} {y})" stroke="#26221d">
+    <g class="fixed" transform="translate({x} {y})" stroke="{dark_ink}">
     <circle r="8.5" fill="#ffffff"/>
-    <path d="M-2.3 -1v-2a2.3 2.3 0 0 1 4.6 0v2" fill="none" stroke-width="1.4"/><path d="M-3.5 -0.5h7v5h-7z" fill="#26221d"/>
+    <path d="M-2.3 -1v-2a2.3 2.3 0 0 1 4.6 0v2" fill="none" stroke-width="1.4"/><path d="M-3.5 -0.5h7v5h-7z" fill="{dark_ink}"/>
     </g>
 
     """

@@ -3,6 +3,9 @@ import colors
 import markup
 import unicode
 
+// The color of text and outlines.
+pub const dark_ink = "#26221d"
+
 pub data Figure { width: F64, height: F64, shapes: Html }
 
 pub fn number(value: F64) -> Text { value.to_fixed(1) }
@@ -10,7 +13,7 @@ pub fn number(value: F64) -> Text { value.to_fixed(1) }
 // A color for marks that can be read on top of `shade`.
 pub fn ink_on(shade: colors.Color) -> Text {
   (lightness, _, _) = shade.to_oklab()
-  if lightness > 0.62 { "#26221d" } else { "#ffffff" }
+  if lightness > 0.62 { dark_ink } else { "#ffffff" }
 }
 
 pub fn Figure.at(self, x: F64, y: F64) -> Html {

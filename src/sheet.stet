@@ -3,7 +3,7 @@ import markup
 import ./cord { Color }
 import ./cord_picture { View }
 import ./disk_picture
-import ./figure { Figure, column, ink_on, label, number, row }
+import ./figure { Figure, column, dark_ink, ink_on, label, number, row }
 import ./lineup { Listing }
 import ./plan { Plan, Yarn }
 import ./report
@@ -135,7 +135,7 @@ pub fn svg(plan: Plan, listings: [Listing]) -> Text {
   width = number(page.width + 2.0 * padding)
   height = number(page.height + 2.0 * padding)
   document: Html = """
-    <svg xmlns="http://www.w3.org/2000/svg" width="{width}" height="{height}" viewBox="0 0 {width} {height}" font-family="sans-serif" fill="#26221d">
+    <svg xmlns="http://www.w3.org/2000/svg" width="{width}" height="{height}" viewBox="0 0 {width} {height}" font-family="sans-serif" fill="{dark_ink}">
     {cord_picture.gradients}
     <rect width="{width}" height="{height}" fill="#f7f3ea"/>
     {page.at(padding, padding)}</svg>
