@@ -110,6 +110,7 @@ pub fn least_cost(costs: [List<Size>], stock: [Size]) -> Int? {
       color = replace(edit chosen[thread], color)
     }
 
+    // At the new prices, no other color would be cheaper for the new thread.
     prove every other in 0..prices.size {
       cost_of(costs, chosen.size, color) + prices[color]
         <= cost_of(costs, chosen.size, other) + prices[other]

@@ -127,6 +127,7 @@ fn make_moves(edit disk: Disk, moves: [Move]) -> List<Crossing> {
 
   var crossings = List<Crossing>()
   for done, move in moves {
+    // The threads are where the moves so far have left them.
     invariant disk.slots == after_moves(before.slots, moves[..done])
 
     thread = disk.move(move)

@@ -221,6 +221,7 @@ pub fn best_setups(problem: Problem, wanted: Int) -> Ranking {
   alignments = origins.map(origin => costs_at(problem, origin))
   var queue = first_partials(alignments, stock), found = Ranking(problem)
   while found.entries.size < wanted {
+    // The ranking is for this problem, and the queue leads to every setup that it still lacks.
     invariant identical(found.problem, problem) and found.entries.size <= wanted
     invariant is_sound(queue.items(), alignments, stock)
     invariant misses_nothing(found, queue.items(), alignments)

@@ -153,7 +153,6 @@ proof fn steps_correspond(
 
   claim threads_a == threads_b
 
-  prove a.crosses_like(b, step, is_mirrored)
   lead = a.lead(hand, step)
   starts = a.starts(step)
   leads_correspond(a, b, hand, step, is_mirrored)

@@ -135,7 +135,6 @@ proof fn Cycle.next_lead(self, hand: Hand, cycles: Int, index: Int, from: Int, c
 
   claim chosen + cycles * @turned == @lead(hand, step)
 
-  @crosses_repeat(cycles, index)
   @only_lead_is_nearest(hand, step, chosen + cycles * @turned)
 }
 
