@@ -30,7 +30,7 @@ pub type Goal = sketch(Sketch) | own_setup(List<Color>)
 
 pub data Plan {
   start: Disk,
-  surface: Surface,
+  surface: Frozen<Surface>,  // shared with the search, since a long repeat makes it large
   yarns: List<Yarn>,
   fixed: List<Color?>,  // the color that she has chosen for each thread, if any
   goal: Goal,

@@ -4,7 +4,7 @@ import ./sketch { Fit, Sketch }
 import ./surface { Surface }
 
 pub data Problem {
-  surface: Surface,
+  surface: Frozen<Surface>,
   sketch: Sketch,
   stock: List<Size>,    // the number of threads that the braider has of each color
   fixed: List<Color?>,  // the color that she has chosen for each thread, if any

@@ -64,5 +64,5 @@ pub fn parse(text: Str) -> Plan {
     :own_setup(setup)
   }
 
-  Plan { start, surface, yarns: draft.yarns, fixed, goal, swap }
+  Plan { start, surface: Frozen.of(surface), yarns: draft.yarns, fixed, goal, swap }
 }

@@ -161,7 +161,7 @@ test "single moves are refused just if the second starts opposite the first" (
   if rim.size % 2 == 0 and second == (first + rim.size / 2) % rim.size {
     expect error_of(text).starts_with("{line}: the second cross starts straight across")
   } else {
-    expect parse(text).surface == braid.trace(start, actions, none)
+    expect parse(text).surface.value == braid.trace(start, actions, none)
   }
 }
 

@@ -45,5 +45,10 @@ pub fn sketch_of(rows: [Text]) -> Sketch {
 
 // A problem in which no thread is fixed.
 pub fn problem_of(surface: Surface, drawing: Sketch, stock: [Size]) -> Problem {
-  Problem { surface, sketch: drawing, stock, fixed: List.filled(surface.thread_count, none) }
+  Problem {
+    surface: Frozen.of(surface),
+    sketch: drawing,
+    stock,
+    fixed: List.filled(surface.thread_count, none),
+  }
 }

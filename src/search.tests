@@ -146,7 +146,7 @@ fn SmallProblem.problem(self, fix_count: Int) -> Problem {
   }
 
   Problem {
-    surface: Surface(4, @steps_per_row, steps, @hand),
+    surface: Frozen.of(Surface(4, @steps_per_row, steps, @hand)),
     sketch: Sketch {
       height: 3,
       width: 3,
