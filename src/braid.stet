@@ -254,6 +254,8 @@ fn find_split_cross(start: Disk, actions: [Action]) -> Size? {
 // Traces a plan's moves, and refuses them if they hold any mistake. A split cross is told last,
 // since it's only a likely mistake, where moves that can't be traced are a sure one.
 pub fn checked_surface(start: Disk, actions: [Action], around: Count?) -> Surface {
+  claim if succeeds { identical(result, trace(start, actions, around)) }
+
   surface = trace(start, actions, around)
   if find_split_cross(start, actions) is some(action) { fail BraidError.split_cross(action) }
   surface
