@@ -30,6 +30,11 @@ pub fn parse(text: Str) -> Plan {
       and result.stock().sum() >= result.start.slots.size
   }
 
+  // It's her own setup that she wants just if she wrote no "sketch" line.
+  claim if succeeds {
+    any read_lines(_) returned lines { (result.goal is :own_setup(_)) == (lines.rows is none) }
+  }
+
   // Her own setup keeps her fixes, and keeps to her counts.
   claim if succeeds and result.goal is :own_setup(setup) { result.allows(setup) }
 
